@@ -1,0 +1,79 @@
+// Plane geometry in millimetres, with y running down the page. An outline is a list of points whose
+// last is joined to its first.
+
+pub data Point { x: F64, y: F64 }
+
+pub fn point(x: F64, y: F64) -> Point { Point { x, y } }
+pub fn Point.plus(self, other: Point) -> Point { point(@x + other.x, @y + other.y) }
+pub fn Point.minus(self, other: Point) -> Point { point(@x - other.x, @y - other.y) }
+pub fn Point.times(self, factor: F64) -> Point { point(@x * factor, @y * factor) }
+pub fn Point.dot(self, other: Point) -> F64 { @x * other.x + @y * other.y }
+pub fn Point.cross(self, other: Point) -> F64 { @x * other.y - @y * other.x }
+pub fn Point.distance(self, other: Point) -> F64 { @minus(other).dot(@minus(other)).sqrt() }
+
+// The point that's `share` of the way from here to `goal`.
+pub fn Point.toward(self, goal: Point, share: F64) -> Point { @plus(goal.minus(self).times(share)) }
+
+pub data Rect { left: F64, top: F64, right: F64, bottom: F64 }
+
+pub fn Rect.width(self) -> F64 { @right - @left }
+pub fn Rect.height(self) -> F64 { @bottom - @top }
+
+pub fn Rect.outline(self) -> List<Point> {
+  [point(@left, @top), point(@right, @top), point(@right, @bottom), point(@left, @bottom)]
+}
+
+pub fn edges(outline: [Point]) -> List<(Point, Point)> {
+  List.filled_by(outline.size, i => (outline[i], outline[(i + 1) % outline.size]))
+}
+
+// It's positive if the outline runs clockwise.
+pub fn area(outline: [Point]) -> F64 {
+  var total = 0.0
+  for (from, to) in edges(outline) { total += from.cross(to) / 2.0 }
+  total
+}
+
+pub fn center_of_mass(outline: [Point]) -> Point {
+  var total = point(0.0, 0.0)
+  for (from, to) in edges(outline) { total = total.plus(from.plus(to).times(from.cross(to))) }
+  total.times(1.0 / (6.0 * area(outline)))
+}
+
+pub fn contains(outline: [Point], spot: Point) -> Bool {
+  crossings = edges(outline).count(((from, to)) => {
+    (from.y > spot.y) != (to.y > spot.y)
+      and spot.x < from.toward(to, (spot.y - from.y) / (to.y - from.y)).x
+  })
+
+  crossings % 2 == 1
+}
+
+fn distance_to_edge(spot: Point, from: Point, to: Point) -> F64 {
+  along = to.minus(from)
+  if from == to { return spot.distance(from) }
+  spot.distance(from.toward(to, (spot.minus(from).dot(along) / along.dot(along)).clamp(0.0, 1.0)))
+}
+
+fn keeps_away(spots: [Point], outline: [Point], margin: F64) -> Bool {
+  edges(outline).all(((from, to)) => spots.all(spot => distance_to_edge(spot, from, to) >= margin))
+}
+
+fn separates(from: Point, to: Point, a: Point, b: Point) -> Bool {
+  along = to.minus(from)
+  along.cross(a.minus(from)) * along.cross(b.minus(from)) < 0.0
+}
+
+fn crosses(first: [Point], second: [Point]) -> Bool {
+  others = edges(second)
+  edges(first)
+    .any(((a, b)) => others.any(((c, d)) => separates(a, b, c, d) and separates(c, d, a, b)))
+}
+
+// Whether all of `inner` is inside `outer`, and at least `margin` from its edge.
+pub fn encloses(outer: [Point], inner: [Point], margin: F64) -> Bool {
+  inner.all(spot => contains(outer, spot))
+    and keeps_away(inner, outer, margin)
+    and keeps_away(outer, inner, margin)
+    and not crosses(outer, inner)
+}
