@@ -1,0 +1,50 @@
+fn from_seed(seed: Int, windows: WindowCount) -> Ice {
+  var rng = random.new(seed)
+  calve(edit rng, windows)
+}
+
+fn triangle(height: F64) -> List<Point> {
+  [point(-20.0, 0.0), point(0.0, -height), point(20.0, 0.0)]
+}
+
+fn foot(depth: F64) -> List<Point> { [point(20.0, 0.0), point(0.0, depth), point(-20.0, 0.0)] }
+
+test "the seed shapes the ice" (seed: u32) {
+  expect from_seed(seed, 6).window(0) == from_seed(seed, 6).window(0)
+  expect from_seed(seed, 6).window(0) != from_seed(Int(seed) + 1, 6).window(0)
+}
+
+test "each berg is smaller than the last, and about a quarter arrives" (seed: Int, is_long: Bool) {
+  ice = from_seed(seed, if is_long { 8 } else { 6 })
+  for stage in 1..ice.windows { expect ice.remaining(stage) < ice.remaining(stage - 1) }
+  expect 0.2 < ice.remaining(ice.windows - 1) < 0.3
+}
+
+test "sound shapes are common, so the search is short" {
+  windows = each(6, 8)
+  var rng = random.new(1), sound = 0
+  for _ in 0..200 {
+    ice = Ice { peak: rough_peak(edit rng, windows), keel: rough_keel(edit rng, windows), windows }
+    if ice.windows_nest() and ice.bergs_stand() { sound += 1 }
+  }
+
+  expect sound >= 40
+}
+
+test "a top-heavy or lopsided berg doesn't count as standing" {
+  expect stands(triangle(20.0), foot(30.0))
+  expect not stands(triangle(30.0), foot(20.0))
+  expect not stands([point(-20.0, 0.0), point(150.0, -20.0), point(20.0, 0.0)], foot(30.0))
+}
+
+test "windows don't count as nested if a corner hardly melts, or the glass is hidden" {
+  ice = from_seed(1, 6)
+  var stubborn = copy ice, tiny = copy ice
+  stubborn.keel[3].loss = 1
+  for edit corner in tiny.peak { corner.loss = 125 }
+  expect not stubborn.windows_nest()
+  expect not Ice { ..tiny, windows: 8 }.windows_nest()
+}
+
+// This seed once drifted a wide part of the keel out of range.
+expect from_seed(210, 6).window(0).all(spot => 7_000 <= spot.x <= 93_000)
