@@ -1,5 +1,6 @@
 // Plane geometry in millimetres, with y running down the page. An outline is a list of points whose
 // last is joined to its first.
+import math { tau }
 
 pub data Point { x: F64, y: F64 }
 
@@ -76,4 +77,10 @@ pub fn encloses(outer: [Point], inner: [Point], margin: F64) -> Bool {
     and keeps_away(inner, outer, margin)
     and keeps_away(outer, inner, margin)
     and not crosses(outer, inner)
+}
+
+pub fn polar(angle: F64, reach: F64) -> Point { point(angle.cos(), angle.sin()).times(reach) }
+
+pub fn circle(center: Point, radius: F64) -> List<Point> {
+  List.filled_by(24, i => center.plus(polar(tau * F64(i) / 24.0, radius)))
 }

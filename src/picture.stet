@@ -1,0 +1,26 @@
+// What a page is made of. Lengths are in millimetres.
+import ./geometry { Point, Rect }
+
+pub data Color { red: u8, green: u8, blue: u8 }
+
+pub fn rgb(hex: u32) -> Color {
+  Color { red: u8.wrap(hex >> 16), green: u8.wrap(hex >> 8), blue: u8.wrap(hex) }
+}
+
+// Lines for the knife and the ruler. They're thin and straight, unlike anything that the felt-tips
+// draw, and their dashes tell them apart without color.
+pub table Guide | color: u32 | dashes: Str {
+  cut           | 0xe6007e   | "none"
+  mountain      | 0x000000   | "5 1.5 0.6 1.5"
+  valley        | 0x000000   | "1.8 1.8"
+}
+
+pub type Mark = fill(outline: List<Point>, color: Color) | guide(kind: Guide, points: List<Point>)
+
+pub type Picture = List<Mark>
+
+// `view` is the part of the picture's plane that the paper covers.
+pub data Page { name: Text, view: Rect, picture: Picture }
+
+// A guide that goes all the way round.
+pub fn cut_round(outline: [Point]) -> Mark { :guide(:cut, outline + [outline[0]]) }

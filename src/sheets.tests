@@ -1,0 +1,70 @@
+// These tests cut and fold the printed sheets, knowing only what their lines say.
+import random
+import ./printout { Printout }
+import ./svg
+
+// A panel as it lies in the shut card, measured from the top left corner of the cover.
+data Layer { width: F64, window: List<Point>?, hole: Point }
+
+fn printed(seed: Int, paper: Paper) -> List<Printout> {
+  var rng = random.new(seed)
+  pages(card.design(edit rng), paper).map(page => Printout { svg: svg.document(page) })
+}
+
+// The panel from `spine` to `edge` on the paper. Its spine is at the left of the shut card.
+fn layer(sheet: Printout, spine: F64, edge: F64) -> Layer {
+  cuts = sheet.cuts()
+  top = cuts[0][0].y
+  inside = cuts[1..].filter(cut => cut.all(spot => min(spine, edge) < spot.x < max(spine, edge)))
+  shut = inside.map(cut => cut.map(spot => point((spot.x - spine).abs(), spot.y - top)))
+  expect shut.size is 1 | 2
+  Layer {
+    width: (edge - spine).abs(),
+    window: if shut.size == 2 { shut[0] } else { none },
+    hole: geometry.center_of_mass(shut[shut.size - 1]),
+  }
+}
+
+fn shut_card(sheets: [Printout]) -> List<Layer> {
+  sheets.flat_map(sheet => {
+    outline = sheet.cuts()[0]
+    [ridge] = sheet.guides("mountain") else return [layer(sheet, outline[0].x, outline[1].x)]
+    [joint] = sheet.guides("valley").filter(fold => fold[0].x == fold[1].x) else panic("no tab")
+    [layer(sheet, outline[0].x, ridge[0].x), layer(sheet, joint[0].x, ridge[0].x)]
+  })
+}
+
+test "shut, the windows nest and the holes line up" (seed: Int, paper: Paper) {
+  layers = shut_card(printed(seed, paper))
+  windows = layers.filter_map(each_layer => each_layer.window)
+  expect windows.size == 6 and layers.size == 7 and layers[6].window is none
+  for i in 1..windows.size { expect geometry.encloses(windows[i - 1], windows[i], 1.48) }
+  for panel in layers {
+    expect (panel.width - layers[0].width).abs() < 0.02
+    expect panel.hole.distance(layers[0].hole) < 0.02
+  }
+}
+
+test "every cut is clear of the others, and of the printer's margin" (seed: Int, paper: Paper) {
+  page = Rect { left: 0.0, top: 0.0, right: paper.width, bottom: paper.height }
+  for sheet in printed(seed, paper) {
+    cuts = sheet.cuts()
+    expect geometry.encloses(page.outline(), cuts[0], 6.35)
+    for i in 1..cuts.size {
+      expect geometry.encloses(cuts[0], cuts[i], 6.0)
+      for j in 1..i {
+        expect cuts[i].all(a => cuts[j].all(b => a.distance(b) > 3.0))
+      }
+    }
+  }
+}
+
+test "cuts are solid, and each kind of fold has its own dashes" {
+  lines = printed(1, :a4)[0].svg.lines()
+  dashes = ["cut", "mountain", "valley"].map(kind => {
+    found = lines.filter(line => line.contains("class=\"{kind}\""))
+    Set.of(found.map(line => "{line.cut_text("dasharray=").1 else ""}")).keys()
+  })
+
+  expect dashes == [[`"none"/>`], [`"5 1.5 0.6 1.5"/>`], [`"1.8 1.8"/>`]]
+}
