@@ -2,6 +2,7 @@
 import cli
 import io
 import random
+import ./artwork
 import ./card
 import ./sheets { Paper }
 import ./svg
@@ -25,7 +26,8 @@ fn save(folder: Path, files: [(Text, Text)]) {
 fn main() -> u8 {
   options = cli.read<Options>("iceberg") catch e { return cli.report(e) }
   var rng = random.new(options.seed)
-  pages = sheets.pages(card.design(edit rng), options.paper)
+  design = card.design(edit rng)
+  pages = sheets.pages(design, artwork.draw(edit rng, design), options.paper)
   files = pages.map(page => ("{page.name}.svg", svg.document(page)))
   save(options.out.path(), files) catch e { return io.report(3, "iceberg: {e}") }
   for (name, _) in files { Console.print(name) }

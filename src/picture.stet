@@ -7,6 +7,20 @@ pub fn rgb(hex: u32) -> Color {
   Color { red: u8.wrap(hex >> 16), green: u8.wrap(hex >> 8), blue: u8.wrap(hex) }
 }
 
+pub fn Color.blend(self, other: Color, share: F64) -> Color {
+  Color {
+    red: blend_channel(@red, other.red, share),
+    green: blend_channel(@green, other.green, share),
+    blue: blend_channel(@blue, other.blue, share),
+  }
+}
+
+fn blend_channel(from: u8, to: u8, share: F64) -> u8 {
+  u8((F64(from) + (F64(to) - F64(from)) * share).round().to_int_clamped(0, 255))
+}
+
+pub data Stroke { paths: List<List<Point>>, color: Color, width: F64, opacity: F64 }
+
 // Lines for the knife and the ruler. They're thin and straight, unlike anything that the felt-tips
 // draw, and their dashes tell them apart without color.
 pub table Guide | color: u32 | dashes: Str {
@@ -15,7 +29,10 @@ pub table Guide | color: u32 | dashes: Str {
   valley        | 0x000000   | "1.8 1.8"
 }
 
-pub type Mark = fill(outline: List<Point>, color: Color) | guide(kind: Guide, points: List<Point>)
+pub type Mark =
+  | stroke(Stroke)
+  | fill(outline: List<Point>, color: Color)
+  | guide(kind: Guide, points: List<Point>)
 
 pub type Picture = List<Mark>
 

@@ -36,3 +36,16 @@ pub fn Printout.guides(self, kind: Str) -> List<List<Point>> {
 pub fn Printout.cuts(self) -> List<List<Point>> {
   @guides("cut").sorted_by(cut => -geometry.area(cut).abs())
 }
+
+// The areas that are colored in, in any strong blue.
+pub fn Printout.blue_patches(self) -> List<List<Point>> {
+  view = @view()
+  fills = @svg.lines().filter(line => line.starts_with("<path") and line.contains(" fill=\"#"))
+  fills.filter(line => is_blue(attribute(line, "fill"))).map(line => points_of(line, view))
+}
+
+fn is_blue(color: Str) -> Bool {
+  hex = color[1..].parse_digits(16) else panic("{color} isn't a color")
+  (red, green, blue) = (hex >> 16, (hex >> 8) % 256, hex % 256)
+  red < 150 and red <= green and green + 25 < blue
+}

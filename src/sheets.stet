@@ -1,4 +1,5 @@
 // Divides a card among sheets of paper, two panels to a sheet, and marks where to cut and fold.
+import ./artwork { PanelArt }
 import ./card { Card }
 import ./concertina { Panel }
 import ./geometry { Point, Rect, point }
@@ -47,25 +48,31 @@ fn panel_guides(design: Card, panel: Panel) -> Picture {
   guides
 }
 
-fn pair_sheet(design: Card, first: Panel) -> Picture {
-  panel_guides(design, first) + panel_guides(design, first + 1) + pair_guides(first)
+fn pair_front(design: Card, art: [PanelArt], first: Panel) -> Picture {
+  art[first..first + 2].flat_map(panel => panel.front + panel.berg)
+    + panel_guides(design, first)
+    + panel_guides(design, first + 1)
+    + pair_guides(first)
 }
 
-fn last_sheet(design: Card) -> Picture {
+fn last_front(design: Card, art: [PanelArt]) -> Picture {
   last = design.ice.windows
-  panel_guides(design, last) + [cut_round(concertina.frame(last).outline())]
+  art[last].front + panel_guides(design, last) + [cut_round(concertina.frame(last).outline())]
 }
 
-// The pages in the order that they're printed.
-pub fn pages(design: Card, paper: Paper) -> List<Page> {
+// The pages in the order that they're printed. The last sheet has nothing on its back.
+pub fn pages(design: Card, art: [PanelArt], paper: Paper) -> List<Page> {
   var all = List<Page>()
   for first in 0..=design.ice.windows by 2 {
+    sheet = "sheet-{first / 2 + 1}"
+    front = view(first, paper)
     is_last = first == design.ice.windows
-    all.push(Page {
-      name: "sheet-{first / 2 + 1}-front",
-      view: view(first, paper),
-      picture: if is_last { last_sheet(design) } else { pair_sheet(design, first) },
-    })
+    picture = if is_last { last_front(design, art) } else { pair_front(design, art, first) }
+    all.push(Page { name: "{sheet}-front", view: front, picture })
+    if not is_last {
+      back = Rect { ..front, left: -front.right, right: -front.left }
+      all.push(Page { name: "{sheet}-back", view: back, picture: art[first + 1].back })
+    }
   }
 
   all

@@ -8,7 +8,13 @@ data Layer { width: F64, window: List<Point>?, hole: Point }
 
 fn printed(seed: Int, paper: Paper) -> List<Printout> {
   var rng = random.new(seed)
-  pages(card.design(edit rng), paper).map(page => Printout { svg: svg.document(page) })
+  design = card.design(edit rng)
+  all = pages(design, artwork.draw(edit rng, design), paper)
+  all.map(page => Printout { svg: svg.document(page) })
+}
+
+fn fronts(all: [Printout]) -> List<Printout> {
+  all.filter(page => not page.guides("cut").is_empty())
 }
 
 // The panel from `spine` to `edge` on the paper. Its spine is at the left of the shut card.
@@ -35,7 +41,7 @@ fn shut_card(sheets: [Printout]) -> List<Layer> {
 }
 
 test "shut, the windows nest and the holes line up" (seed: Int, paper: Paper) {
-  layers = shut_card(printed(seed, paper))
+  layers = shut_card(fronts(printed(seed, paper)))
   windows = layers.filter_map(each_layer => each_layer.window)
   expect windows.size == 6 and layers.size == 7 and layers[6].window is none
   for i in 1..windows.size { expect geometry.encloses(windows[i - 1], windows[i], 1.48) }
@@ -47,7 +53,7 @@ test "shut, the windows nest and the holes line up" (seed: Int, paper: Paper) {
 
 test "every cut is clear of the others, and of the printer's margin" (seed: Int, paper: Paper) {
   page = Rect { left: 0.0, top: 0.0, right: paper.width, bottom: paper.height }
-  for sheet in printed(seed, paper) {
+  for sheet in fronts(printed(seed, paper)) {
     cuts = sheet.cuts()
     expect geometry.encloses(page.outline(), cuts[0], 6.35)
     for i in 1..cuts.size {
@@ -56,6 +62,21 @@ test "every cut is clear of the others, and of the printer's margin" (seed: Int,
         expect cuts[i].all(a => cuts[j].all(b => a.distance(b) > 3.0))
       }
     }
+  }
+}
+
+test "each window shows blue, even if the backs print 3 mm off" (seed: Int, paper: Paper) {
+  all = printed(seed, paper)
+  for index in 0..all.size - 1 by 2 {
+    (sheet, back, next) = (all[index], all[index + 1], all[index + 2])
+    ridge = sheet.guides("mountain")[0][0].x
+    windows = sheet.cuts()[1..3]
+
+    // The second panel folds behind the first, and the paper turns over on its short edge.
+    on_back = windows[0].map(spot => point(paper.width - (2.0 * ridge - spot.x), spot.y))
+    expect back.blue_patches().any(patch => geometry.encloses(patch, on_back, 3.0))
+    on_next = windows[1].map(spot => point(2.0 * ridge - spot.x, spot.y))
+    expect next.blue_patches().any(patch => geometry.encloses(patch, on_next, 0.5))
   }
 }
 

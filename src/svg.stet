@@ -1,7 +1,7 @@
 // Writes pages as SVG, at their true size.
 import markup
 import ./geometry { Point }
-import ./picture { Color, Guide, Mark, Page, rgb }
+import ./picture { Color, Guide, Mark, Page, Stroke, rgb }
 
 fn number(value: F64) -> Text { "{(value * 100.0).round() / 100.0 + 0.0}" }
 
@@ -23,8 +23,17 @@ fn guide(kind: Guide, points: [Point]) -> Html {
     """
 }
 
+fn stroke(ink: Stroke) -> Html {
+  path = ink.paths.map(points => path_data(points)).join("")
+  """
+    <path d="{path}" stroke="{hex(ink.color)}" stroke-width="{number(ink.width)}" stroke-opacity="{number(ink.opacity)}"/>
+
+    """
+}
+
 fn element(mark: Mark) -> Html {
   match mark {
+    :stroke(ink) => stroke(ink)
     :fill(outline, color) => "<path d=\"{path_data(outline)}Z\" fill=\"{hex(color)}\"/>\n"
     :guide(kind, points) => guide(kind, points)
   }

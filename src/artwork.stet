@@ -1,0 +1,23 @@
+// Draws everything that's on a card, once, for the sheets and the previews to share.
+import random
+import ./berg_art
+import ./card { Card }
+import ./concertina { Panel }
+import ./pen { Pen }
+import ./picture { Picture }
+
+// Fronts and bergs are in the strip's coordinates. A back is as you'd see it with the strip turned
+// over like a page, so its x is the negative of the strip's.
+pub data PanelArt { front: Picture, back: Picture, berg: Picture }
+
+fn draw_panel(edit rng: random.Rng, design: Card, panel: Panel) -> PanelArt {
+  var front = Pen(edit rng), back = Pen(edit rng), berg = Pen(edit rng)
+  berg_art.front_ring(edit front, design, panel)
+  if concertina.faces_away(panel) { berg_art.back_ring(edit back, design, panel) }
+  if panel < design.ice.windows { berg_art.face(edit berg, design, panel) }
+  PanelArt { front: front.picture, back: back.picture, berg: berg.picture }
+}
+
+pub fn draw(edit rng: random.Rng, design: Card) -> List<PanelArt> {
+  List.filled_by(design.ice.windows + 1, panel => draw_panel(edit rng, design, panel))
+}
