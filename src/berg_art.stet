@@ -1,7 +1,7 @@
 // Colors the bergs, and the blue around the windows that adds up to one berg when the card is shut.
 import ./card { Card }
 import ./concertina { Panel, berg_center }
-import ./geometry { Point, point }
+import ./geometry { Point, grown, point }
 import ./ice { Stage }
 import ./pen { Ink, Pen }
 import ./picture { Color, rgb }
@@ -9,30 +9,25 @@ import ./picture { Color, rgb }
 // How far the blue runs on under the panel above. The back has more, since printers seldom line
 // the two sides of a sheet up.
 const front_bleed = 2.0
-const back_bleed = 8.0
-
-// Moves each corner straight away from the center.
-fn grown(outline: [Point], center: Point, by: F64) -> List<Point> {
-  outline.map(corner => center.toward(corner, 1.0 + by / center.distance(corner)))
-}
+const back_bleed = 5.0
 
 fn depth_color(design: Card, panel: Panel) -> Color {
   rgb(0x3fa9f0).blend(rgb(0x061a6b), F64(panel) / F64(design.ice.windows))
 }
 
-// What the window in front leaves uncovered of this panel, and some more.
-fn uncovered(design: Card, panel: Panel, bleed: F64) -> List<Point> {
-  window = card.on_panel(panel, design.ice.window(max(panel - 1, 0)))
-  grown(window, concertina.unfold(panel, berg_center).point(), bleed)
+// What the window in front leaves uncovered of this panel. The cover just has a rim.
+fn uncovered(design: Card, panel: Panel) -> List<Point> {
+  card.on_panel(panel, design.ice.window(max(panel - 1, 0)))
 }
 
 // On the open card, this is the ghost of the ice that has melted since the last panel.
 pub fn front_ring(edit pen: Pen, design: Card, panel: Panel) {
-  pen.color_in(uncovered(design, panel, front_bleed), depth_color(design, panel), 1.8)
+  pen.color_in(grown(uncovered(design, panel), front_bleed), depth_color(design, panel), 1.8)
 }
 
 pub fn back_ring(edit pen: Pen, design: Card, panel: Panel) {
-  turned_over = uncovered(design, panel, back_bleed).map(spot => point(-spot.x, spot.y))
+  patch = grown(geometry.without_dents(uncovered(design, panel)), back_bleed)
+  turned_over = patch.map(spot => point(-spot.x, spot.y))
   pen.color_in(turned_over, depth_color(design, panel), 1.8)
 }
 
@@ -43,11 +38,12 @@ pub fn face(edit pen: Pen, design: Card, stage: Stage) {
   keel = card.on_panel(stage, design.ice.keel_at(stage))
   peak = card.on_panel(stage, design.ice.peak_at(stage))
   pen.picture.push(:fill(window, Ink.white.color()))
-  pen.color_in(grown(keel, center, -0.8), Ink.sky.color(), 1.6, slant: 0.5)
+  pen.color_in(grown(keel, -0.6), Ink.sky.color(), 1.6, slant: 0.5)
 
+  inner = grown(window, -1.0)
   for i in 1..peak.size - 2 by 2 {
     foot = peak[i].toward(point(peak[i].x, center.y), pen.between(0.4, 0.6))
-    pen.color_in(grown([peak[i], peak[i + 1], foot], center, -0.8), Ink.frost.color(), 1.2)
+    pen.color_in([inner[i], inner[i + 1], foot], Ink.frost.color(), 1.2)
   }
 
   for i in 2..keel.size - 2 by 2 {
@@ -56,5 +52,5 @@ pub fn face(edit pen: Pen, design: Card, stage: Stage) {
     pen.lines([crack], Ink.white.color(), 1.0)
   }
 
-  pen.lines([grown(window + [window[0]], center, -1.1)], Ink.blue.color(), 1.1)
+  pen.lines([inner + [inner[0]]], Ink.blue.color(), 1.1)
 }

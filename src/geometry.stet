@@ -20,6 +20,10 @@ pub data Rect { left: F64, top: F64, right: F64, bottom: F64 }
 pub fn Rect.width(self) -> F64 { @right - @left }
 pub fn Rect.height(self) -> F64 { @bottom - @top }
 
+pub fn Rect.grown(self, by: F64) -> Rect {
+  Rect { left: @left - by, top: @top - by, right: @right + by, bottom: @bottom + by }
+}
+
 pub fn Rect.outline(self) -> List<Point> {
   [point(@left, @top), point(@right, @top), point(@right, @bottom), point(@left, @bottom)]
 }
@@ -83,4 +87,29 @@ pub fn polar(angle: F64, reach: F64) -> Point { point(angle.cos(), angle.sin()).
 
 pub fn circle(center: Point, radius: F64) -> List<Point> {
   List.filled_by(24, i => center.plus(polar(tau * F64(i) / 24.0, radius)))
+}
+
+// Moves every edge outward, or inward if `by` is negative. An outline with dents can only move a
+// little before its edges tangle.
+pub fn grown(outline: [Point], by: F64) -> List<Point> {
+  outward = if area(outline) > 0.0 { 1.0 } else { -1.0 }
+  normals = edges(outline).map(((from, to)) => {
+    point(to.y - from.y, from.x - to.x).times(outward / from.distance(to))
+  })
+
+  List.filled_by(outline.size, i => {
+    (before, after) = (normals[(i + outline.size - 1) % outline.size], normals[i])
+    outline[i].plus(before.plus(after).times(by / (1.0 + before.dot(after))))
+  })
+}
+
+// The convex hull of an outline that can all be seen from one point inside it.
+pub fn without_dents(outline: [Point]) -> List<Point> {
+  turning = area(outline)
+  var corners = copy outline
+  loop {
+    sides = edges(corners).map(((from, to)) => to.minus(from))
+    dent = edges(sides).find_where(((a, b)) => a.cross(b) * turning < 0.0) else return corners
+    _ = corners.remove((dent + 1) % corners.size)
+  }
 }

@@ -25,3 +25,10 @@ test "a notch counts, though every corner of the inner outline is clear of it" {
   expect not encloses(notched(1.8), square(2.0, 8.0), 0.5)
   expect not encloses(notched(5.0), square(2.0, 8.0), 0.5)
 }
+
+test "an outline grows evenly, whichever way it runs" {
+  expect grown(square(2.0, 8.0), 2.0) == square(0.0, 10.0)
+  expect grown(square(0.0, 10.0).reversed(), -2.0) == square(2.0, 8.0).reversed()
+}
+
+expect area(without_dents(notched(5.0))) == 100.0

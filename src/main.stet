@@ -4,6 +4,7 @@ import io
 import random
 import ./artwork
 import ./card
+import ./preview
 import ./sheets { Paper }
 import ./svg
 
@@ -27,7 +28,9 @@ fn main() -> u8 {
   options = cli.read<Options>("iceberg") catch e { return cli.report(e) }
   var rng = random.new(options.seed)
   design = card.design(edit rng)
-  pages = sheets.pages(design, artwork.draw(edit rng, design), options.paper)
+  art = artwork.draw(edit rng, design)
+  pages = sheets.pages(design, art, options.paper)
+    + [preview.shut(design, art), preview.open(design, art)]
   files = pages.map(page => ("{page.name}.svg", svg.document(page)))
   save(options.out.path(), files) catch e { return io.report(3, "iceberg: {e}") }
   for (name, _) in files { Console.print(name) }

@@ -1,5 +1,5 @@
 // What a page is made of. Lengths are in millimetres.
-import ./geometry { Point, Rect }
+import ./geometry { Point, Rect, point }
 
 pub data Color { red: u8, green: u8, blue: u8 }
 
@@ -29,10 +29,19 @@ pub table Guide | color: u32 | dashes: Str {
   valley        | 0x000000   | "1.8 1.8"
 }
 
+// `shear` is how far down a point moves for each millimetre that it's to the right.
+pub data Placement { scale_x: F64 = 1.0, scale_y: F64 = 1.0, shear: F64 = 0.0, shift: Point }
+
+pub fn Placement.apply(self, spot: Point) -> Point {
+  point(spot.x * @scale_x, spot.y * @scale_y + spot.x * @shear).plus(@shift)
+}
+
+// A clipped picture is trimmed to the first outline, less the others, and then placed.
 pub type Mark =
   | stroke(Stroke)
   | fill(outline: List<Point>, color: Color)
   | guide(kind: Guide, points: List<Point>)
+  | clipped(outlines: List<List<Point>>, placement: Placement, marks: List<Mark>)
 
 pub type Picture = List<Mark>
 

@@ -65,7 +65,16 @@ test "every cut is clear of the others, and of the printer's margin" (seed: Int,
   }
 }
 
-test "each window shows blue, even if the backs print 3 mm off" (seed: Int, paper: Paper) {
+test "each window shows blue, with room for a print that is a little off" (
+  seed: Int,
+  paper: Paper,
+) {
+  expect_blue_in_windows(seed, paper)
+}
+
+test "the blue reaches past a spire's steep side" { expect_blue_in_windows(2162713, :letter) }
+
+fn expect_blue_in_windows(seed: Int, paper: Paper) {
   all = printed(seed, paper)
   for index in 0..all.size - 1 by 2 {
     (sheet, back, next) = (all[index], all[index + 1], all[index + 2])
@@ -74,9 +83,9 @@ test "each window shows blue, even if the backs print 3 mm off" (seed: Int, pape
 
     // The second panel folds behind the first, and the paper turns over on its short edge.
     on_back = windows[0].map(spot => point(paper.width - (2.0 * ridge - spot.x), spot.y))
-    expect back.blue_patches().any(patch => geometry.encloses(patch, on_back, 3.0))
+    expect back.blue_patches().any(patch => geometry.encloses(patch, on_back, 4.9))
     on_next = windows[1].map(spot => point(2.0 * ridge - spot.x, spot.y))
-    expect next.blue_patches().any(patch => geometry.encloses(patch, on_next, 0.5))
+    expect next.blue_patches().any(patch => geometry.encloses(patch, on_next, 1.9))
   }
 }
 

@@ -1,7 +1,7 @@
 // Writes pages as SVG, at their true size.
 import markup
 import ./geometry { Point }
-import ./picture { Color, Guide, Mark, Page, Stroke, rgb }
+import ./picture { Color, Guide, Mark, Page, Placement, Stroke, rgb }
 
 fn number(value: F64) -> Text { "{(value * 100.0).round() / 100.0 + 0.0}" }
 
@@ -31,11 +31,27 @@ fn stroke(ink: Stroke) -> Html {
     """
 }
 
-fn element(mark: Mark) -> Html {
+fn clipped(outlines: [List<Point>], placement: Placement, marks: [Mark], edit clips: Int) -> Html {
+  clips += 1
+  id = clips
+  path = outlines.map(outline => "{path_data(outline)}Z").join("")
+  scaling = "{placement.scale_x} {placement.shear} 0 {placement.scale_y}"
+  contents = marks.map(mark => element(mark, edit clips))
+  """
+    <clipPath id="clip{id}"><path d="{path}" clip-rule="evenodd"/></clipPath>
+    <g transform="matrix({scaling} {number(placement.shift.x)} {number(placement.shift.y)})" clip-path="url(#clip{id})">
+    {contents}</g>
+
+    """
+}
+
+// `clips` counts the document's clipping paths, so that each has its own id.
+fn element(mark: Mark, edit clips: Int) -> Html {
   match mark {
     :stroke(ink) => stroke(ink)
     :fill(outline, color) => "<path d=\"{path_data(outline)}Z\" fill=\"{hex(color)}\"/>\n"
     :guide(kind, points) => guide(kind, points)
+    :clipped(outlines, placement, marks) => clipped(outlines, placement, marks, edit clips)
   }
 }
 
@@ -43,10 +59,12 @@ pub fn document(page: Page) -> Text {
   view = page.view
   width = number(view.width())
   height = number(view.height())
-  paper = element(:fill(view.outline(), rgb(0xffffff)))
+  var clips = 0
+  paper = element(:fill(view.outline(), rgb(0xffffff)), edit clips)
+  contents = page.picture.map(mark => element(mark, edit clips))
   html: Html = """
     <svg xmlns="http://www.w3.org/2000/svg" width="{width}mm" height="{height}mm" viewBox="{number(view.left)} {number(view.top)} {width} {height}" fill="none" stroke-linecap="round" stroke-linejoin="round">
-    {paper}{page.picture.map(mark => element(mark))}</svg>
+    {paper}{contents}</svg>
 
     """
   html.xml()
