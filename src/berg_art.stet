@@ -12,7 +12,7 @@ const front_bleed = 2.0
 const back_bleed = 5.0
 
 fn depth_color(design: Card, panel: Panel) -> Color {
-  rgb(0x3fa9f0).blend(rgb(0x061a6b), F64(panel) / F64(design.ice.windows))
+  rgb(0x2aa2ff).blend(rgb(0x001489), F64(panel) / F64(design.ice.windows))
 }
 
 // What the window in front leaves uncovered of this panel. The cover just has a rim.
@@ -22,13 +22,15 @@ fn uncovered(design: Card, panel: Panel) -> List<Point> {
 
 // On the open card, this is the ghost of the ice that has melted since the last panel.
 pub fn front_ring(edit pen: Pen, design: Card, panel: Panel) {
-  pen.color_in(grown(uncovered(design, panel), front_bleed), depth_color(design, panel), 1.8)
+  ring = grown(uncovered(design, panel), front_bleed)
+  pen.color_in(ring, if panel == 0 { Ink.frost.color() } else { depth_color(design, panel) }, 1.8)
+  pen.lines([ring + [ring[0]]], Ink.navy.color(), 1.3)
 }
 
 pub fn back_ring(edit pen: Pen, design: Card, panel: Panel) {
   patch = grown(geometry.without_dents(uncovered(design, panel)), back_bleed)
   turned_over = patch.map(spot => point(-spot.x, spot.y))
-  pen.color_in(turned_over, depth_color(design, panel), 1.8)
+  pen.color_in(turned_over, depth_color(design, panel), 1.8, slant: 0.6)
 }
 
 // The piece that's cut out: a white peak with shaded facets, and a pale blue keel.

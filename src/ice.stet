@@ -99,36 +99,37 @@ fn melting(x: Int, y: Int, lost: Int, windows: WindowCount) -> Corner {
   Corner { x, y, loss: lost / (windows - 1) }
 }
 
-// A cliff at each end, and between them a craggy ridge with a high summit and a lower one.
+// Shapes to start from, as the corners between the two ends of the waterline.
+table Skyline | across: [Int; 8]                    | heights: [Int; 8] {
+  twin_spires | [-33, -27, -23, -12, 1, 17, 27, 33] | [11, 16, 31, 49, 33, 41, 19, 13]
+  castle      | [-33, -29, -17, -13, 1, 13, 24, 30] | [10, 27, 29, 40, 49, 31, 28, 13]
+  tower       | [-32, -26, -15, -10, 5, 11, 23, 32] | [14, 26, 30, 48, 46, 34, 32, 12]
+  fang        | [-32, -25, -19, -6, 10, 19, 25, 29] | [18, 22, 34, 33, 49, 36, 31, 14]
+}
+
 fn rough_peak(edit rng: random.Rng, windows: WindowCount) -> List<Corner> {
-  lean = if rng.chance(0.5) { 1 } else { -1 }
-  summits = [
-    (lean * 8 * rng.between(0, 2), rng.between(47, 52)),
-    (-lean * 8 * rng.between(2, 3), rng.between(30, 40)),
-  ]
-
-  var peak: List<Corner> = [melting(-rng.between(39, 41), 0, 480, windows)]
-  peak.push(melting(-rng.between(34, 37), -rng.between(14, 21), 480, windows))
-  for station in -24..=24 by 8 {
-    var height = rng.between(25, 29)
-    for (at, top) in summits {
-      height = max(height, top - (station - at).abs() * rng.between(6, 16) / 10)
-    }
-
-    // Spires melt fastest, which leaves the small bergs stout enough for a name.
-    peak.push(melting(station + rng.between(-2, 2), -height, 400 + 3 * height, windows))
+  model = Skyline.all[rng.below(Skyline.all.size)]
+  var skyline = List.filled_by(model.across.size, i => (model.across[i], model.heights[i]))
+  if rng.chance(0.5) {
+    skyline = skyline.reversed().map(((x, height)) => (-x, height))
   }
 
-  peak.push(melting(rng.between(34, 37), -rng.between(14, 21), 480, windows))
-  peak.push(melting(rng.between(39, 41), 0, 480, windows))
+  var peak: List<Corner> = [melting(-rng.between(38, 40), 0, 470, windows)]
+  for (x, height) in skyline {
+    // Spires melt a little faster, which leaves the small bergs stout enough for a name.
+    lost = 470 + height
+    peak.push(melting(x + rng.between(-2, 2), rng.between(-2, 3) - height, lost, windows))
+  }
+
+  peak.push(melting(rng.between(38, 40), 0, 470, windows))
   peak
 }
 
-// It bulges just under the water, and then narrows in steps to a point.
+// It juts out just under the water, and then narrows in blunt steps to a point.
 fn rough_keel(edit rng: random.Rng, windows: WindowCount) -> List<Corner> {
-  drift = rng.between(-9, 9)
+  drift = rng.between(-7, 7)
   var keel = keel_flank(edit rng, 1, drift, windows)
-  keel.push(melting(drift, rng.between(58, 62), rng.between(520, 560), windows))
+  keel.push(melting(drift, rng.between(59, 62), rng.between(500, 540), windows))
   keel + keel_flank(edit rng, -1, drift, windows).reversed()
 }
 
@@ -138,8 +139,8 @@ fn keel_flank(
   drift: Int,
   windows: WindowCount,
 ) -> List<Corner> {
-  [(40, 9), (36, 19), (34, 31), (24, 39), (19, 51), (8, 52)].map(((reach, depth)) => {
-    x = direction * (reach + rng.between(-2, 3)) + (if depth > 35 { drift } else { 0 })
-    melting(x, depth + rng.between(-3, 3), rng.between(490, 540), windows)
+  [(41, 9), (36, 27), (27, 32), (21, 48), (11, 51)].map(((reach, depth)) => {
+    x = direction * (reach + rng.between(-3, 2)) + if depth > 40 { drift / 2 } else { 0 }
+    melting(x, depth + rng.between(-4, 4), rng.between(500, 520), windows)
   })
 }

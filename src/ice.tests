@@ -46,5 +46,7 @@ test "windows don't count as nested if a corner hardly melts, or the glass is hi
   expect not Ice { ..tiny, windows: 8 }.windows_nest()
 }
 
-// This seed once drifted a wide part of the keel out of range.
-expect from_seed(210, 6).window(0).all(spot => 7_000 <= spot.x <= 93_000)
+// A drifting keel once went out of range on a few seeds, such as 210.
+test "the first window stays clear of the cover's edge and the thread hole" {
+  expect from_seed(each(0..300), 6).window(0).all(spot => 7_000 <= spot.x <= 93_000)
+}
