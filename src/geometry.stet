@@ -20,6 +20,24 @@ pub data Rect { left: F64, top: F64, right: F64, bottom: F64 }
 pub fn Rect.width(self) -> F64 { @right - @left }
 pub fn Rect.height(self) -> F64 { @bottom - @top }
 
+pub fn Rect.center(self) -> Point { point(@left, @top).toward(point(@right, @bottom), 0.5) }
+
+// The smallest rectangle round some paths, which can't all be empty.
+pub fn bounds(paths: [List<Point>]) -> Rect {
+  far = F64.infinity()
+  var box = Rect { left: far, top: far, right: -far, bottom: -far }
+  for path in paths {
+    for spot in path {
+      box.left = min(box.left, spot.x)
+      box.top = min(box.top, spot.y)
+      box.right = max(box.right, spot.x)
+      box.bottom = max(box.bottom, spot.y)
+    }
+  }
+
+  box
+}
+
 pub fn Rect.grown(self, by: F64) -> Rect {
   Rect { left: @left - by, top: @top - by, right: @right + by, bottom: @bottom + by }
 }
