@@ -40,6 +40,8 @@ pub fn Placement.apply(self, spot: Point) -> Point {
 pub type Mark =
   | stroke(Stroke)
   | fill(outline: List<Point>, color: Color)
+  | typeset(text: Text, box: Rect, color: Color)
+  | words(text: Text, marks: List<Mark>)
   | guide(kind: Guide, points: List<Point>)
   | clipped(outlines: List<List<Point>>, placement: Placement, marks: List<Mark>)
 

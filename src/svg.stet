@@ -1,6 +1,6 @@
 // Writes pages as SVG, at their true size.
 import markup
-import ./geometry { Point }
+import ./geometry { Point, Rect }
 import ./picture { Color, Guide, Mark, Page, Placement, Stroke, rgb }
 
 fn number(value: F64) -> Text { "{(value * 100.0).round() / 100.0 + 0.0}" }
@@ -31,6 +31,15 @@ fn stroke(ink: Stroke) -> Html {
     """
 }
 
+// Whatever font the viewer has, the text is stretched to the box and can't spill out of it.
+fn typeset(text: Str, box: Rect, color: Color) -> Html {
+  (width, height) = (box.width(), box.height())
+  """
+    <svg x="{number(box.left)}" y="{number(box.top)}" width="{number(width)}" height="{number(height)}"><text x="{number(width * 0.02)}" y="{number(height * 0.76)}" textLength="{number(width * 0.96)}" lengthAdjust="spacingAndGlyphs" font-family="sans-serif" font-weight="bold" font-size="{number(height * 0.7)}" fill="{hex(color)}">{text}</text></svg>
+
+    """
+}
+
 fn clipped(outlines: [List<Point>], placement: Placement, marks: [Mark], edit clips: Int) -> Html {
   clips += 1
   id = clips
@@ -50,6 +59,11 @@ fn element(mark: Mark, edit clips: Int) -> Html {
   match mark {
     :stroke(ink) => stroke(ink)
     :fill(outline, color) => "<path d=\"{path_data(outline)}Z\" fill=\"{hex(color)}\"/>\n"
+    :typeset(text, box, color) => typeset(text, box, color)
+    :words(text, marks) => {
+      contents = marks.map(inner => element(inner, edit clips))
+      "<g role=\"img\" aria-label=\"{text}\">\n{contents}</g>\n"
+    }
     :guide(kind, points) => guide(kind, points)
     :clipped(outlines, placement, marks) => clipped(outlines, placement, marks, edit clips)
   }

@@ -1,0 +1,195 @@
+// Fits words into an outline, as large as they'll go, and writes them.
+//
+// A line is set in the alphabet's units, where a capital is 10 high. Sizes elsewhere are the height
+// of a capital in millimetres.
+import unicode
+import ./alphabet
+import ./geometry { Point, Rect, point }
+import ./pen { Ink, Pen, wobble }
+import ./picture { Mark }
+
+pub const smallest_size = 2.2
+
+// How far ink keeps from the edge of the area that it was given.
+pub const margin = 1.2
+
+const letter_gap = 2.6
+const word_gap = 3.6
+const nib = 1.55
+const bounce = 0.35
+
+// How far ink can reach beyond a letter's ideal strokes.
+const spread = nib / 2.0 + nib * wobble + bounce
+
+// Text that the felt-tip can't write is set in the viewer's own font, squeezed into `box`.
+data Typeset { text: Text, box: Rect }
+
+// `ink` has everything in it, however the hand shakes.
+data Line { letters: List<List<List<Point>>>, typeset: Typeset?, ink: Rect }
+
+// One run goes from the first unknown letter to the last, so that scripts which join up or read
+// from right to left stay whole.
+fn unknown_span(graphemes: [Str]) -> (Int, Int)? {
+  first = try graphemes.find_where(grapheme => is_unknown(grapheme))
+  last = try graphemes.find_last_where(grapheme => is_unknown(grapheme))
+  (first, last)
+}
+
+fn is_unknown(grapheme: Str) -> Bool { grapheme != " " and alphabet.strokes(grapheme) is none }
+
+fn set_line(text: Str) -> Line {
+  graphemes = unicode.graphemes(text).list()
+  (first, last) = unknown_span(graphemes) else (-1, -1)
+  var letters = List<List<List<Point>>>(), typeset: Typeset? = none, x = 0.0
+  for at, grapheme in graphemes {
+    if at == first {
+      run = graphemes[first..last + 1].join("")
+      right = x + 6.8 * F64(max(unicode.display_width(run), 1))
+      typeset = Typeset { text: run, box: Rect { left: x, top: -4.0, right, bottom: 14.0 } }
+      x = right + letter_gap
+    } else if first < at <= last {
+      continue
+    } else if alphabet.strokes(grapheme) is some(strokes) {
+      letters.push(strokes.map(stroke => stroke.map(spot => spot.plus(point(x, 0.0)))))
+      x += geometry.bounds(strokes).right + letter_gap
+    } else {
+      x += word_gap
+    }
+  }
+
+  var extent = letters.flat_map(strokes => strokes)
+  extent.push([point(0.0, 0.0), point(0.0, alphabet.baseline)])
+  if typeset is some(run) { extent.push(run.box.outline()) }
+  Line { letters, typeset, ink: geometry.bounds(extent).grown(spread) }
+}
+
+// How wide the text is on one line, in the alphabet's units.
+pub fn width(text: Str) -> F64 { set_line(text).ink.width() }
+
+// A piece of text that isn't broken across lines.
+data Word { text: Text, width: F64 }
+
+// A line can break after a space, a hyphen, or a character of a script that has no spaces.
+fn split_words(text: Str) -> List<Word> {
+  var words = List<Text>(), can_break = true
+  for grapheme in unicode.graphemes(unicode.words(text).join(" ")) {
+    is_closing =
+      grapheme == " " or grapheme.chars.all(c => unicode.category(c) == :other_punctuation)
+    if words.is_empty() or (can_break and (not is_closing or grapheme == "&")) { words.push("") }
+    words[words.size - 1].add(grapheme)
+    can_break = grapheme == " " or grapheme == "-" or unicode.display_width(grapheme) == 2
+  }
+
+  words.map(word => Word { text: word, width: width(word) + word_gap })
+}
+
+fn wrap(words: [Word], limit: F64) -> List<Text> {
+  var lines = List<Text>(), used = F64.infinity()
+  for word in words {
+    if used + word.width > limit {
+      lines.push("")
+      used = 0.0
+    }
+
+    lines[lines.size - 1].add(word.text)
+    used += word.width
+  }
+
+  lines
+}
+
+// The most even way to break the words into at most `count` lines.
+fn balanced(words: [Word], count: Int) -> List<Line> {
+  var narrow = 0.0, wide = 1.0
+  for word in words { wide += word.width }
+  for _ in 0..20 {
+    middle = (narrow + wide) / 2.0
+    if wrap(words, middle).size <= count { wide = middle } else { narrow = middle }
+  }
+
+  wrap(words, wide).map(line => set_line(line.trim()))
+}
+
+data PlacedLine { line: Line, origin: Point }
+
+pub type Lettering { pub readonly text: Text, pub readonly size: F64, lines: List<PlacedLine> }
+
+fn PlacedLine.on_page(self, size: F64, box: Rect) -> Rect {
+  scale = size / alphabet.baseline
+  Rect {
+    left: @origin.x + box.left * scale,
+    top: @origin.y + box.top * scale,
+    right: @origin.x + box.right * scale,
+    bottom: @origin.y + box.bottom * scale,
+  }
+}
+
+pub fn Lettering.is_inside(self, area: [Point]) -> Bool {
+  @lines.all(
+    placed => geometry.encloses(area, placed.on_page(@size, placed.line.ink).outline(), margin)
+  )
+}
+
+// Whether the words float in the middle of their area, or rest on its lowest edge.
+pub type Rest = middle | floor
+
+fn place(text: Str, lines: [Line], size: F64, room: Rect, rest: Rest) -> Lettering {
+  scale = size / alphabet.baseline
+  var height = 0.0
+  for line in lines { height += line.ink.height() * scale }
+  var y = match rest {
+    :middle => room.center().y - height / 2.0
+    :floor => room.bottom - margin - size / 8.0 - height
+  }
+
+  var placed = List<PlacedLine>()
+  for line in lines {
+    origin = point(room.center().x - line.ink.center().x * scale, y - line.ink.top * scale)
+    placed.push(PlacedLine { line, origin })
+    y += line.ink.height() * scale
+  }
+
+  Lettering { text, size, lines: placed }
+}
+
+// Returns none if the text would be too small to read.
+pub fn fit(text: Str, area: [Point], largest: F64, rest: Rest = :middle) -> Lettering? {
+  claim if result is some(fitted) { fitted.is_inside(area) }
+
+  room = geometry.bounds([copy area])
+  words = split_words(text)
+  most_lines = (room.height() / smallest_size).to_int_clamped(1, max(words.size, 1))
+  var size = largest
+  layouts = List.filled_by(most_lines, index => balanced(words, index + 1))
+  while size >= smallest_size {
+    for lines in layouts {
+      if lines.any(line => line.ink.width() * size / alphabet.baseline > room.width()) { continue }
+      fitted = place(text, lines, size, room, rest)
+      if fitted.is_inside(area) { return fitted }
+    }
+
+    size *= 0.96
+  }
+
+  none
+}
+
+pub fn write(edit pen: Pen, lettering: Lettering, ink: Ink) {
+  scale = lettering.size / alphabet.baseline
+  start = pen.picture.size
+  for placed in lettering.lines {
+    var paths = List<List<Point>>()
+    for strokes in placed.line.letters {
+      origin = placed.origin.plus(point(0.0, pen.between(-bounce, bounce) * scale))
+      paths.append(strokes.map(stroke => stroke.map(spot => origin.plus(spot.times(scale)))))
+    }
+
+    if not paths.is_empty() { pen.lines(paths, ink.color(), nib * scale, opacity: 1.0) }
+    if placed.line.typeset is some(run) {
+      pen.picture.push(:typeset(run.text, placed.on_page(lettering.size, run.box), ink.color()))
+    }
+  }
+
+  marks = pen.picture.split_off(start)
+  pen.picture.push(Mark.words(lettering.text, marks))
+}
