@@ -3,6 +3,7 @@ import random
 import ./berg_art
 import ./card { Card }
 import ./concertina { Panel }
+import ./lettering
 import ./pen { Pen }
 import ./picture { Picture }
 
@@ -13,6 +14,8 @@ pub data PanelArt { front: Picture, back: Picture, berg: Picture }
 fn draw_panel(edit rng: random.Rng, design: Card, panel: Panel) -> PanelArt {
   var front = Pen(edit rng), back = Pen(edit rng), berg = Pen(edit rng)
   berg_art.front_ring(edit front, design, panel)
+  if panel == 0 { lettering.write(edit front, design.title, :navy) }
+  if panel == design.ice.windows { lettering.write(edit front, design.message, :navy) }
   if concertina.faces_away(panel) { berg_art.back_ring(edit back, design, panel) }
   if panel < design.ice.windows { berg_art.face(edit berg, design, panel) }
   PanelArt { front: front.picture, back: back.picture, berg: berg.picture }

@@ -3,6 +3,7 @@ import ./card { Card }
 import ./concertina { Panel, berg_center }
 import ./geometry { Point, grown, point }
 import ./ice { Stage }
+import ./lettering
 import ./pen { Ink, Pen }
 import ./picture { Color, rgb }
 
@@ -33,7 +34,7 @@ pub fn back_ring(edit pen: Pen, design: Card, panel: Panel) {
   pen.color_in(turned_over, depth_color(design, panel), 1.8, slant: 0.6)
 }
 
-// The piece that's cut out: a white peak with shaded facets, and a pale blue keel.
+// The piece that's cut out: a white peak with a name on it, and a pale blue keel.
 pub fn face(edit pen: Pen, design: Card, stage: Stage) {
   center = concertina.unfold(stage, berg_center).point()
   window = design.window(stage)
@@ -55,4 +56,10 @@ pub fn face(edit pen: Pen, design: Card, stage: Stage) {
   }
 
   pen.lines([inner + [inner[0]]], Ink.blue.color(), 1.1)
+  if design.names[stage] is some(name) {
+    lettering.write(edit pen, name, :navy)
+  } else {
+    rule = [point(center.x - 13.0, center.y - 3.5), point(center.x + 13.0, center.y - 3.5)]
+    pen.lines([rule], Ink.blue.color(), 0.8)
+  }
 }

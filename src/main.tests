@@ -7,17 +7,51 @@ fn with_tool(scene: fn()) {
 
 test "saves the sheets at the paper's true size, and lists them" with scenarios {
   with_tool(() => {
-    expect run_command("-o a4").stdout.replace(".svg\n", " ").replace("sheet-", "")
+    expect run_command("Ada Bo -g Jo -m Hi -o a4").stdout
+        .replace(".svg\n", " ")
+        .replace("sheet-", "")
       == "1-front 1-back 2-front 2-back 3-front 3-back 4-front preview-shut preview-open "
     expect read_file("a4/sheet-4-front.svg")?.contains(`width="297mm" height="210mm"`) == true
-    expect run_command("-o us --paper letter").exit_code == 0
+    expect run_command("Ada Bo -g Jo -m Hi -o us --paper letter").exit_code == 0
     expect read_file("us/sheet-1-front.svg")?.contains(`width="279.4mm" height="215.9mm"`) == true
   })
 }
 
 test "says so if it can't save" with scenarios {
   with_tool(() => {
-    result = run_command("-o taken")
+    result = run_command("Ada Bo -g Jo -m Hi -o taken")
     expect result.exit_code == 3 and result.stdout == "" and result.stderr.contains("taken")
+  })
+}
+
+test "a ninth guest starts a second card, and each guest is on just one" with scenarios {
+  with_tool(() => {
+    guests = List.filled_by(9, i => "Guest{i}")
+    saved = run_command("Ada Bo -m Hi -o o -g {guests.join(" -g ")}").stdout
+    fronts = saved.lines().filter(name => name.ends_with("front.svg"))
+    expect fronts.size == 8 and fronts[4] == "card-2-sheet-1-front.svg"
+    printed = fronts.map(name => read_file("o/{name}") else panic("it was listed")).join("")
+    for guest in guests { expect printed.count("aria-label=\"{guest}\"") == 1 }
+  })
+}
+
+test "a name can't break out of the SVG" with scenarios {
+  with_tool(() => {
+    expect run_command("<b> Bo -g Jo -m Hi -o o").exit_code == 0
+    cover = read_file("o/sheet-1-front.svg") else panic("it was saved")
+    expect cover.contains("&lt;b&gt; &amp; Bo") and not cover.contains("<b>")
+  })
+}
+
+test "refuses what it can't write readably, and saves nothing" with scenarios {
+  with_tool(() => {
+    long = "W".repeat(80)
+    too_long = "is too long to be readable on the card\n"
+    expect run_command("Ada Bo -g {long} -m Hi -o o")
+      == CommandResult { exit_code: 1, stderr: "iceberg: the name \"{long}\" {too_long}" }
+    expect run_command("Ada Bo -g Jo -m {long} -o o")
+      == CommandResult { exit_code: 1, stderr: "iceberg: the message {too_long}" }
+    expect run_command("Ada Bo -m Hi -o o").exit_code == 2
+    expect read_file("o/sheet-1-front.svg") is none
   })
 }

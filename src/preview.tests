@@ -1,8 +1,9 @@
 import random
+import ./samples
 
 test "the shut preview stacks every panel exactly on the cover" {
   var rng = random.new(1)
-  design = card.design(edit rng)
+  design = samples.sample_card(edit rng, 4)
   layers = shut(design, artwork.draw(edit rng, design)).picture[1..]
   expect layers.size == 7
   for layer in layers {

@@ -49,3 +49,54 @@ fn is_blue(color: Str) -> Bool {
   (red, green, blue) = (hex >> 16, (hex >> 8) % 256, hex % 256)
   red < 150 and red <= green and green + 25 < blue
 }
+
+// `ink` has the middle of each stroke and the edge of each typeset box, with how far ink spreads.
+pub data Words { text: Text, ink: List<(List<Point>, F64)> }
+
+fn ink_of(element: Str, view: Rect) -> List<(List<Point>, F64)> {
+  if element.starts_with("<path") {
+    spread = number(attribute(element, "stroke-width")) / 2.0
+    paths = attribute(element, "d")[1..].split('M')
+    return paths.map(path => (points_of(" d=\"{path}\"", view), spread))
+  }
+
+  (left, top) =
+    (number(attribute(element, "x")) - view.left, number(attribute(element, "y")) - view.top)
+  (right, bottom) =
+    (left + number(attribute(element, "width")), top + number(attribute(element, "height")))
+  [(Rect { left, top, right, bottom }.outline(), 0.0)]
+}
+
+pub fn Printout.words(self) -> List<Words> {
+  view = @view()
+  @svg.split_text("<g role=\"img\"").list()[1..].map(rest => {
+    lines = rest.cut_text("</g>").0.lines()
+    text = attribute(lines[0], "aria-label").replace("&amp;", "&")
+    Words { text, ink: lines[1..].flat_map(line => ink_of(line, view)) }
+  })
+}
+
+pub fn Words.is_inside(self, outline: [Point], margin: F64) -> Bool {
+  not @ink.is_empty()
+    and @ink.all(((path, spread)) => geometry.encloses(outline, path, margin + spread))
+}
+
+// Walks along the guide in short steps.
+pub fn Words.is_clear_of(self, guide: [Point], margin: F64) -> Bool {
+  boxes = @ink.map(((path, spread)) => geometry.bounds([path]).grown(spread))
+  near = geometry.bounds(boxes.map(box => box.outline())).grown(margin)
+  for i in 1..guide.size {
+    steps = (guide[i - 1].distance(guide[i]) * 2.0).ceil().to_int_clamped(1, 1000)
+    for step in 0..=steps {
+      spot = guide[i - 1].toward(guide[i], F64(step) / F64(steps))
+      if distance_to(near, spot) > 0.0 { continue }
+      if boxes.any(box => distance_to(box, spot) < margin) { return false }
+    }
+  }
+
+  true
+}
+
+fn distance_to(box: Rect, spot: Point) -> F64 {
+  spot.distance(point(spot.x.clamp(box.left, box.right), spot.y.clamp(box.top, box.bottom)))
+}

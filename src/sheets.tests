@@ -1,14 +1,15 @@
 // These tests cut and fold the printed sheets, knowing only what their lines say.
 import random
 import ./printout { Printout }
+import ./samples { GuestCount }
 import ./svg
 
 // A panel as it lies in the shut card, measured from the top left corner of the cover.
 data Layer { width: F64, window: List<Point>?, hole: Point }
 
-fn printed(seed: Int, paper: Paper) -> List<Printout> {
+fn printed(seed: Int, guests: GuestCount, paper: Paper) -> List<Printout> {
   var rng = random.new(seed)
-  design = card.design(edit rng)
+  design = samples.sample_card(edit rng, guests)
   all = pages(design, artwork.draw(edit rng, design), paper)
   all.map(page => Printout { svg: svg.document(page) })
 }
@@ -40,10 +41,11 @@ fn shut_card(sheets: [Printout]) -> List<Layer> {
   })
 }
 
-test "shut, the windows nest and the holes line up" (seed: Int, paper: Paper) {
-  layers = shut_card(fronts(printed(seed, paper)))
+test "shut, the windows nest and the holes line up" (seed: Int, guests: GuestCount, paper: Paper) {
+  layers = shut_card(fronts(printed(seed, guests, paper)))
   windows = layers.filter_map(each_layer => each_layer.window)
-  expect windows.size == 6 and layers.size == 7 and layers[6].window is none
+  expect windows.size == if guests <= 6 { 6 } else { 8 }
+  expect layers.size == windows.size + 1 and layers[windows.size].window is none
   for i in 1..windows.size { expect geometry.encloses(windows[i - 1], windows[i], 1.48) }
   for panel in layers {
     expect (panel.width - layers[0].width).abs() < 0.02
@@ -51,9 +53,13 @@ test "shut, the windows nest and the holes line up" (seed: Int, paper: Paper) {
   }
 }
 
-test "every cut is clear of the others, and of the printer's margin" (seed: Int, paper: Paper) {
+test "every cut is clear of the others, and of the printer's margin" (
+  seed: Int,
+  guests: GuestCount,
+  paper: Paper,
+) {
   page = Rect { left: 0.0, top: 0.0, right: paper.width, bottom: paper.height }
-  for sheet in fronts(printed(seed, paper)) {
+  for sheet in fronts(printed(seed, guests, paper)) {
     cuts = sheet.cuts()
     expect geometry.encloses(page.outline(), cuts[0], 6.35)
     for i in 1..cuts.size {
@@ -67,15 +73,16 @@ test "every cut is clear of the others, and of the printer's margin" (seed: Int,
 
 test "each window shows blue, with room for a print that is a little off" (
   seed: Int,
+  guests: GuestCount,
   paper: Paper,
 ) {
-  expect_blue_in_windows(seed, paper)
+  expect_blue_in_windows(seed, guests, paper)
 }
 
-test "the blue reaches past a spire's steep side" { expect_blue_in_windows(2162713, :letter) }
+test "the blue reaches past a spire's steep side" { expect_blue_in_windows(2162713, 6, :letter) }
 
-fn expect_blue_in_windows(seed: Int, paper: Paper) {
-  all = printed(seed, paper)
+fn expect_blue_in_windows(seed: Int, guests: GuestCount, paper: Paper) {
+  all = printed(seed, guests, paper)
   for index in 0..all.size - 1 by 2 {
     (sheet, back, next) = (all[index], all[index + 1], all[index + 2])
     ridge = sheet.guides("mountain")[0][0].x
@@ -90,11 +97,85 @@ fn expect_blue_in_windows(seed: Int, paper: Paper) {
 }
 
 test "cuts are solid, and each kind of fold has its own dashes" {
-  lines = printed(1, :a4)[0].svg.lines()
+  lines = printed(1, 4, :a4)[0].svg.lines()
   dashes = ["cut", "mountain", "valley"].map(kind => {
     found = lines.filter(line => line.contains("class=\"{kind}\""))
     Set.of(found.map(line => "{line.cut_text("dasharray=").1 else ""}")).keys()
   })
 
   expect dashes == [[`"none"/>`], [`"5 1.5 0.6 1.5"/>`], [`"1.8 1.8"/>`]]
+}
+
+// Each berg's outline, with the two ends of its crease.
+fn bergs(sheet: Printout) -> List<(List<Point>, List<Point>)> {
+  sheet.guides("valley").filter(fold => fold[0].y == fold[1].y).map(crease => {
+    [cut] = sheet.cuts().filter(cut => cut.has(crease[0]) and cut.has(crease[1])) else {
+      panic("a crease runs right across one berg")
+    }
+
+    (cut, crease)
+  })
+}
+
+fn peak_of(cut: [Point], crease: [Point]) -> List<Point> {
+  cut[1..].filter(spot => spot.y <= crease[0].y)
+}
+
+test "each guest's name is on one berg, clear of its cut and its crease" (
+  seed: Int,
+  guests: GuestCount,
+) {
+  var seated = List<Text>(), count = 0
+  for sheet in fronts(printed(seed, guests, :a4)) {
+    for (cut, crease) in bergs(sheet) {
+      count += 1
+      for words in sheet.words() {
+        if words.is_inside(peak_of(cut, crease), 1.0) { seated.push(words.text) }
+      }
+    }
+  }
+
+  for name in samples.names[..guests] { expect seated.count(other => other == name) == 1 }
+  expect count == if guests <= 6 { 6 } else { 8 }
+}
+
+test "no cut or crease comes near any words" (seed: Int, guests: GuestCount) {
+  for sheet in fronts(printed(seed, guests, :a4)) {
+    guides = sheet.guides("cut") + sheet.guides("mountain") + sheet.guides("valley")
+    for words in sheet.words() { expect guides.all(guide => words.is_clear_of(guide, 1.0)) }
+  }
+}
+
+// Weighs the berg as a grid of 1 mm squares, with no formula in common with the code that shaped
+// it.
+test "each berg stands, with its peak upright or leaning either way" (
+  seed: Int,
+  guests: GuestCount,
+) {
+  for sheet in fronts(printed(seed, guests, :a4)) {
+    for (cut, crease) in bergs(sheet) {
+      box = geometry.bounds([cut])
+      grid = List.filled_by(
+        90 * 120,
+        i => point(box.left + F64(i % 90) + 0.5, box.top + F64(i / 90) + 0.5),
+      )
+      paper = grid.filter(square => geometry.contains(cut, square))
+      waterline = crease[0].y
+      foot = cut[1..].filter(spot => spot.y >= waterline)
+      for lean in [-1.0, 0.0, 1.0] {
+        var total = point(0.0, 0.0)
+        for square in paper {
+          below = if square.y > waterline {
+            square.y
+          } else {
+            waterline + lean * (waterline - square.y)
+          }
+
+          total = total.plus(point(square.x, below))
+        }
+
+        expect geometry.encloses(foot, [total.times(1.0 / F64(paper.size))], 1.0)
+      }
+    }
+  }
 }

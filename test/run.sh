@@ -2,9 +2,11 @@
 # Runs the built program, $PROGRAM, in an empty folder.
 set -eu
 
-"$PROGRAM" --seed 7 --out first > list
-"$PROGRAM" --seed 7 --out again > /dev/null
-"$PROGRAM" --seed 8 --out other > /dev/null
+draw() { "$PROGRAM" Ada Bo -g Jo -g "Aunt Zoë" -m "With love" "$@"; }
+
+draw --seed 7 --out first > list
+draw --seed 7 --out again > /dev/null
+draw --seed 8 --out other > /dev/null
 ls first > saved
 sort list | diff - saved
 diff -r first again
