@@ -6,13 +6,17 @@ import ./concertina { Panel }
 import ./lettering
 import ./pen { Pen }
 import ./picture { Picture }
+import ./scenery { Cast }
 
 // Fronts and bergs are in the strip's coordinates. A back is as you'd see it with the strip turned
 // over like a page, so its x is the negative of the strip's.
 pub data PanelArt { front: Picture, back: Picture, berg: Picture }
 
-fn draw_panel(edit rng: random.Rng, design: Card, panel: Panel) -> PanelArt {
+fn draw_panel(edit rng: random.Rng, design: Card, cast: Cast, panel: Panel) -> PanelArt {
   var front = Pen(edit rng), back = Pen(edit rng), berg = Pen(edit rng)
+  scenery.draw(edit front, design, cast, panel)
+
+  // This goes over the scene, so that no doodle shows through the windows in front.
   berg_art.front_ring(edit front, design, panel)
   if panel == 0 { lettering.write(edit front, design.title, :navy) }
   if panel == design.ice.windows { lettering.write(edit front, design.message, :navy) }
@@ -22,5 +26,6 @@ fn draw_panel(edit rng: random.Rng, design: Card, panel: Panel) -> PanelArt {
 }
 
 pub fn draw(edit rng: random.Rng, design: Card) -> List<PanelArt> {
-  List.filled_by(design.ice.windows + 1, panel => draw_panel(edit rng, design, panel))
+  cast = scenery.audition(edit rng)
+  List.filled_by(design.ice.windows + 1, panel => draw_panel(edit rng, design, cast, panel))
 }

@@ -2,7 +2,8 @@
 import math { tau }
 import random
 import ./geometry { Point, point }
-import ./picture { Color, Picture, Stroke, rgb }
+import ./notation
+import ./picture { Color, Picture, Placement, Stroke, rgb }
 
 // There's no pink, since that's the color of cuts.
 pub table Ink | hex: u32 {
@@ -10,6 +11,16 @@ pub table Ink | hex: u32 {
   blue        | 0x2f7fe0
   sky         | 0x8fd3f8
   frost       | 0xd5f0fc
+  sea         | 0x62dbd3
+  teal        | 0x12969c
+  green       | 0x3cb043
+  yellow      | 0xffd21f
+  sand        | 0xffdc85
+  orange      | 0xff8f1f
+  red         | 0xe8391f
+  brown       | 0xb5732f
+  purple      | 0x9a66e0
+  gray        | 0xa5b2c4
   white       | 0xffffff
 }
 
@@ -18,7 +29,12 @@ pub fn Ink.color(self) -> Color { rgb(@hex) }
 // The furthest that a line strays from its course, as a share of its width.
 pub const wobble = 0.3
 
-pub type Pen { pub rng: random.Rng, pub picture: Picture = [] }
+// `placement` says where doodles go, which are written in ./notation around their own origin.
+pub type Pen {
+  pub rng: random.Rng,
+  pub picture: Picture = [],
+  pub placement: Placement = Placement { shift: point(0.0, 0.0) },
+}
 
 pub fn Pen.new(edit rng: random.Rng) -> Pen { Pen { rng: random.new(rng.next()) } }
 
@@ -77,6 +93,55 @@ pub fn Pen.color_in(edit self, outline: [Point], color: Color, nib: F64, slant: 
     for row in pass..rows.size by 2 { paths.extend(rows[row]) }
     if not paths.is_empty() { @lines(paths, color, nib, opacity: 0.66) }
   }
+}
+
+// Draws something with its origin at (x, y). A negative scale flips it from left to right.
+pub fn Pen.at(edit self, x: F64, y: F64, scale: F64, doodle: fn(edit Pen)) {
+  outer = @placement
+  @placement = Placement {
+    scale_x: outer.scale_x * scale,
+    scale_y: outer.scale_y * scale.abs(),
+    shift: outer.apply(point(x, y)),
+  }
+
+  doodle(edit self)
+  @placement = outer
+}
+
+pub fn Pen.placed(self, points: [Point]) -> List<Point> {
+  points.map(spot => @placement.apply(spot))
+}
+
+// A nib is finer for a small doodle, but not in proportion.
+fn Pen.nib(self, width: F64) -> F64 { width * @placement.scale_y.sqrt() }
+
+pub fn Pen.line(edit self, ink: Ink, strokes: Str, width: F64 = 1.0) {
+  @lines(notation.strokes(strokes).map(stroke => @placed(stroke)), ink.color(), @nib(width))
+}
+
+// Colors in, with no outline.
+pub fn Pen.patch(edit self, ink: Ink, outlines: Str) {
+  for outline in notation.strokes(outlines) { @color_in(@placed(outline), ink.color(), @nib(1.3)) }
+}
+
+pub fn Pen.shape(edit self, ink: Ink, outlines: Str) {
+  for outline in outlines.split(';') {
+    @patch(ink, outline)
+    @line(:navy, outline)
+  }
+}
+
+pub fn Pen.dot(edit self, ink: Ink, x: F64, y: F64, width: F64 = 1.4) {
+  @lines([@placed([point(x, y), point(x + 0.1, y)])], ink.color(), @nib(width), opacity: 1.0)
+}
+
+test "doodles nest, and the pen goes back to where it was" {
+  var pen = Pen { rng: random.new(1) }
+  pen.at(10.0, 20.0, -2.0, (edit outer) => outer.at(1.0, 1.0, 3.0, (edit inner) => {
+    expect inner.placed([point(1.0, 1.0)]) == [point(2.0, 28.0)]
+  }))
+
+  expect pen.placed([point(1.0, 1.0)]) == [point(1.0, 1.0)]
 }
 
 test "a line wobbles, but no further than it should" (seed: Int) {

@@ -1,0 +1,123 @@
+// Composes each panel's scene. Positions are in millimetres from the panel's top left corner.
+//
+// Windows are on the left of the panels that face front, and on the right of the others. The thread
+// hole is on the other side, where the tug pulls or a well-wisher holds the rope up.
+import random
+import ./card { Card }
+import ./concertina { Panel }
+import ./geometry { Point, Rect, point }
+import ./pen { Ink, Pen }
+import ./sea_doodles { Swimmer }
+import ./trimmings { say }
+
+const cheers: List<Text> = [
+  "Hooray!", "Keep cool!", "Ice one!", "Bon voyage!", "Heave ho!", "Good luck!", "Bravo!",
+  "Cheers!",
+]
+
+// The seed's choices for one card, drawn up front so that nobody turns up twice.
+pub data Cast { swimmers: List<Swimmer>, cheers: List<Text>, seal_goes_first: Bool }
+
+pub fn audition(edit rng: random.Rng) -> Cast {
+  Cast {
+    swimmers: rng.sample(Swimmer.all, Swimmer.all.size),
+    cheers: rng.sample(cheers, cheers.size),
+    seal_goes_first: rng.chance(0.5),
+  }
+}
+
+const horizon = 94.0
+const shore = 161.0
+
+// Colors everything between a skyline and the caption, and then draws the skyline.
+fn ground(edit pen: Pen, skyline: [Point], fill: Ink, edge: Ink, slant: F64) {
+  corners = [point(skyline[skyline.size - 1].x, shore), point(skyline[0].x, shore)]
+  pen.color_in(pen.placed(skyline + corners), fill.color(), 2.6, slant)
+  pen.lines([pen.placed(skyline)], edge.color(), 1.5)
+}
+
+fn sea(edit pen: Pen) {
+  waves =
+    List.filled_by(129, x => point(F64(x), horizon - 1.0 + 2.6 * (F64(x) * 0.2945).sin().abs()))
+  ground(edit pen, waves, :sea, :teal, -0.2)
+  for row in 0..5 {
+    for column in 0..4 {
+      x = 8.0 + 31.0 * F64(column) + pen.between(0.0, 18.0)
+      y = 103.0 + 12.5 * F64(row) + pen.between(0.0, 4.0)
+      pen.at(x, y, 1.0, (edit ripple) => ripple.line(:white, "~ -5,0 -2.5,1.4 0,0! 2.5,1.4 5,0"))
+    }
+  }
+}
+
+fn sky(edit pen: Pen, cast: Cast, panel: Panel) {
+  if concertina.faces_away(panel) {
+    cheer = cast.cheers[panel / 2]
+    is_airplane = (panel % 4 == 1) == cast.seal_goes_first
+    pen.at(pen.between(92.0, 104.0), 21.0, 1.0, (edit flyer) => {
+      if is_airplane {
+        trimmings.airplane(edit flyer, cheer)
+      } else {
+        trimmings.balloon(edit flyer, cheer)
+      }
+    })
+
+    pen.at(pen.between(17.0, 22.0), pen.between(18.0, 30.0), 1.0, trimmings.cloud)
+    pen.at(pen.between(14.0, 26.0), pen.between(46.0, 54.0), 1.0, trimmings.gulls)
+  } else {
+    light = if panel == 2 { trimmings.moon } else { trimmings.sun }
+    pen.at(pen.between(96.0, 106.0), pen.between(23.0, 28.0), 1.15, light)
+    pen.at(pen.between(18.0, 26.0), pen.between(16.0, 28.0), -1.0, trimmings.cloud)
+    pen.at(pen.between(54.0, 66.0), pen.between(14.0, 22.0), 0.8, trimmings.cloud)
+  }
+}
+
+fn at_hole(edit pen: Pen, panel: Panel, doodle: fn(edit Pen)) {
+  hole = concertina.hole_in(panel).point()
+  pen.at(hole.x - concertina.frame(panel).left, hole.y, 1.0, doodle)
+}
+
+fn open_sea(edit pen: Pen, cast: Cast, panel: Panel) {
+  sea(edit pen)
+  swimmer = cast.swimmers[panel]
+  if concertina.faces_away(panel) {
+    holder = if (panel == 1) == cast.seal_goes_first {
+      sea_doodles.seal
+    } else {
+      sea_doodles.octopus
+    }
+
+    at_hole(edit pen, panel, holder)
+    pen.at(23.0, pen.between(138.0, 143.0), 1.15, (edit here) => swimmer.draw(edit here))
+    pen.at(117.0, pen.between(148.0, 154.0), 0.9, sea_doodles.fish)
+  } else {
+    at_hole(edit pen, panel, sea_doodles.tug)
+    pen.at(106.0, pen.between(132.0, 141.0), -1.15, (edit here) => swimmer.draw(edit here))
+    pen.at(12.0, pen.between(148.0, 154.0), 0.9, sea_doodles.fish)
+  }
+}
+
+fn departure(edit pen: Pen, cast: Cast) {
+  say(
+    edit pen,
+    "An iceberg for",
+    Rect { left: 20.0, top: 4.0, right: 108.0, bottom: 15.5 },
+    5.5,
+    :blue,
+  )
+  pen.at(108.0, 48.0, 0.9, trimmings.cloud)
+  pen.at(15.0, 46.0, 0.8, trimmings.gulls)
+  pen.line(:brown, "~ 84,85 91,87.6 98,86", 1.3)
+  open_sea(edit pen, cast, 0)
+}
+
+// Draws what lies behind the panel's window.
+pub fn draw(edit pen: Pen, design: Card, cast: Cast, panel: Panel) {
+  pen.at(concertina.frame(panel).left, 0.0, 1.0, (edit here) => {
+    if panel == 0 {
+      departure(edit here, cast)
+    } else if panel < design.ice.windows - 3 {
+      sky(edit here, cast, panel)
+      open_sea(edit here, cast, panel)
+    }
+  })
+}
