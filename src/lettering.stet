@@ -14,7 +14,7 @@ pub const smallest_size = 2.2
 pub const margin = 1.2
 
 const letter_gap = 2.6
-const word_gap = 3.6
+const word_gap = 4.2
 const nib = 1.55
 const bounce = 0.35
 
@@ -130,14 +130,15 @@ pub fn Lettering.is_inside(self, area: [Point]) -> Bool {
   )
 }
 
-// Whether the words float in the middle of their area, or rest on its lowest edge.
-pub type Rest = middle | floor
+// Whether the words float in the middle of their area, or keep to its top or bottom edge.
+pub type Rest = ceiling | middle | floor
 
 fn place(text: Str, lines: [Line], size: F64, room: Rect, rest: Rest) -> Lettering {
   scale = size / alphabet.baseline
   var height = 0.0
   for line in lines { height += line.ink.height() * scale }
   var y = match rest {
+    :ceiling => room.top + margin + size / 2.0
     :middle => room.center().y - height / 2.0
     :floor => room.bottom - margin - size / 8.0 - height
   }

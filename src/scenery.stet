@@ -2,13 +2,17 @@
 //
 // Windows are on the left of the panels that face front, and on the right of the others. The thread
 // hole is on the other side, where the tug pulls or a well-wisher holds the rope up.
+import math { pi }
 import random
 import ./card { Card }
 import ./concertina { Panel }
 import ./geometry { Point, Rect, point }
+import ./land_doodles { Local }
+import ./notation
 import ./pen { Ink, Pen }
 import ./sea_doodles { Swimmer }
 import ./trimmings { say }
+import ./voyage
 
 const cheers: List<Text> = [
   "Hooray!", "Keep cool!", "Ice one!", "Bon voyage!", "Heave ho!", "Good luck!", "Bravo!",
@@ -16,11 +20,17 @@ const cheers: List<Text> = [
 ]
 
 // The seed's choices for one card, drawn up front so that nobody turns up twice.
-pub data Cast { swimmers: List<Swimmer>, cheers: List<Text>, seal_goes_first: Bool }
+pub data Cast {
+  swimmers: List<Swimmer>,
+  locals: List<Local>,
+  cheers: List<Text>,
+  seal_goes_first: Bool,
+}
 
 pub fn audition(edit rng: random.Rng) -> Cast {
   Cast {
     swimmers: rng.sample(Swimmer.all, Swimmer.all.size),
+    locals: rng.sample(Local.all, Local.all.size),
     cheers: rng.sample(cheers, cheers.size),
     seal_goes_first: rng.chance(0.5),
   }
@@ -110,14 +120,66 @@ fn departure(edit pen: Pen, cast: Cast) {
   open_sea(edit pen, cast, 0)
 }
 
+fn landfall(edit pen: Pen, cast: Cast, panel: Panel) {
+  sea(edit pen)
+  beach = notation.strokes("~ 30,161 48,146 58,124 80,104 104,92 128,94")[0]
+  ground(edit pen, beach, :sand, :orange, 0.3)
+  at_hole(edit pen, panel, land_doodles.lighthouse)
+  pen.at(119.0, 104.0, 1.0, land_doodles.palm)
+  pen.at(112.0, pen.between(148.0, 155.0), 1.0, land_doodles.crab)
+  pen.at(56.0, 158.0, 0.8, (edit here) => cast.locals[2].draw(edit here))
+  for (x, y) in [(12.0, 122.0), (26.0, 133.0), (13.0, 146.0)] {
+    pen.at(x, y, 1.0, sea_doodles.fish)
+  }
+}
+
+// The far dune starts and ends on the horizon, so that it joins the next panel's.
+fn dunes(edit pen: Pen) {
+  swell = pen.between(9.0, 15.0)
+  far = List.filled_by(65, i => point(2.0 * F64(i), horizon - swell * (F64(i) * pi / 32.0).sin()))
+  ground(edit pen, far, :sand, :orange, 0.3)
+  pen.line(:orange, "~ 0,124 18,114 44,121 70,128; ~ 58,146 84,134 108,130 128,124", 1.2)
+  for _ in 0..36 {
+    pen.dot(:brown, pen.between(4.0, 124.0), pen.between(112.0, 157.0), 0.8)
+  }
+}
+
+// The berg rides on a trailer, whose bed is just under the blue around its window.
+fn trailer(edit pen: Pen, design: Card, panel: Panel) {
+  blue = geometry.bounds([card.on_panel(panel, design.ice.window(panel - 1))])
+  pen.at(blue.center().x - concertina.frame(panel).left, blue.bottom, 1.0, (edit here) => {
+    here.line(:brown, "-21,0 -25,-24; 21,0 25,-24", 1.8)
+    here.shape(:brown, "-26,0 26,0 26,4 -26,4 z")
+    for x in [-16.0, 16.0] { here.at(x, 7.0, 1.0, land_doodles.wheel) }
+  })
+}
+
+fn desert(edit pen: Pen, design: Card, cast: Cast, panel: Panel) {
+  dunes(edit pen)
+  trailer(edit pen, design, panel)
+  if concertina.faces_away(panel) {
+    at_hole(edit pen, panel, land_doodles.camel)
+    pen.at(pen.between(20.0, 30.0), 157.0, 1.0, (edit here) => cast.locals[0].draw(edit here))
+  } else {
+    at_hole(edit pen, panel, land_doodles.towing_tractor)
+    pen.at(pen.between(98.0, 108.0), 158.0, -0.9, (edit here) => cast.locals[1].draw(edit here))
+  }
+}
+
 // Draws what lies behind the panel's window.
 pub fn draw(edit pen: Pen, design: Card, cast: Cast, panel: Panel) {
+  leg = voyage.leg(panel, design.ice.windows)
   pen.at(concertina.frame(panel).left, 0.0, 1.0, (edit here) => {
-    if panel == 0 {
-      departure(edit here, cast)
-    } else if panel < design.ice.windows - 3 {
-      sky(edit here, cast, panel)
-      open_sea(edit here, cast, panel)
+    if leg is not :departure | :wedding { sky(edit here, cast, panel) }
+    match leg {
+      :departure => departure(edit here, cast)
+      :open_sea => open_sea(edit here, cast, panel)
+      :landfall => landfall(edit here, cast, panel)
+      :desert => desert(edit here, design, cast, panel)
+      :wedding => {}
     }
+
+    caption = Rect { left: 4.0, top: shore + 1.5, right: 124.0, bottom: 173.0 }
+    say(edit here, voyage.log_entry(design.ice, panel), caption, 4.2)
   })
 }

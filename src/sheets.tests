@@ -140,6 +140,12 @@ test "each guest's name is on one berg, clear of its cut and its crease" (
 }
 
 test "no cut or crease comes near any words" (seed: Int, guests: GuestCount) {
+  expect_words_clear(seed, guests)
+}
+
+test "the words on a narrow keel are clear of its cut" { expect_words_clear(9, 1) }
+
+fn expect_words_clear(seed: Int, guests: GuestCount) {
   for sheet in fronts(printed(seed, guests, :a4)) {
     guides = sheet.guides("cut") + sheet.guides("mountain") + sheet.guides("valley")
     for words in sheet.words() { expect guides.all(guide => words.is_clear_of(guide, 1.0)) }
