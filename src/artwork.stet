@@ -3,6 +3,7 @@ import random
 import ./berg_art
 import ./card { Card }
 import ./concertina { Panel }
+import ./finale
 import ./lettering
 import ./pen { Pen }
 import ./picture { Picture }
@@ -19,7 +20,12 @@ fn draw_panel(edit rng: random.Rng, design: Card, cast: Cast, panel: Panel) -> P
   // This goes over the scene, so that no doodle shows through the windows in front.
   berg_art.front_ring(edit front, design, panel)
   if panel == 0 { lettering.write(edit front, design.title, :navy) }
-  if panel == design.ice.windows { lettering.write(edit front, design.message, :navy) }
+  if panel == design.ice.windows {
+    lettering.write(edit front, design.message, :navy)
+    center = concertina.unfold(panel, concertina.berg_center).point()
+    front.at(center.x, center.y, 1.0, finale.glass)
+  }
+
   if concertina.faces_away(panel) { berg_art.back_ring(edit back, design, panel) }
   if panel < design.ice.windows { berg_art.face(edit berg, design, panel) }
   PanelArt { front: front.picture, back: back.picture, berg: berg.picture }

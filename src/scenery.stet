@@ -6,6 +6,7 @@ import math { pi }
 import random
 import ./card { Card }
 import ./concertina { Panel }
+import ./finale
 import ./geometry { Point, Rect, point }
 import ./land_doodles { Local }
 import ./notation
@@ -166,6 +167,13 @@ fn desert(edit pen: Pen, design: Card, cast: Cast, panel: Panel) {
   }
 }
 
+fn wedding(edit pen: Pen, panel: Panel) {
+  terrace = notation.strokes("~ 0,142 40,139 90,143 128,140")[0]
+  ground(edit pen, terrace, :sand, :orange, 0.3)
+  finale.party(edit pen)
+  at_hole(edit pen, panel, finale.mooring)
+}
+
 // Draws what lies behind the panel's window.
 pub fn draw(edit pen: Pen, design: Card, cast: Cast, panel: Panel) {
   leg = voyage.leg(panel, design.ice.windows)
@@ -176,7 +184,7 @@ pub fn draw(edit pen: Pen, design: Card, cast: Cast, panel: Panel) {
       :open_sea => open_sea(edit here, cast, panel)
       :landfall => landfall(edit here, cast, panel)
       :desert => desert(edit here, design, cast, panel)
-      :wedding => {}
+      :wedding => wedding(edit here, panel)
     }
 
     caption = Rect { left: 4.0, top: shore + 1.5, right: 124.0, bottom: 173.0 }
