@@ -2,7 +2,9 @@
 import random
 import ./artwork
 import ./card
+import ./picture { Page }
 import ./preview
+import ./print_page
 import ./seating
 import ./sheets { Paper }
 import ./svg
@@ -10,18 +12,23 @@ import ./wedding { Wedding }
 
 pub data File { name: Text, contents: Text }
 
+fn saved_as(page: Page, prefix: Str) -> File {
+  File { name: "{prefix}{page.name}.svg", contents: svg.document(page) }
+}
+
 pub fn files(occasion: Wedding, seed: Int, paper: Paper) -> List<File> {
-  var rng = random.new(seed), all = List<File>()
+  var rng = random.new(seed), to_print = List<File>(), previews = List<File>()
   parties = seating.parties(occasion.guests)
   for index, party in parties {
     prefix = if parties.size == 1 { "" } else { "card-{index + 1}-" }
+    label = if parties.size == 1 { "" } else { "Card {index + 1}. " }
     design = card.design(edit rng, occasion, seating.seats(party, occasion.partners))
     art = artwork.draw(edit rng, design)
-    previews = [preview.shut(design, art), preview.open(design, art)]
-    for page in sheets.pages(design, art, paper) + previews {
-      all.push(File { name: "{prefix}{page.name}.svg", contents: svg.document(page) })
-    }
+    for page in sheets.pages(design, art, paper, label) { to_print.push(saved_as(page, prefix)) }
+    previews.push(saved_as(preview.shut(design, art), prefix))
+    previews.push(saved_as(preview.open(design, art), prefix))
   }
 
-  all
+  contents = print_page.document(to_print.map(file => copy file.name), paper)
+  to_print + previews + [File { name: "print.html", contents }]
 }

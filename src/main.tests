@@ -10,7 +10,7 @@ test "saves the sheets at the paper's true size, and lists them" with scenarios 
     expect run_command("Ada Bo -g Jo -m Hi -o a4").stdout
         .replace(".svg\n", " ")
         .replace("sheet-", "")
-      == "1-front 1-back 2-front 2-back 3-front 3-back 4-front preview-shut preview-open "
+      == "1-front 1-back 2-front 2-back 3-front 3-back 4-front 4-back preview-shut preview-open print.html\n"
     expect read_file("a4/sheet-4-front.svg")?.contains(`width="297mm" height="210mm"`) == true
     expect run_command("Ada Bo -g Jo -m Hi -o us --paper letter").exit_code == 0
     expect read_file("us/sheet-1-front.svg")?.contains(`width="279.4mm" height="215.9mm"`) == true
@@ -53,5 +53,15 @@ test "refuses what it can't write readably, and saves nothing" with scenarios {
       == CommandResult { exit_code: 1, stderr: "iceberg: the message {too_long}" }
     expect run_command("Ada Bo -m Hi -o o").exit_code == 2
     expect read_file("o/sheet-1-front.svg") is none
+  })
+}
+
+test "the print page has each front followed by its back, and no previews" with scenarios {
+  with_tool(() => {
+    saved = run_command("Ada Bo -g Jo -m Hi -o o --paper letter").stdout
+    page = read_file("o/print.html") else panic("it was saved")
+    shown = page.split_text("src=\"./").list()[1..].map(rest => rest.cut('"').0)
+    expect shown.join(" ") == saved.lines()[..8].join(" ")
+    expect page.contains("size: 279.4mm 215.9mm")
   })
 }

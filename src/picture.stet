@@ -43,6 +43,7 @@ pub type Mark =
   | typeset(text: Text, box: Rect, color: Color)
   | words(text: Text, marks: List<Mark>)
   | guide(kind: Guide, points: List<Point>)
+  | sample(kind: Guide, points: List<Point>)  // a guide in the key, which is only to look at
   | clipped(outlines: List<List<Point>>, placement: Placement, marks: List<Mark>)
 
 pub type Picture = List<Mark>

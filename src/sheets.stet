@@ -2,6 +2,7 @@
 import ./artwork { PanelArt }
 import ./card { Card }
 import ./concertina { Panel }
+import ./directions
 import ./geometry { Point, Rect, point }
 import ./picture { Mark, Page, Picture, cut_round }
 
@@ -24,9 +25,15 @@ fn view(first: Panel, paper: Paper) -> Rect {
 
 fn right_edge(panel: Panel) -> List<Point> { concertina.frame(panel).outline()[1..3] }
 
+// Where a sheet's two panels are on the strip.
+fn pair_frame(first: Panel) -> Rect {
+  frame = concertina.frame(first)
+  Rect { ..frame, right: frame.right + frame.width() }
+}
+
 // The guides around and between a sheet's two panels.
 fn pair_guides(first: Panel) -> Picture {
-  pair = Rect { ..concertina.frame(first), right: concertina.frame(first + 1).right }
+  pair = pair_frame(first)
   outline = [
     point(pair.left, pair.top),
     point(pair.right, pair.top),
@@ -49,30 +56,58 @@ fn panel_guides(design: Card, panel: Panel) -> Picture {
 }
 
 fn pair_front(design: Card, art: [PanelArt], first: Panel) -> Picture {
+  pair = pair_frame(first)
   art[first..first + 2].flat_map(panel => panel.front + panel.berg)
+    + directions.glue_tab(Rect { ..pair, left: pair.right + 1.0, right: pair.right + tab_width })
     + panel_guides(design, first)
     + panel_guides(design, first + 1)
     + pair_guides(first)
 }
 
+// The wedding has a sheet to itself, which leaves room for the instructions.
 fn last_front(design: Card, art: [PanelArt]) -> Picture {
   last = design.ice.windows
-  art[last].front + panel_guides(design, last) + [cut_round(concertina.frame(last).outline())]
+  frame = concertina.frame(last)
+  beside = Rect { ..frame, left: frame.right + 10.0, right: pair_frame(last).right + 6.0 }
+
+  // It's the length of the strip, and some more for the knots.
+  thread_cm = (last * concertina.panel_width / 10_000 + 20).round_up(10)
+  art[last].front
+    + directions.instructions(beside, thread_cm)
+    + panel_guides(design, last)
+    + [cut_round(frame.outline())]
 }
 
-// The pages in the order that they're printed. The last sheet has nothing on its back.
-pub fn pages(design: Card, art: [PanelArt], paper: Paper) -> List<Page> {
+fn turned_over(area: Rect) -> Rect { Rect { ..area, left: -area.right, right: -area.left } }
+
+// The front and back of each sheet, in the order that they're printed. `label` tells one card's
+// sheets from another's.
+pub fn pages(design: Card, art: [PanelArt], paper: Paper, label: Str = "") -> List<Page> {
   var all = List<Page>()
-  for first in 0..=design.ice.windows by 2 {
-    sheet = "sheet-{first / 2 + 1}"
-    front = view(first, paper)
-    is_last = first == design.ice.windows
-    picture = if is_last { last_front(design, art) } else { pair_front(design, art, first) }
-    all.push(Page { name: "{sheet}-front", view: front, picture })
-    if not is_last {
-      back = Rect { ..front, left: -front.right, right: -front.left }
-      all.push(Page { name: "{sheet}-back", view: back, picture: art[first + 1].back })
-    }
+  last = design.ice.windows
+  for first in 0..=last by 2 {
+    number = first / 2 + 1
+    title = "{label}Sheet {number} of {last / 2 + 1}"
+    pair = pair_frame(first)
+    front = if first == last { last_front(design, art) } else { pair_front(design, art, first) }
+    back = if first == last { art[last].back } else { art[first + 1].back }
+    all.push(Page {
+      name: "sheet-{number}-front",
+      view: view(first, paper),
+      picture: front
+        + directions.heading(
+          "{title}. Print at 100% on both sides, flipping on the short edge.",
+          pair,
+        )
+        + directions.key(pair),
+    })
+
+    all.push(Page {
+      name: "sheet-{number}-back",
+      view: turned_over(view(first, paper)),
+      picture: back
+        + directions.heading("{title}, back. Cut from the other side.", turned_over(pair)),
+    })
   }
 
   all

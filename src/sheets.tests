@@ -83,7 +83,7 @@ test "the blue reaches past a spire's steep side" { expect_blue_in_windows(21627
 
 fn expect_blue_in_windows(seed: Int, guests: GuestCount, paper: Paper) {
   all = printed(seed, guests, paper)
-  for index in 0..all.size - 1 by 2 {
+  for index in 0..all.size - 2 by 2 {
     (sheet, back, next) = (all[index], all[index + 1], all[index + 2])
     ridge = sheet.guides("mountain")[0][0].x
     windows = sheet.cuts()[1..3]
@@ -183,5 +183,20 @@ test "each berg stands, with its peak upright or leaning either way" (
         expect geometry.encloses(foot, [total.times(1.0 / F64(paper.size))], 1.0)
       }
     }
+  }
+}
+
+test "every sheet has a key, and no words are lost in the printer's margin" (paper: Paper) {
+  page = Rect { left: 0.0, top: 0.0, right: paper.width, bottom: paper.height }
+  all = printed(1, 8, paper)
+  for sheet in fronts(all) { expect sheet.guides("key").size == 3 }
+  for side in all {
+    expect side.words().all(words => words.is_inside(page.outline(), 6.35))
+  }
+}
+
+test "no glue tab shows through a window" (seed: Int, guests: GuestCount) {
+  for layer in shut_card(fronts(printed(seed, guests, :a4)))[2..] {
+    if layer.window is some(window) { expect window.all(spot => spot.x > tab_width + 1.0) }
   }
 }

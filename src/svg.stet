@@ -14,11 +14,11 @@ fn path_data(points: [Point]) -> Text {
 }
 
 // The white line underneath keeps a guide clear where it runs over dark ink.
-fn guide(kind: Guide, points: [Point]) -> Html {
+fn guide(class: Str, kind: Guide, points: [Point]) -> Html {
   path = path_data(points)
   """
-    <path d="{path}" stroke="#ffffff" stroke-width="1"/>
-    <path class="{kind.name}" d="{path}" stroke="{hex(rgb(kind.color))}" stroke-width="0.35" stroke-linecap="butt" stroke-dasharray="{kind.dashes}"/>
+    <path d="{path}" stroke="#ffffff" stroke-width="1.1"/>
+    <path class="{class}" d="{path}" stroke="{hex(rgb(kind.color))}" stroke-width="0.45" stroke-linecap="butt" stroke-dasharray="{kind.dashes}"/>
 
     """
 }
@@ -64,7 +64,8 @@ fn element(mark: Mark, edit clips: Int) -> Html {
       contents = marks.map(inner => element(inner, edit clips))
       "<g role=\"img\" aria-label=\"{text}\">\n{contents}</g>\n"
     }
-    :guide(kind, points) => guide(kind, points)
+    :guide(kind, points) => guide(kind.name, kind, points)
+    :sample(kind, points) => guide("key", kind, points)
     :clipped(outlines, placement, marks) => clipped(outlines, placement, marks, edit clips)
   }
 }
