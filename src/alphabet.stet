@@ -5,6 +5,7 @@ import ./geometry { Point, point }
 import ./notation
 
 pub const baseline = 10.0
+pub const tail = 13.0
 
 table letter(c: Char) -> Str? {
   'A'                => "0,10 3.6,0 7.2,10; 1.3,6.8 5.9,6.6"

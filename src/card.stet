@@ -29,7 +29,7 @@ fn name_on_berg(name: Str, shape: Ice, stage: Stage) -> Lettering {
   claim if succeeds { result.is_inside(on_panel(stage, shape.peak_at(stage))) }
 
   lettering.fit(name, on_panel(stage, shape.peak_at(stage)), 11.0, :floor)
-    else fail Refusal.too_long("the name \"{name}\"")
+    else fail Refusal.too_long("the name \"{name.replace("\n", " ")}\"")
 }
 
 pub fn design(edit rng: random.Rng, occasion: Wedding, seats: [Seat]) -> Card {

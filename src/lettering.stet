@@ -67,10 +67,10 @@ fn set_line(text: Str) -> Line {
 pub fn width(text: Str) -> F64 { set_line(text).ink.width() }
 
 // A piece of text that isn't broken across lines.
-data Word { text: Text, width: F64 }
+data Word { text: Text, width: F64, starts_line: Bool }
 
 // A line can break after a space, a hyphen, or a character of a script that has no spaces.
-fn split_words(text: Str) -> List<Word> {
+fn split_line(text: Str) -> List<Word> {
   var words = List<Text>(), can_break = true
   for grapheme in unicode.graphemes(unicode.words(text).join(" ")) {
     is_closing =
@@ -80,34 +80,47 @@ fn split_words(text: Str) -> List<Word> {
     can_break = grapheme == " " or grapheme == "-" or unicode.display_width(grapheme) == 2
   }
 
-  words.map(word => Word { text: word, width: width(word) + word_gap })
+  List.filled_by(words.size, i => Word {
+    text: words[i],
+    width: width(words[i]),
+    starts_line: i == 0,
+  })
 }
 
+fn split_words(text: Str) -> List<Word> { text.lines().flat_map(line => split_line(line)) }
+
 fn wrap(words: [Word], limit: F64) -> List<Text> {
-  var lines = List<Text>(), used = F64.infinity()
+  var lines = List<Text>(), used = 0.0
   for word in words {
-    if used + word.width > limit {
+    if word.starts_line or used + word.width > limit {
       lines.push("")
       used = 0.0
     }
 
     lines[lines.size - 1].add(word.text)
-    used += word.width
+    used += word.width + word_gap
   }
 
   lines
 }
 
-// The most even way to break the words into at most `count` lines.
+// The most even way to break the words into `count` lines, or as near to that as they allow.
 fn balanced(words: [Word], count: Int) -> List<Line> {
   var narrow = 0.0, wide = 1.0
-  for word in words { wide += word.width }
+  for word in words { wide += word.width + word_gap }
   for _ in 0..20 {
     middle = (narrow + wide) / 2.0
     if wrap(words, middle).size <= count { wide = middle } else { narrow = middle }
   }
 
-  wrap(words, wide).map(line => set_line(line.trim()))
+  var lines = wrap(words, wide).map(line => set_line(line.trim()))
+
+  // Lines are evenly spaced, whether or not their letters have tails.
+  for i in 1..lines.size {
+    lines[i - 1].ink.bottom = max(lines[i - 1].ink.bottom, alphabet.tail + spread)
+  }
+
+  lines
 }
 
 data PlacedLine { line: Line, origin: Point }
@@ -192,5 +205,5 @@ pub fn write(edit pen: Pen, lettering: Lettering, ink: Ink) {
   }
 
   marks = pen.picture.split_off(start)
-  pen.picture.push(Mark.words(lettering.text, marks))
+  pen.picture.push(Mark.words(lettering.text.replace("\n", " "), marks))
 }

@@ -34,7 +34,7 @@ pub fn log_entry(shape: Ice, panel: Panel) -> Text {
 
 // What a place card says on its foot.
 pub fn alibi(windows: WindowCount, stage: Stage) -> Text {
-  "Lost on day {day(stage, windows)}. Came anyway."
+  "Lost on day {day(stage, windows)}.\nCame anyway."
 }
 
 test "the voyage goes by sea, then over the dunes, then to the wedding" {

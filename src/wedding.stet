@@ -27,16 +27,30 @@ fn tidy(text: Str, what: Str) -> Text {
   tidied
 }
 
+// The message keeps its line breaks, but not its blank lines.
+fn tidy_message(message: Str) -> Text {
+  lines = message.lines().filter(line => not unicode.trim(line).is_empty())
+  if lines.is_empty() { fail Refusal.blank("the message") }
+  lines.map(line => tidy(line, "a line of the message")).join("\n")
+}
+
 pub fn Wedding.new(first: Str, second: Str, guests: [Text], message: Str) -> Wedding {
   Wedding {
     partners: (tidy(first, "a partner's name"), tidy(second, "a partner's name")),
     guests: guests.map(guest => tidy(guest, "a guest's name")),
-    message: tidy(message, "the message"),
+    message: tidy_message(message),
   }
 }
 
-pub fn Wedding.couple(self) -> Text { "{@partners.0} & {@partners.1}" }
+// Long names break at the ampersand, so that one partner's surname isn't read as the other's name.
+pub fn Wedding.couple(self) -> Text {
+  is_long = unicode.display_width(@partners.0) + unicode.display_width(@partners.1) > 18
+  "{@partners.0}{if is_long { "\n" } else { " " }}& {@partners.1}"
+}
 
 expect Wedding(" Ada\n L ", "Bo", [], "Hi").couple() == "Ada L & Bo"
 expect Wedding("Ada", "Bo", [" \u{200b}"], "Hi") fails :blank("a guest's name")
-expect Wedding("Ada", "Bo", [], "Hi\u{7}") fails :unprintable("the message")
+expect Wedding("Ada", "Bo", [], "Hi\u{7}") fails :unprintable("a line of the message")
+expect Wedding("Jacqueline Vázquez", "Søren", [], "Hi").couple() == "Jacqueline Vázquez\n& Søren"
+expect Wedding("Ada", "Bo", [], "Love, \r\n\n Jo").message == "Love,\nJo"
+expect Wedding("Ada", "Bo", [], " \n") fails :blank("the message")
