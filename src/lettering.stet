@@ -173,6 +173,12 @@ pub fn fit(text: Str, area: [Point], largest: F64, rest: Rest = :middle) -> Lett
   room = geometry.bounds([copy area])
   words = split_words(text)
   most_lines = (room.height() / smallest_size).to_int_clamped(1, max(words.size, 1))
+
+  // This saves laying out a whole book, only to find that it doesn't fit.
+  var length = 0.0
+  for word in words { length += word.width * smallest_size / alphabet.baseline }
+  if length > room.width() * F64(most_lines) { return none }
+
   var size = largest
   layouts = List.filled_by(most_lines, index => balanced(words, index + 1))
   while size >= smallest_size {

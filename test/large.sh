@@ -1,0 +1,21 @@
+#!/bin/sh
+# Runs the built program, $PROGRAM, on a large wedding and on the longest arguments that Linux allows.
+set -eu
+
+"$PROGRAM" Ada Bo -m "With love" -o large $(seq -f "-g Guest%g" 1 400) > list
+test "$(grep -c preview-shut list)" = 50
+cat large/*-front.svg | grep -o 'aria-label="Guest[0-9]*"' | sort > seated
+seq -f 'aria-label="Guest%g"' 1 400 | sort | diff - seated
+
+expect_too_long() {
+  code=0
+  "$PROGRAM" "$@" -o refused 2> err || code=$?
+  test "$code" = 1
+  grep -q "too long" err
+  test ! -e refused
+}
+
+book=$(seq 1 20000)
+expect_too_long Ada Bo -g Jo -m "$book"
+expect_too_long Ada Bo -g "$book" -m Hi
+expect_too_long "$book" Bo -g Jo -m Hi
