@@ -13,3 +13,14 @@
 5. Every guest gets one place card, and every berg is a place card.
 6. I can tell a cut from a fold, even on a black and white print.
 7. The same names and seed give me the same card again, and another seed gives me other ice.
+
+## Other rules
+- Up to six guests get a card with six bergs, and seven or eight get one with eight and a longer sea.
+- If one berg is left over, the couple share it. If two are, they get one each. Any more have a blank line to write on.
+- The couple's bergs are the largest, and then longer names get larger bergs. Two guests may have the same name.
+- More than eight guests are shared evenly, in the order given, over whole cards whose files begin `card-1-`, `card-2-` and so on. Each card has its own ice, and its own bergs for the couple if there's room.
+- At least one guest and a message are needed. The seed is 1 unless you give one.
+- A text is refused if it's blank, has control characters, or would need capitals under 2.2 mm high. Words aren't split, except at a hyphen. A name that only just fits may fit on one seed's ice and not on another's. Nothing is saved after a refusal.
+- A message keeps its line breaks, but not its blank lines.
+- The felt-tip writes Latin letters with most accents, digits and common punctuation. Anything else, such as Cyrillic, Chinese or emoji, is set in a font on the computer that shows or prints the sheet, so look at it before you print.
+- Saving replaces files of the same names, and removes nothing. Sheets from an earlier, larger run may remain, but print.html has only the new ones.
