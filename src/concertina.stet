@@ -33,9 +33,7 @@ spec fn folded(x: Int, crease: Int) -> Int {
 // The place on a panel that lies under `spot` when the card is shut.
 pub fn unfold(panel: Panel, spot: Spot) -> StripSpot {
   claim panel * panel_width <= result.x <= (panel + 1) * panel_width
-  claim folded(result.x, most_windows) == spot.x and result.y == spot.y by {
-    unfold folded(result.x, most_windows) 9
-  }
+  claim folded(result.x, most_windows) == spot.x and result.y == spot.y
 
   across = if faces_away(panel) { panel_width - spot.x } else { spot.x }
   StripSpot { x: panel * panel_width + across, y: spot.y }

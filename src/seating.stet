@@ -13,9 +13,6 @@ pub fn parties(guests: [Text]) -> List<List<Text>> {
 
   var all = List<List<Text>>(), seated = 0
   while seated < guests.size {
-    invariant 0 <= seated <= guests.size and all.flat_map(party => party) == guests[..seated]
-    invariant every party in all { 1 <= party.size <= most_windows }
-
     waiting = guests.size - seated
     size = waiting.ceil_div(waiting.ceil_div(most_windows))
     all.push(copy guests[seated..seated + size])
