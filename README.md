@@ -34,8 +34,8 @@ save.
 - Sharing guests among cards loses and repeats nobody, and each card's seating plan has each of its
   guests as often as you named them. Writing that plan on the bergs is only tested.
 
-**Checked on every run,** with a proof that the check can't be skipped. The checks themselves are
-only tested.
+**Checked on every run.** The functions that shape the ice and fit a name are proved to return only
+what passes these checks. The checks themselves are only tested.
 - Each window is at least 1.5 mm inside the one before, and the tiniest leaves room for the glass.
 - Each berg's center of mass is over its foot, however far it's folded.
 - The space taken by a name on a berg is at least 1.2 mm from that berg's cut and crease.
