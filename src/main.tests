@@ -1,5 +1,6 @@
 // These tests run the real main on a simulated machine.
 import server/scenarios { CommandResult, read_file, run_command }
+import ./printout { Printout }
 
 fn with_tool(scene: fn()) {
   scenarios.run(main, autostart: false, files: [("taken", "")], scene)
@@ -63,5 +64,67 @@ test "the print page has each front followed by its back, and no previews" with 
     shown = page.split_text("src=\"./").list()[1..].map(rest => rest.cut('"').0)
     expect shown.join(" ") == saved.lines()[..8].join(" ")
     expect page.contains("size: 279.4mm 215.9mm")
+  })
+}
+
+// Expects each text on a sheet and in a preview, with just these parts of it in a font.
+fn expect_in_font(arguments: Str, texts: [(Str, List<Text>)]) {
+  with_tool(() => {
+    result = run_command("{arguments} -o card")
+    expect result.exit_code == 0 and result.stdout.lines().size == 11
+    for kind in ["sheet", "preview"] {
+      written = result.stdout.lines().filter(name => name.starts_with(kind)).flat_map(name => {
+        Printout { svg: read_file("card/{name}") else panic("it was listed") }.words()
+      })
+
+      for (text, parts) in texts {
+        expect Set.of(written.filter(words => words.text == text).map(words => copy words.in_font))
+            .keys()
+          == [parts]
+      }
+    }
+  })
+}
+
+test "a message's words are in felt-tip between two symbols" with scenarios {
+  (message, parts): (Str, List<Text>) = each(
+    ("🥂 To you both! 🥂", ["🥂", "🥂"]),
+    ("¡Felicidades! ¡Os queremos!", ["¡", "¡"]),
+    ("« Vive les mariés »\n#AdaAndBo #2027", ["«", "»", "#", "#"]),
+  )
+  expect_in_font("Ada Bo -g Jo -m '{message}'", [(message.replace("\n", " "), parts)])
+}
+
+test "names are in felt-tip between two characters that it doesn't know" with scenarios {
+  expect_in_font(
+    "'★ Ada' 'Bo ★' -g 'Hương Phượng' -g '🌸 Peggy 🌸' -g 'Иван and Ольга' -m 'With love'",
+    [
+      ("★ Ada & Bo ★", ["★", "★"]),
+      ("Hương Phượng", ["ươ", "ượ"]),
+      ("🌸 Peggy 🌸", ["🌸", "🌸"]),
+      ("Иван and Ольга", ["Иван", "Ольга"]),
+    ],
+  )
+}
+
+test "names in other scripts stay whole" with scenarios {
+  expect_in_font("דוד שרה -g 'محمد علي' -g 'Dr Иван Петров' -m 'With love'", [
+    ("דוד & שרה", ["דוד & שרה"]),
+    ("محمد علي", ["محمد علي"]),
+    ("Dr Иван Петров", ["Иван", "Петров"]),  // It takes two lines on its berg.
+  ])
+}
+
+test "narrow letters between two symbols fit" with scenarios {
+  message = "#{"i".repeat(80)}#"
+  expect_in_font("Ada Bo -g Jo -m '{message}'", [(message, ["#", "#"])])
+}
+
+test "wide letters between two symbols are too long" with scenarios {
+  with_tool(() => {
+    expect run_command("Ada Bo -g Jo -m '#{"W".repeat(60)}#' -o card") == CommandResult {
+      exit_code: 1,
+      stderr: "iceberg: the message is too long to be readable on the card\n",
+    }
   })
 }

@@ -51,7 +51,17 @@ fn is_blue(color: Str) -> Bool {
 }
 
 // `ink` has the middle of each stroke and the edge of each typeset box, with how far ink spreads.
-pub data Words { text: Text, ink: List<(List<Point>, F64)> }
+// `in_font` has the text of each box.
+pub data Words { text: Text, ink: List<(List<Point>, F64)>, in_font: List<Text> }
+
+fn unescaped(xml: Str) -> Text {
+  xml.replace("&lt;", "<").replace("&gt;", ">").replace("&amp;", "&")
+}
+
+fn font_text_of(element: Str) -> Text? {
+  (before, some(_)) = element.cut_text("</text>") else return none
+  unescaped(try before.cut_last('>').1)
+}
 
 fn ink_of(element: Str, view: Rect) -> List<(List<Point>, F64)> {
   if element.starts_with("<path") {
@@ -71,8 +81,11 @@ pub fn Printout.words(self) -> List<Words> {
   view = @view()
   @svg.split_text("<g role=\"img\"").list()[1..].map(rest => {
     lines = rest.cut_text("</g>").0.lines()
-    text = attribute(lines[0], "aria-label").replace("&amp;", "&")
-    Words { text, ink: lines[1..].flat_map(line => ink_of(line, view)) }
+    Words {
+      text: unescaped(attribute(lines[0], "aria-label")),
+      ink: lines[1..].flat_map(line => ink_of(line, view)),
+      in_font: lines[1..].filter_map(line => font_text_of(line)),
+    }
   })
 }
 
