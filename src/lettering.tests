@@ -42,3 +42,87 @@ test "every letter is written, and all the ink stays inside" (text: Text, seed: 
     }
   }
 }
+
+// Characters of every kind. `is_known` says whether the felt-tip can write one, and `script` is
+// :neither for all that isn't a letter of one script.
+type Script = latin | other | neither
+
+table Key       | text: Str      | is_known: Bool | script: Script {
+  wide_letter   | "W"            | true           | :latin
+  narrow_letter | "i"            | true           | :latin
+  accented      | "e\u{301}"     | true           | :latin
+  digit         | "7"            | true           | :neither
+  ampersand     | "&"            | true           | :neither
+  heart         | "♥"            | true           | :neither
+  space         | " "            | false          | :neither
+  horned        | "ư"            | false          | :latin
+  symbol        | "«"            | false          | :neither
+  emoji         | "👩\u{200d}🚀" | false          | :neither
+  letter_emoji  | "ℹ\u{fe0f}"    | false          | :neither
+  arabic_digit  | "٢"            | false          | :neither
+  hebrew        | "ש"            | false          | :other
+  cyrillic      | "и\u{306}"     | false          | :other
+  chinese       | "李"           | false          | :other
+}
+
+type Keys = List<Key> where it.size <= 24
+
+fn typed(keys: [Key]) -> Text { keys.map(key => key.text).join("") }
+
+// Whether it's a letter of a non-Latin script, or the nearest letter on each side is one.
+fn is_amid_other_script(keys: [Key], at: Int) -> Bool {
+  keys[..=at].last_where(key => key.script != :neither)?.script == :other
+    and keys[at..].first_where(key => key.script != :neither)?.script == :other
+}
+
+// Writes one line, and finds each of its characters in the ink. Returns the room that each letter
+// and each run of the font takes, in the order they were typed.
+fn read_back(keys: [Key], seed: Int) -> List<Rect> {
+  fitted = fit(typed(keys), box(900.0, 40.0), alphabet.baseline) else panic("there's room")
+  var pen = Pen { rng: random.new(seed) }
+  write(edit pen, fitted, :navy)
+  [:words(_, marks)] = pen.picture else panic("the words are one mark")
+  var paths = List<List<Point>>(), runs = List<(Text, Rect)>()
+  for mark in marks {
+    if mark is :stroke(ink) { paths.extend(ink.paths) }
+    if mark is :typeset(text, frame, _) { runs.push((text, frame)) }
+  }
+
+  var found = List<Rect>(), rest_of_run = ""
+  for at, key in keys {
+    is_joined = is_amid_other_script(keys, at)
+    if key == :space {
+      if is_joined { expect rest_of_run != "" }
+      rest_of_run = rest_of_run.trim_prefix(" ")
+    } else if key.is_known and not is_joined {
+      ideal = alphabet.strokes(key.text) else panic("it's known")
+      expect rest_of_run == "" and paths.size >= ideal.size
+      drawn = geometry.bounds(paths[..ideal.size])
+      paths.remove_range(0, ideal.size)
+      expect (drawn.width() - geometry.bounds(ideal).width()).abs() <= 2.0 * nib * wobble
+      found.push(drawn)
+    } else {
+      if rest_of_run == "" {
+        expect not runs.is_empty()
+        expect not (is_joined and at > 0 and is_amid_other_script(keys, at - 1))
+        (text, frame) = runs.remove(0)
+        rest_of_run = text
+        found.push(frame)
+      }
+
+      expect rest_of_run.starts_with(key.text)
+      rest_of_run = rest_of_run.trim_prefix(key.text)
+    }
+  }
+
+  expect paths.is_empty() and runs.is_empty() and rest_of_run == ""
+  found
+}
+
+test "each character is written once, in order, and in felt-tip if it can be" (
+  keys: Keys,
+  seed: Int,
+) {
+  found = read_back(keys, seed)
+  for i in 1..found.size { expect found[i - 1].right < found[i].left }
+}
