@@ -9,10 +9,12 @@
 1. When I shut the card, each window lies inside the one before, and I see one blue berg with the whole glass in the middle.
 2. When I shut the card, one needle goes straight through all the thread holes.
 3. Every berg that I cut out stands by itself.
-4. No cut or crease crosses a name.
+4. No cut or crease crosses a name, in felt-tip or in a font.
 5. Every guest gets one place card, and every berg is a place card.
 6. I can tell a cut from a fold, even on a black and white print.
 7. The same names and seed give me the same card again, and another seed gives me other ice.
+8. A letter that the felt-tip knows is always in felt-tip, whatever else is on its line.
+9. Every character that I typed is written once, in its order, and none on top of another.
 
 ## Other rules
 - Up to six guests get a card with six bergs, and seven or eight get one with eight and a longer sea.
@@ -22,5 +24,7 @@
 - At least one guest and a message are needed. The seed is 1 unless you give one.
 - A text is refused if it's blank, has control characters, or would need capitals under 2.2 mm high. Words aren't split, except at a hyphen. A name that only just fits may fit on one seed's ice and not on another's. Nothing is saved after a refusal.
 - A message keeps its line breaks, but not its blank lines.
-- The felt-tip writes Latin letters with most accents, digits and common punctuation. Anything else, such as Cyrillic, Chinese or emoji, is set in a font on the computer that shows or prints the sheet, so look at it before you print.
+- The felt-tip writes Latin letters with most accents, digits and common punctuation, wherever they stand. Anything else, such as Cyrillic, Chinese, emoji or a letter with an accent that it doesn't know, is set in its place in a font on the computer that shows or prints the sheet, so look at it before you print.
+- Whatever lies between two non-Latin letters on one written line stays in the font with them, unless it has a Latin letter in it. So "محمد علي" stays joined, and "דוד & שרה" reads from right to left. The two letters needn't be of the same script, and a symbol such as µ or ℹ isn't a letter of any.
+- Whether a text fits is judged as it's written: felt-tip by the width of its letters, and the font by the room it's given.
 - Saving replaces files of the same names, and removes nothing. Sheets from an earlier, larger run may remain, but print.html has only the new ones.

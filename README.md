@@ -33,6 +33,8 @@ save.
   does any other spot that's placed through the same function, as the windows' corners are.
 - Sharing guests among cards loses and repeats nobody, and each card's seating plan has each of its
   guests as often as you named them. Writing that plan on the bergs is only tested.
+- The choice between felt-tip and font never gives the font a Latin letter that the felt-tip knows,
+  whatever else is on the line. Telling which letters those are, and drawing them, is only tested.
 
 **Checked on every run.** The functions that shape the ice and fit a name are proved to return only
 what passes these checks. The checks themselves are only tested.
@@ -43,6 +45,8 @@ what passes these checks. The checks themselves are only tested.
 **Only tested,** mostly by reading the SVG back and folding it on generated seeds
 - The printed windows nest, the printed holes line up, and the printed bergs balance.
 - No cut or crease comes within 1 mm of any words, and each guest is on one berg.
+- Each character of a line is written once and in its order. Digits and marks that the felt-tip
+  knows are in felt-tip too, except between letters of a non-Latin script, which stay whole.
 - The windows show blue, even if the backs print a few millimetres off, and the glass fits its room.
 - Cuts and folds have different dashes, and the same seed draws the same card.
 

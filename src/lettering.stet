@@ -25,30 +25,74 @@ const spread = nib / 2.0 + nib * wobble + bounce
 data Typeset { text: Text, box: Rect }
 
 // `ink` has everything in it, however the hand shakes.
-data Line { letters: List<List<List<Point>>>, typeset: Typeset?, ink: Rect }
-
-// One run goes from the first unknown letter to the last, so that scripts which join up or read
-// from right to left stay whole.
-fn unknown_span(graphemes: [Str]) -> (Int, Int)? {
-  first = try graphemes.find_where(grapheme => is_unknown(grapheme))
-  last = try graphemes.find_last_where(grapheme => is_unknown(grapheme))
-  (first, last)
-}
+data Line { letters: List<List<List<Point>>>, runs: List<Typeset>, ink: Rect }
 
 fn is_unknown(grapheme: Str) -> Bool { grapheme != " " and alphabet.strokes(grapheme) is none }
 
+// Unicode counts some symbols as letters, such as µ and ℹ, but gives them no script of their own.
+type Kind = latin_letter | other_letter | no_letter
+
+fn kind_of(grapheme: Str) -> Kind {
+  letter = grapheme.chars.first_where(c => unicode.is_letter(c)) else return :no_letter
+  match unicode.script(letter) {
+    :latin => :latin_letter
+    :common => :no_letter
+    else => :other_letter
+  }
+}
+
+// A Latin letter is in the font only if the felt-tip doesn't know it, whatever is around it.
+spec fn keeps_latin_letters(graphemes: [Str], in_font: [Bool]) -> Bool {
+  in_font.size == graphemes.size and every at in 0..graphemes.size {
+    if kind_of(graphemes[at]) == :latin_letter { in_font[at] == is_unknown(graphemes[at]) }
+  }
+}
+
+// Says of each character whether it's set in the font. Scripts that join up or read from right to
+// left have to stay whole, so the font also gets what lies between two of their letters.
+fn set_in_font(graphemes: [Str]) -> List<Bool> {
+  claim keeps_latin_letters(graphemes, result)
+
+  var in_font = graphemes.map(grapheme => is_unknown(grapheme)), previous: Int? = none
+  for at, grapheme in graphemes {
+    invariant keeps_latin_letters(graphemes, in_font)
+    invariant if previous is some(start) {
+      0 <= start < at and every i in start..at { kind_of(graphemes[i]) != :latin_letter }
+    }
+
+    match kind_of(grapheme) {
+      :latin_letter => previous = none
+      :other_letter => {
+        for between in (previous else at)..at {
+          invariant keeps_latin_letters(graphemes, in_font)
+
+          in_font[between] = true
+        }
+
+        previous = at
+      }
+      :no_letter => if grapheme == " " and 0 < at < graphemes.size - 1 {
+        // A space doesn't split a run, so an Arabic name keeps its Arabic digits on its left.
+        in_font[at] = in_font[at - 1] and in_font[at + 1]
+      }
+    }
+  }
+
+  in_font
+}
+
 fn set_line(text: Str) -> Line {
   graphemes = unicode.graphemes(text).list()
-  (first, last) = unknown_span(graphemes) else (-1, -1)
-  var letters = List<List<List<Point>>>(), typeset: Typeset? = none, x = 0.0
+  in_font = set_in_font(graphemes)
+  var letters = List<List<List<Point>>>(), runs = List<Typeset>(), run = "", x = 0.0
   for at, grapheme in graphemes {
-    if at == first {
-      run = graphemes[first..last + 1].join("")
+    if in_font[at] {
+      run.add(grapheme)
+      if in_font.get(at + 1) == true { continue }
       right = x + 6.8 * F64(max(unicode.display_width(run), 1))
-      typeset = Typeset { text: run, box: Rect { left: x, top: -4.0, right, bottom: 14.0 } }
+      runs.push(Typeset { text: run, box: Rect { left: x, top: -4.0, right, bottom: 14.0 } })
+      run = ""
       x = right + letter_gap
-    } else if first < at <= last {
-      continue
     } else if alphabet.strokes(grapheme) is some(strokes) {
       letters.push(strokes.map(stroke => stroke.map(spot => spot.plus(point(x, 0.0)))))
       x += geometry.bounds(strokes).right + letter_gap
@@ -59,8 +103,8 @@ fn set_line(text: Str) -> Line {
 
   var extent = letters.flat_map(strokes => strokes)
   extent.push([point(0.0, 0.0), point(0.0, alphabet.baseline)])
-  if typeset is some(run) { extent.push(run.box.outline()) }
-  Line { letters, typeset, ink: geometry.bounds(extent).grown(spread) }
+  for typeset in runs { extent.push(typeset.box.outline()) }
+  Line { letters, runs, ink: geometry.bounds(extent).grown(spread) }
 }
 
 // How wide the text is on one line, in the alphabet's units.
@@ -205,7 +249,7 @@ pub fn write(edit pen: Pen, lettering: Lettering, ink: Ink) {
     }
 
     if not paths.is_empty() { pen.lines(paths, ink.color(), nib * scale, opacity: 1.0) }
-    if placed.line.typeset is some(run) {
+    for run in placed.line.runs {
       pen.picture.push(:typeset(run.text, placed.on_page(lettering.size, run.box), ink.color()))
     }
   }

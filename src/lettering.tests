@@ -24,7 +24,17 @@ test "a newline always starts a line" {
 
 test "unknown letters are typeset as one run, between the ones that are drawn" {
   line = set_line("Dr Иван Петров!")
-  expect line.typeset?.text == "Иван Петров" and line.letters.size == 3
+  expect line.runs.map(run => copy run.text) == ["Иван Петров"] and line.letters.size == 3
+}
+
+fn font_runs(text: Str) -> List<Text> { set_line(text).runs.map(run => copy run.text) }
+
+test font_runs {
+  "محمد ٢٠٢٧"        => ["محمد ٢٠٢٧"]
+  "Иван (1), 李 2"   => ["Иван (1), 李"]
+  "ルビー & ケン"    => ["ルビー & ケン"]
+  "Иван 1 ư 2 Ольга" => ["Иван", "ư", "Ольга"]
+  "★ 1 Иван 2 ★"     => ["★", "Иван", "★"]
 }
 
 test "every letter is written, and all the ink stays inside" (text: Text, seed: Int) {

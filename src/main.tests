@@ -41,6 +41,7 @@ test "a name can't break out of the SVG" with scenarios {
     expect run_command("<b> Bo -g Jo -m Hi -o o").exit_code == 0
     cover = read_file("o/sheet-1-front.svg") else panic("it was saved")
     expect cover.contains("&lt;b&gt; &amp; Bo") and not cover.contains("<b>")
+    expect cover.contains(">&lt;</text>")
   })
 }
 
