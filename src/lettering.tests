@@ -136,3 +136,8 @@ test "each character is written once, in order, and in felt-tip if it can be" (
   found = read_back(keys, seed)
   for i in 1..found.size { expect found[i - 1].right < found[i].left }
 }
+
+test "a wide accent keeps off the character in the font before it" {
+  line = set_line("«ĩ")
+  expect geometry.bounds(line.letters[0]).left - nib / 2.0 - nib * wobble > line.runs[0].box.right
+}
