@@ -141,3 +141,13 @@ test "a wide accent keeps off the character in the font before it" {
   line = set_line("«ĩ")
   expect geometry.bounds(line.letters[0]).left - nib / 2.0 - nib * wobble > line.runs[0].box.right
 }
+
+test "no letter's ink reaches the font on either side of it" {
+  for code in 33..0x2800 {
+    letter = "{Char.of(u32(code)) else panic("it's below the surrogates")}"
+    if is_unknown(letter) { continue }
+    line = set_line("«{letter}»")
+    ink = geometry.bounds(line.letters[0]).grown(nib / 2.0 + nib * wobble)
+    expect line.runs[0].box.right < ink.left and ink.right < line.runs[1].box.left
+  }
+}
