@@ -47,6 +47,7 @@ what passes these checks. The checks themselves are only tested.
 - No cut or crease comes within 1 mm of any words, and each guest is on one berg.
 - Each character of a line is written once and in its order. Digits and marks that the felt-tip
   knows are in felt-tip too, except between letters of a non-Latin script, which stay whole.
+- No felt-tip letter touches a character in the font.
 - The windows show blue, even if the backs print a few millimetres off, and the glass fits its room.
 - Cuts and folds have different dashes, and the same seed draws the same card.
 

@@ -94,8 +94,11 @@ fn set_line(text: Str) -> Line {
       run = ""
       x = right + letter_gap
     } else if alphabet.strokes(grapheme) is some(strokes) {
+      // An accent can be wider than its letter, as in ĩ.
+      shape = geometry.bounds(strokes)
+      if runs.last() is some(before) { x = max(x, before.box.right + spread - shape.left) }
       letters.push(strokes.map(stroke => stroke.map(spot => spot.plus(point(x, 0.0)))))
-      x += geometry.bounds(strokes).right + letter_gap
+      x += shape.right + letter_gap
     } else {
       x += word_gap
     }
