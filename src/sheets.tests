@@ -1,8 +1,11 @@
 // These tests cut and fold the printed sheets, knowing only what their lines say.
 import random
+import ./card
 import ./printout { Printout }
 import ./samples { GuestCount }
+import ./seating
 import ./svg
+import ./wedding { Wedding }
 
 // A panel as it lies in the shut card, measured from the top left corner of the cover.
 data Layer { width: F64, window: List<Point>?, hole: Point }
@@ -140,13 +143,22 @@ test "each guest's name is on one berg, clear of its cut and its crease" (
 }
 
 test "no cut or crease comes near any words" (seed: Int, guests: GuestCount) {
-  expect_words_clear(seed, guests)
+  expect_words_clear(printed(seed, guests, :a4))
 }
 
-test "the words on a narrow keel are clear of its cut" { expect_words_clear(9, 1) }
+test "the words on a narrow keel are clear of its cut" { expect_words_clear(printed(9, 1, :a4)) }
 
-fn expect_words_clear(seed: Int, guests: GuestCount) {
-  for sheet in fronts(printed(seed, guests, :a4)) {
+test "no cut or crease comes near names that mix felt-tip and font" (seed: Int) {
+  guests: List<Text> = ["Hương Phượng", "🌸 Peggy 🌸", "Иван and Ольга", "#WWWWW#", "محمد علي"]
+  occasion = Wedding("★ Ada", "Bo ★", guests, "🥂 To you both! 🥂")
+  var rng = random.new(seed)
+  design = card.design(edit rng, occasion, seating.seats(guests, occasion.partners))
+  all = pages(design, artwork.draw(edit rng, design), :a4)
+  expect_words_clear(all.map(page => Printout { svg: svg.document(page) }))
+}
+
+fn expect_words_clear(all: [Printout]) {
+  for sheet in fronts(all) {
     guides = sheet.guides("cut") + sheet.guides("mountain") + sheet.guides("valley")
     for words in sheet.words() { expect guides.all(guide => words.is_clear_of(guide, 1.0)) }
   }

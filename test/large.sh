@@ -19,3 +19,6 @@ book=$(seq 1 20000)
 expect_too_long Ada Bo -g Jo -m "$book"
 expect_too_long Ada Bo -g "$book" -m Hi
 expect_too_long "$book" Bo -g Jo -m Hi
+
+# One word that changes between felt-tip and font at every character.
+expect_too_long Ada Bo -g Jo -m "$(seq 1 60000 | sed 's/.*/#a/' | tr -d '\n')"
