@@ -1,9 +1,8 @@
 # Notes
 
 ## Open questions
-- **Does the last panel have a window?** The spec gives each panel one, and also shows a glass through the tiniest. The glass has to be drawn on something, so one more panel, with no window, closes the card.
-- **May the sheets be printed on both sides?** Every other panel of a shut concertina faces away, so its back is what shows through the windows. We assume so, and print the blue there.
-- **How many is "a few guests"?** A card has six or eight bergs. Nobody is turned away: more than eight guests are shared out over several cards.
+- **Should digits of another script count as its letters?** Only letters keep a known mark in the font with them. So in "محمد ١٢:٣٠" the colon is in felt-tip, and the parts on each side of it go from left to right.
+- **May two felt-tip letters touch?** A wide accent, as in "iĩ", can touch the letter beside it. We leave that, since a text that the felt-tip knows entirely is to be written as it always was.
 
 ## Rules that must always hold
 1. When I shut the card, each window lies inside the one before, and I see one blue berg with the whole glass in the middle.
@@ -17,10 +16,12 @@
 9. Every character that I typed is written once, in its order, and none on top of another.
 
 ## Other rules
+- The last panel has no window, since the glass is drawn on it.
+- Sheets print on both sides, since every other panel of the shut card shows its back through the windows.
 - Up to six guests get a card with six bergs, and seven or eight get one with eight and a longer sea.
 - If one berg is left over, the couple share it. If two are, they get one each. Any more have a blank line to write on.
 - The couple's bergs are the largest, and then longer names get larger bergs. Two guests may have the same name.
-- More than eight guests are shared evenly, in the order given, over whole cards whose files begin `card-1-`, `card-2-` and so on. Each card has its own ice, and its own bergs for the couple if there's room.
+- Nobody is turned away. More than eight guests are shared evenly, in the order given, over whole cards whose files begin `card-1-`, `card-2-` and so on. Each card has its own ice, and its own bergs for the couple if there's room.
 - At least one guest and a message are needed. The seed is 1 unless you give one.
 - A text is refused if it's blank, has control characters, or would need capitals under 2.2 mm high. Words aren't split, except at a hyphen. A name that only just fits may fit on one seed's ice and not on another's. Nothing is saved after a refusal.
 - A message keeps its line breaks, but not its blank lines.
