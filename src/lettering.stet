@@ -41,21 +41,17 @@ fn kind_of(grapheme: Str) -> Kind {
   }
 }
 
-// A Latin letter is in the font only if the felt-tip doesn't know it, whatever is around it.
-spec fn keeps_latin_letters(graphemes: [Str], in_font: [Bool]) -> Bool {
-  in_font.size == graphemes.size and every at in 0..graphemes.size {
-    if kind_of(graphemes[at]) == :latin_letter { in_font[at] == is_unknown(graphemes[at]) }
-  }
-}
-
 // Says of each character whether it's set in the font. Scripts that join up or read from right to
 // left have to stay whole, so the font also gets what lies between two of their letters.
 fn set_in_font(graphemes: [Str]) -> List<Bool> {
-  claim keeps_latin_letters(graphemes, result)
+  // A Latin letter is in the font only if the felt-tip doesn't know it, whatever is around it.
+  claim result.size == graphemes.size
+  claim every at in 0..graphemes.size {
+    if kind_of(graphemes[at]) == :latin_letter { result[at] == is_unknown(graphemes[at]) }
+  }
 
   var in_font = graphemes.map(grapheme => is_unknown(grapheme)), previous: Int? = none
   for at, grapheme in graphemes {
-    invariant keeps_latin_letters(graphemes, in_font)
     invariant if previous is some(start) {
       0 <= start < at and every i in start..at { kind_of(graphemes[i]) != :latin_letter }
     }
@@ -63,12 +59,7 @@ fn set_in_font(graphemes: [Str]) -> List<Bool> {
     match kind_of(grapheme) {
       :latin_letter => previous = none
       :other_letter => {
-        for between in (previous else at)..at {
-          invariant keeps_latin_letters(graphemes, in_font)
-
-          in_font[between] = true
-        }
-
+        for between in (previous else at)..at { in_font[between] = true }
         previous = at
       }
       :no_letter => if grapheme == " " and 0 < at < graphemes.size - 1 {
