@@ -11,8 +11,22 @@ pub fn parties(guests: [Text]) -> List<List<Text>> {
   claim result.flat_map(party => party) == guests
   claim every party in result { 1 <= party.size <= most_windows }
 
+  // One card fewer couldn't hold them all, and no party has two guests more than another.
+  claim (result.size - 1) * most_windows < guests.size
+  claim every one in result {
+    every other in result { one.size <= other.size + 1 }
+  }
+
+  spec cards = guests.size.ceil_div(most_windows)
+  spec fewest = guests.size / max(cards, 1)
   var all = List<List<Text>>(), seated = 0
   while seated < guests.size {
+    spec cards_left = cards - all.size
+
+    invariant cards_left == (guests.size - seated).ceil_div(most_windows)
+    invariant fewest * cards_left <= guests.size - seated <= (fewest + 1) * cards_left
+    invariant every party in all { fewest <= party.size <= fewest + 1 }
+
     waiting = guests.size - seated
     size = waiting.ceil_div(waiting.ceil_div(most_windows))
     all.push(copy guests[seated..seated + size])
@@ -26,10 +40,35 @@ pub fn parties(guests: [Text]) -> List<List<Text>> {
 // any to spare, and longer names get larger bergs.
 pub fn seats(party: [Text], partners: (Text, Text)) -> List<Seat> {
   require party.size <= most_windows
-  claim result.size == 6 or result.size == most_windows
+  claim result.size == if party.size <= 6 { 6 } else { 8 }
   claim every name: Text {
     result.count(seat => seat is :guest(seated) and seated == name)
       == party.count(guest => guest == name)
+  }
+
+  // The couple share one berg that's left over, and have one each if there are more.
+  spec left_over = result.size - party.size
+  claim if left_over == 1 { result[0] is :couple }
+  claim if left_over >= 2 {
+    result[0] is :partner(first)
+      and first == partners.0
+      and result[1] is :partner(second)
+      and second == partners.1
+  }
+
+  // The guests come next, and only the smallest bergs are spare.
+  spec first_guest = min(left_over, 2)
+  claim every at in first_guest..result.size {
+    if at < first_guest + party.size { result[at] is :guest(_) } else { result[at] is :spare }
+  }
+
+  // No guest has a smaller berg than one with a shorter name.
+  claim every smaller in 0..result.size {
+    every larger in 0..smaller {
+      if result[larger] is :guest(one) and result[smaller] is :guest(other) {
+        not (lettering.width(one) < lettering.width(other))
+      }
+    }
   }
 
   bergs = if party.size <= 6 { 6 } else { most_windows }
@@ -57,4 +96,9 @@ test "bergs that are left over go to the couple, and then are spare" {
     == [:partner("Ada"), :partner("Bo"), :guest("Wilhelmina"), :guest("Jo"), :guest("Jo"), :spare]
   expect seats(numbered(each(5, 7)), pair)[0] == :couple
   expect seats(numbered(each(6, 8)), pair).all(seat => seat is :guest(_))
+}
+
+test "a name's length is the room that it takes, and not its bytes or its letters" {
+  expect seats(["éé", "iiii", "WWW", "李明李明"], ("Ada", "Bo"))[2..]
+    == [:guest("李明李明"), :guest("WWW"), :guest("éé"), :guest("iiii")]
 }
