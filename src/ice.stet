@@ -2,19 +2,26 @@
 //
 // A berg is measured from the middle of its waterline. The peak is above that line, and the keel
 // below. Once it's cut out it folds along the waterline, and the keel lies on the table as a foot.
+part proofs/ice
+
 import random
+import ./clearance { Block }
 import ./concertina { Spot, berg_center, millimetres, most_windows }
-import ./geometry { Point, Rect, point }
+import ./geometry { Point, point }
+import ./window
 
 // A window's place in the voyage. The first is the largest.
 pub type Stage = Int where 0 <= it < most_windows
 pub type WindowCount = Int where it == 6 or it == most_windows
 
 // The narrowest ring of blue between two windows, which leaves room for a slightly crooked fold.
-const least_ring = 1.5
+const least_ring = 1500
 
 // What has to show through the tiniest window.
-pub const glass_space = Rect { left: -9.5, top: -12.0, right: 9.5, bottom: 16.0 }
+pub const glass_space = Block {
+  top_left: Spot { x: berg_center.x - 9500, y: berg_center.y - 12_000 },
+  bottom_right: Spot { x: berg_center.x + 9500, y: berg_center.y + 16_000 },
+}
 
 // A corner of the first window, in whole millimetres. It melts straight toward the middle, and
 // `loss` says how many thousandths of the way it goes at each stage.
@@ -25,14 +32,32 @@ type Loss = Int where 1 <= it <= 125
 
 // The corners of the peak run from one end of the waterline to the other, and the keel's run back.
 pub type Ice { peak: List<Corner>, keel: List<Corner>, pub readonly windows: WindowCount }
+  claim is_peak(@peak) and is_keel(@keel)
+
+spec fn is_peak(corners: [Corner]) -> Bool {
+  corners.size == 10
+    and corners[0].y == 0
+    and corners[9].y == 0
+    and every corner in corners { corner.y <= 0 }
+}
+
+spec fn is_keel(corners: [Corner]) -> Bool {
+  corners.size == 11 and every corner in corners { corner.y > 0 }
+}
 
 fn Corner.spot(self, stage: Stage) -> Spot {
   share = 1000 - @loss * stage
   Spot { x: berg_center.x + @x * share, y: berg_center.y + @y * share }
 }
 
+pub spec fn Ice.outline(self, stage: Stage) -> [Spot] {
+  (@peak + @keel).map(corner => corner.spot(stage))
+}
+
 // The window's outline on the shut card, clockwise from the left end of the waterline.
 pub fn Ice.window(self, stage: Stage) -> List<Spot> {
+  claim result == @outline(stage)
+
   (@peak + @keel).map(corner => corner.spot(stage))
 }
 
@@ -66,13 +91,50 @@ fn stands(peak: [Point], keel: [Point]) -> Bool {
   })
 }
 
+// Each window's cut is 1.5 mm or more from the one before. The tiniest is 1 mm or more from the
+// space for the glass, which is round its center and so inside it.
+pub spec fn Ice.has_rings(self) -> Bool {
+  every stage in 0..@windows { window.is_fan(@outline(stage)) }
+    and every stage in 1..@windows {
+      clearance.stays_off_outline(@outline(stage), @outline(stage - 1), 1500)
+    }
+    and clearance.stays_off_block(@outline(@windows - 1), glass_space, 1000)
+}
+
 pub fn Ice.windows_nest(self) -> Bool {
-  for stage in 1..@windows {
-    outer = from_center(@window(stage - 1))
-    if not geometry.encloses(outer, from_center(@window(stage)), least_ring) { return false }
+  claim if result { @has_rings() }
+
+  for stage in 0..@windows {
+    invariant every done in 0..stage { window.is_fan(@outline(done)) }
+    invariant every done in 1..stage {
+      clearance.stays_off_outline(@outline(done), @outline(done - 1), 1500)
+    }
+
+    outline = @window(stage)
+    if not window.is_fan(outline) { return false }
+    if stage > 0 and not clearance.clears_outline(outline, @window(stage - 1), least_ring) {
+      return false
+    }
   }
 
-  geometry.encloses(from_center(@window(@windows - 1)), glass_space.outline(), 1.0)
+  clearance.clears_block(@window(@windows - 1), glass_space, 1000)
+}
+
+// Whatever shows through a window shows through the one in front of it, for any ice at all.
+pub proof fn each_window_is_inside_the_last(ice: Ice, stage: Stage, spot: Spot) {
+  require stage > 0
+
+  claim if window.shows(ice.outline(stage), spot) { window.shows(ice.outline(stage - 1), spot) }
+
+  spec (inner, outer) = (ice.outline(stage), ice.outline(stage - 1))
+  spec corners = ice.peak + ice.keel
+  prove every i in 0..corners.size {
+    if window.is_in_wedge(clearance.side(inner, i), spot) {
+      window.is_in_wedge(clearance.side(outer, i), spot)
+    }
+  } by {
+    wedge_melts(corners[i], corners[if i + 1 < corners.size { i + 1 } else { 0 }], stage, spot)
+  }
 }
 
 pub fn Ice.bergs_stand(self) -> Bool {
@@ -86,7 +148,7 @@ pub fn Ice.bergs_stand(self) -> Bool {
 // Tries shapes from the seed until one makes a sound card.
 pub fn calve(edit rng: random.Rng, windows: WindowCount) -> Ice {
   claim result.windows == windows
-  claim result.windows_nest() and result.bergs_stand()
+  claim result.has_rings() and result.bergs_stand()
 
   loop {
     ice = Ice { peak: rough_peak(edit rng, windows), keel: rough_keel(edit rng, windows), windows }
@@ -108,6 +170,8 @@ table Skyline | across: [Int; 8]                    | heights: [Int; 8] {
 }
 
 fn rough_peak(edit rng: random.Rng, windows: WindowCount) -> List<Corner> {
+  claim is_peak(result)
+
   model = Skyline.all[rng.below(Skyline.all.size)]
   var skyline = List.filled_by(model.across.size, i => (model.across[i], model.heights[i]))
   if rng.chance(0.5) {
@@ -127,6 +191,8 @@ fn rough_peak(edit rng: random.Rng, windows: WindowCount) -> List<Corner> {
 
 // It juts out just under the water, and then narrows in blunt steps to a point.
 fn rough_keel(edit rng: random.Rng, windows: WindowCount) -> List<Corner> {
+  claim is_keel(result)
+
   drift = rng.between(-7, 7)
   var keel = keel_flank(edit rng, 1, drift, windows)
   keel.push(melting(drift, rng.between(59, 62), rng.between(500, 540), windows))

@@ -50,3 +50,22 @@ test "windows don't count as nested if a corner hardly melts, or the glass is hi
 test "the first window stays clear of the cover's edge and the thread hole" {
   expect from_seed(each(0..300), 6).window(0).all(spot => 7_000 <= spot.x <= 93_000)
 }
+
+// A plain version in floating point, which asks for `spare` more room than the rule does.
+fn plainly_nests(ice: Ice, spare: F64) -> Bool {
+  windows = List.filled_by(ice.windows, stage => ice.window(stage).map(spot => spot.point()))
+  glass = geometry.bounds([[glass_space.top_left.point(), glass_space.bottom_right.point()]])
+  for stage in 1..ice.windows {
+    if not geometry.encloses(windows[stage - 1], windows[stage], 1.5 + spare) { return false }
+  }
+
+  geometry.encloses(windows[ice.windows - 1], glass.outline(), 1.0 + spare)
+}
+
+test "the exact check takes just the shapes whose windows plainly nest" (seed: Int, is_long: Bool) {
+  var rng = random.new(seed)
+  windows = if is_long { 8 } else { 6 }
+  ice = Ice { peak: rough_peak(edit rng, windows), keel: rough_keel(edit rng, windows), windows }
+  if plainly_nests(ice, 1e-9) { expect ice.windows_nest() }
+  if not plainly_nests(ice, -1e-9) { expect not ice.windows_nest() }
+}
