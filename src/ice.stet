@@ -5,6 +5,7 @@
 part proofs/ice
 
 import random
+import ./balance
 import ./clearance { Block }
 import ./concertina { Spot, berg_center, millimetres, most_windows }
 import ./geometry { Point, point }
@@ -54,6 +55,13 @@ pub spec fn Ice.outline(self, stage: Stage) -> [Spot] {
   (@peak + @keel).map(corner => corner.spot(stage))
 }
 
+// The crease runs from the outline's first corner to its tenth.
+pub spec fn Ice.above_crease(self, stage: Stage) -> [Spot] { @outline(stage)[..10] }
+
+pub spec fn Ice.below_crease(self, stage: Stage) -> [Spot] {
+  @outline(stage)[9..] + [@outline(stage)[0]]
+}
+
 // The window's outline on the shut card, clockwise from the left end of the waterline.
 pub fn Ice.window(self, stage: Stage) -> List<Spot> {
   claim result == @outline(stage)
@@ -62,10 +70,16 @@ pub fn Ice.window(self, stage: Stage) -> List<Spot> {
 }
 
 // The part of the window that stands upright, from one end of the waterline to the other.
-pub fn Ice.peak_at(self, stage: Stage) -> List<Spot> { @peak.map(corner => corner.spot(stage)) }
+pub fn Ice.peak_at(self, stage: Stage) -> List<Spot> {
+  claim result == @above_crease(stage)
+
+  @peak.map(corner => corner.spot(stage))
+}
 
 // The part of the window that lies on the table, from one end of the waterline to the other.
 pub fn Ice.keel_at(self, stage: Stage) -> List<Spot> {
+  claim result == @below_crease(stage)
+
   ([@peak[@peak.size - 1]] + @keel + [@peak[0]]).map(corner => corner.spot(stage))
 }
 
@@ -76,19 +90,6 @@ fn from_center(spots: [Spot]) -> List<Point> {
 // The share of the first berg that's left at this stage.
 pub fn Ice.remaining(self, stage: Stage) -> F64 {
   geometry.area(from_center(@window(stage))) / geometry.area(from_center(@window(0)))
-}
-
-// Whether the berg's weight is well within its foot however far it's folded. Seen from above, the
-// center of mass moves in a straight line as the peak swings from flat open to flat shut, so it's
-// enough to try those two.
-fn stands(peak: [Point], keel: [Point]) -> Bool {
-  toe = keel.max_by(corner => corner.y) else return false
-  foot = [keel[0], toe, keel[keel.size - 1]]
-  peak_share = geometry.area(peak) / (geometry.area(peak) + geometry.area(keel))
-  open = geometry.center_of_mass(peak)
-  [open, point(open.x, -open.y)].all(peak_center => {
-    geometry.encloses(foot, [geometry.center_of_mass(keel).toward(peak_center, peak_share)], 1.5)
-  })
 }
 
 // Each window's cut is 1.5 mm or more from the one before. The tiniest is 1 mm or more from the
@@ -137,18 +138,22 @@ pub proof fn each_window_is_inside_the_last(ice: Ice, stage: Stage, spot: Spot) 
   }
 }
 
-pub fn Ice.bergs_stand(self) -> Bool {
-  for stage in 0..@windows {
-    if not stands(from_center(@peak_at(stage)), from_center(@keel_at(stage))) { return false }
+pub spec fn Ice.is_steady(self) -> Bool {
+  every stage in 0..@windows {
+    balance.is_steady(@above_crease(stage), @below_crease(stage))
   }
+}
 
-  true
+pub fn Ice.bergs_stand(self) -> Bool {
+  claim if result { @is_steady() }
+
+  every stage in 0..@windows { balance.stands(@peak_at(stage), @keel_at(stage)) }
 }
 
 // Tries shapes from the seed until one makes a sound card.
 pub fn calve(edit rng: random.Rng, windows: WindowCount) -> Ice {
   claim result.windows == windows
-  claim result.has_rings() and result.bergs_stand()
+  claim result.has_rings() and result.is_steady()
 
   loop {
     ice = Ice { peak: rough_peak(edit rng, windows), keel: rough_keel(edit rng, windows), windows }

@@ -3,12 +3,6 @@ fn from_seed(seed: Int, windows: WindowCount) -> Ice {
   calve(edit rng, windows)
 }
 
-fn triangle(height: F64) -> List<Point> {
-  [point(-20.0, 0.0), point(0.0, -height), point(20.0, 0.0)]
-}
-
-fn foot(depth: F64) -> List<Point> { [point(20.0, 0.0), point(0.0, depth), point(-20.0, 0.0)] }
-
 test "the seed shapes the ice" (seed: u32) {
   expect from_seed(seed, 6).window(0) == from_seed(seed, 6).window(0)
   expect from_seed(seed, 6).window(0) != from_seed(Int(seed) + 1, 6).window(0)
@@ -31,10 +25,11 @@ test "sound shapes are common, so the search is short" {
   expect sound >= 40
 }
 
-test "a top-heavy or lopsided berg doesn't count as standing" {
-  expect stands(triangle(20.0), foot(30.0))
-  expect not stands(triangle(30.0), foot(20.0))
-  expect not stands([point(-20.0, 0.0), point(150.0, -20.0), point(20.0, 0.0)], foot(30.0))
+test "every berg has to stand, down to the smallest" {
+  var ice = from_seed(1, 6)
+  for edit corner in ice.keel { corner.loss = 125 }
+  for edit corner in ice.peak { corner.loss = 1 }
+  expect balance.stands(ice.peak_at(0), ice.keel_at(0)) and not ice.bergs_stand()
 }
 
 test "windows don't count as nested if a corner hardly melts, or the glass is hidden" {

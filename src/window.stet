@@ -2,8 +2,10 @@
 import ./clearance { Edge, side }
 import ./concertina { Spot, berg_center }
 
+pub type Turn = Int where -50_000_000_000 <= it <= 50_000_000_000
+
 // It's positive if the way from `from` to `to` bends clockwise to reach `next`.
-pub fn turn(from: Spot, to: Spot, next: Spot) -> Int {
+pub fn turn(from: Spot, to: Spot, next: Spot) -> Turn {
   (to.x - from.x) * (next.y - from.y) - (to.y - from.y) * (next.x - from.x)
 }
 

@@ -46,7 +46,7 @@ proof fn at_least_as_long(x: Int, y: Int, across: Int, down: Int, width: Int, le
   cancel(length, distance, least)
 }
 
-proof fn larger_square(larger: Int, smaller: Int) {
+pub proof fn larger_square(larger: Int, smaller: Int) {
   require larger >= smaller >= 0
 
   claim larger * larger >= smaller * smaller
