@@ -77,24 +77,37 @@ const heaviest = 10_000_000_000_000_000
 // Twice a part's area, and its moments about the berg's center.
 data Mass { weight: Total, x: Total, y: Total }
 type Total = Int where -most_corners * heaviest <= it <= most_corners * heaviest
+type Arm = Int where -200_000 <= it <= 200_000
+
+spec fn Mass.is_within(self, limit: Int) -> Bool {
+  -limit <= @weight <= limit and -limit <= @x <= limit and -limit <= @y <= limit
+}
 
 spec fn Mass.ratio(self) -> Ratio { Ratio { x: @x, y: @y, scale: 3 * @weight } }
+
+fn weigh_wedge(edge: Edge) -> Mass {
+  claim result.ratio() == wedge(edge)
+  claim result.is_within(heaviest)
+  claim never panics
+
+  weight = window.turn(berg_center, edge.from, edge.to)
+  x: Arm = edge.from.x - berg_center.x + edge.to.x - berg_center.x
+  y: Arm = edge.from.y - berg_center.y + edge.to.y - berg_center.y
+  Mass { weight, x: weight * x, y: weight * y }
+}
 
 fn weigh(part: [Spot]) -> Mass {
   require part.size <= most_corners
   claim result.ratio() == wedges(part, part.size)
+  claim never panics
 
   var mass = Mass { weight: 0, x: 0, y: 0 }
   for i in 0..part.size {
     invariant mass.ratio() == wedges(part, i)
-    invariant -i * heaviest <= mass.weight <= i * heaviest
-    invariant -i * heaviest <= mass.x <= i * heaviest and -i * heaviest <= mass.y <= i * heaviest
+    invariant mass.is_within(i * heaviest)
 
-    Edge { from, to } = side(part, i)
-    weight = window.turn(berg_center, from, to)
-    mass.weight += weight
-    mass.x += weight * (from.x - berg_center.x + to.x - berg_center.x)
-    mass.y += weight * (from.y - berg_center.y + to.y - berg_center.y)
+    piece = weigh_wedge(side(part, i))
+    mass = Mass { weight: mass.weight + piece.weight, x: mass.x + piece.x, y: mass.y + piece.y }
   }
 
   mass
@@ -122,6 +135,8 @@ fn holds(edge: Edge, peak: Mass, keel: Mass) -> Bool {
 pub fn stands(peak: [Spot], keel: [Spot]) -> Bool {
   require peak.size <= most_corners, keel.size <= most_corners
   claim if result { is_steady(peak, keel) }
+  claim never panics
+  claim terminates
 
   toe = keel.max_by(corner => corner.y) else return false
   foot = [keel[0], toe, keel[keel.size - 1]]

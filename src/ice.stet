@@ -150,15 +150,24 @@ pub fn Ice.bergs_stand(self) -> Bool {
   every stage in 0..@windows { balance.stands(@peak_at(stage), @keel_at(stage)) }
 }
 
+// More than half of all shapes are sound, so no seed will ever need this many.
+const most_tries = 200
+
+fn no_shape_is_sound() -> never { panic("none of {most_tries} shapes made a sound card") }
+
 // Tries shapes from the seed until one makes a sound card.
 pub fn calve(edit rng: random.Rng, windows: WindowCount) -> Ice {
   claim result.windows == windows
   claim result.has_rings() and result.is_steady()
+  claim terminates
+  claim never panics except [no_shape_is_sound]
 
-  loop {
+  for _ in 0..most_tries {
     ice = Ice { peak: rough_peak(edit rng, windows), keel: rough_keel(edit rng, windows), windows }
     if ice.windows_nest() and ice.bergs_stand() { return ice }
   }
+
+  no_shape_is_sound()
 }
 
 // `lost` is how many thousandths of its reach the corner loses over the whole voyage.

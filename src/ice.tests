@@ -22,7 +22,7 @@ test "sound shapes are common, so the search is short" {
     if ice.windows_nest() and ice.bergs_stand() { sound += 1 }
   }
 
-  expect sound >= 40
+  expect sound > 100
 }
 
 test "every berg has to stand, down to the smallest" {
