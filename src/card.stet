@@ -3,18 +3,30 @@ import random
 import ./concertina { Panel, Spot }
 import ./geometry { Point, Rect }
 import ./ice { Ice, Stage }
+import ./keep_clear
 import ./lettering { Lettering }
 import ./seating { Seat }
 import ./wedding { Refusal, Wedding }
-
-pub const hole_radius = 1.2
 
 // Above the window on the cover, and above the glass on the last panel.
 const title_space = Rect { left: 6.0, top: 14.0, right: 122.0, bottom: 37.0 }
 const message_space = Rect { left: 8.0, top: 17.0, right: 120.0, bottom: 55.0 }
 
 // There's a name for each berg, which is none if it's spare.
-pub data Card { ice: Ice, names: List<Lettering?>, title: Lettering, message: Lettering }
+pub type Card {
+  pub readonly ice: Ice,
+  pub readonly names: List<Lettering?>,
+  pub readonly title: Lettering,
+  pub readonly message: Lettering,
+}
+  claim @ice.has_rings() and @ice.is_steady()
+
+  // No cut or crease comes near the wedding's own words.
+  claim keep_clear.is_safe(@title, :card, @ice, 0)
+  claim keep_clear.is_safe(@message, :card, @ice, @ice.windows)
+  claim @names.size == @ice.windows and every stage, name in @names {
+    if name is some(words) { keep_clear.is_safe(words, :peak, @ice, stage) }
+  }
 
 fn name_for(seat: Seat, occasion: Wedding) -> Text? {
   match seat {
@@ -27,12 +39,37 @@ fn name_for(seat: Seat, occasion: Wedding) -> Text? {
 // The peak is bounded by the berg's cut and its crease, so a name inside it is clear of both.
 fn name_on_berg(name: Str, shape: Ice, stage: Stage) -> Lettering {
   claim if succeeds { result.is_inside(on_panel(stage, shape.peak_at(stage))) }
+  claim if succeeds {
+    result.text == name and keep_clear.is_safe(result, :peak, shape, stage)
+  }
 
-  lettering.fit(name, on_panel(stage, shape.peak_at(stage)), 11.0, :floor)
+  fitted = lettering.fit(name, on_panel(stage, shape.peak_at(stage)), 11.0, :floor)
     else fail Refusal.too_long("the name \"{name.replace("\n", " ")}\"")
+  if not keep_clear.is_clear(fitted, :peak, shape, stage) { too_near_a_cut() }
+  fitted
+}
+
+// Words are fitted with more room than the last check asks for, so this would be a bug.
+fn too_near_a_cut() -> never { panic("some words are too near a cut or a crease") }
+
+spec fn is_named_for(name: Lettering?, seat: Seat, couple: Str) -> Bool {
+  match seat {
+    :guest(text) | :partner(text) => name is some(words) and words.text == text
+    :couple => name is some(words) and words.text == couple
+    :spare => name is none
+  }
 }
 
 pub fn design(edit rng: random.Rng, occasion: Wedding, seats: [Seat]) -> Card {
+  claim if succeeds {
+    result.names.size == seats.size
+      and every stage, seat in seats { is_named_for(result.names[stage], seat, occasion.couple()) }
+  }
+
+  claim if succeeds {
+    result.title.text == occasion.couple() and result.message.text == occasion.message
+  }
+
   shape = ice.calve(edit rng, seats.size)
   var names = List<Lettering?>()
   for stage, seat in seats {
@@ -43,7 +80,17 @@ pub fn design(edit rng: random.Rng, occasion: Wedding, seats: [Seat]) -> Card {
     else fail Refusal.too_long("the couple's pair of names")
   message = lettering.fit(occasion.message, within(shape.windows, message_space), 8.0)
     else fail Refusal.too_long("the message")
+  if not keep_clear.is_clear(title, :card, shape, 0) { too_near_a_cut() }
+  if not keep_clear.is_clear(message, :card, shape, shape.windows) { too_near_a_cut() }
   Card { ice: shape, names, title, message }
+}
+
+// Whatever the seed, a window leaves room for the couple's names above it and the hole beside it.
+pub proof fn windows_leave_room(shape: Ice, stage: Stage) {
+  claim every corner in shape.outline(stage) {
+    corner.point().y >= title_space.bottom + 4.0
+      and corner.x <= concertina.thread_hole.x - concertina.hole_radius - 3000
+  }
 }
 
 // Where a part of a panel is on the strip.
@@ -66,5 +113,5 @@ pub fn Card.waterline(self, stage: Stage) -> List<Point> {
 }
 
 pub fn hole(panel: Panel) -> List<Point> {
-  geometry.circle(concertina.hole_in(panel).point(), hole_radius)
+  geometry.circle(concertina.hole_in(panel).point(), concertina.millimetres(concertina.hole_radius))
 }

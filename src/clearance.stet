@@ -9,6 +9,7 @@ pub data Edge { from: Spot, to: Spot }
 
 // A solid rectangle.
 pub data Block { top_left: Spot, bottom_right: Spot }
+  where top_left.x <= bottom_right.x and top_left.y <= bottom_right.y
 
 // In micrometres, like a Spot.
 pub type Gap = Int where 0 < it <= 10_000

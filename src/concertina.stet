@@ -18,6 +18,7 @@ pub data StripSpot { x: Int, y: Int }
 // The middle of every berg's waterline. It's left of center, to leave room for the tug.
 pub const berg_center = Spot { x: 50_000, y: 94_000 }
 pub const thread_hole = Spot { x: 98_000, y: 86_000 }
+pub const hole_radius = 1200
 
 // Whether the panel's printed side faces away from you when the card is shut.
 pub fn faces_away(panel: Panel) -> Bool { panel % 2 == 1 }

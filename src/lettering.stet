@@ -175,6 +175,15 @@ fn PlacedLine.on_page(self, size: F64, box: Rect) -> Rect {
   }
 }
 
+pub fn Lettering.line_count(self) -> Int { @lines.size }
+
+// The space on the page that has all of a line's ink in it.
+pub fn Lettering.ink(self, line: Int) -> Rect {
+  require 0 <= line < @lines.size
+
+  @lines[line].on_page(@size, @lines[line].line.ink)
+}
+
 pub fn Lettering.is_inside(self, area: [Point]) -> Bool {
   @lines.all(
     placed => geometry.encloses(area, placed.on_page(@size, placed.line.ink).outline(), margin)
@@ -207,6 +216,7 @@ fn place(text: Str, lines: [Line], size: F64, room: Rect, rest: Rest) -> Letteri
 // Returns none if the text would be too small to read.
 pub fn fit(text: Str, area: [Point], largest: F64, rest: Rest = :middle) -> Lettering? {
   claim if result is some(fitted) { fitted.is_inside(area) }
+  claim if result is some(fitted) { fitted.text == text and fitted.size >= 2.2 }
 
   room = geometry.bounds([copy area])
   words = split_words(text)
