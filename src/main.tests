@@ -1,6 +1,7 @@
 // These tests run the real main on a simulated machine.
 import server/scenarios { CommandResult, read_file, run_command }
 import ./printout { Printout }
+import ./reading
 
 fn with_tool(scene: fn()) {
   scenarios.run(main, autostart: false, files: [("taken", "")], scene)
@@ -31,8 +32,12 @@ test "a ninth guest starts a second card, and each guest is on just one" with sc
     saved = run_command("Ada Bo -m Hi -o o -g {guests.join(" -g ")}").stdout
     fronts = saved.lines().filter(name => name.ends_with("front.svg"))
     expect fronts.size == 8 and fronts[4] == "card-2-sheet-1-front.svg"
-    printed = fronts.map(name => read_file("o/{name}") else panic("it was listed")).join("")
-    for guest in guests { expect printed.count("aria-label=\"{guest}\"") == 1 }
+    sheets = fronts.map(name => read_file("o/{name}") else panic("it was listed"))
+    written = sheets.flat_map(svg => Printout { svg }.words())
+    for guest in guests {
+      expect sheets.join("").count("aria-label=\"{guest}\"") == 1
+      expect written.count(words => reading.spells(words, guest)) == 1
+    }
   })
 }
 
@@ -79,9 +84,9 @@ fn expect_in_font(arguments: Str, texts: [(Str, List<Text>)]) {
       })
 
       for (text, parts) in texts {
-        expect Set.of(written.filter(words => words.text == text).map(words => copy words.in_font))
-            .keys()
-          == [parts]
+        labeled = written.filter(words => words.label == text.replace("\n", " "))
+        expect Set.of(labeled.map(words => copy words.in_font)).keys() == [parts]
+        expect labeled.all(words => reading.spells(words, text))
       }
     }
   })
@@ -93,7 +98,7 @@ test "a message's words are in felt-tip between two symbols" with scenarios {
     ("¡Felicidades! ¡Os queremos!", ["¡", "¡"]),
     ("« Vive les mariés »\n#AdaAndBo #2027", ["«", "»", "#", "#"]),
   )
-  expect_in_font("Ada Bo -g Jo -m '{message}'", [(message.replace("\n", " "), parts)])
+  expect_in_font("Ada Bo -g Jo -m '{message}'", [(message, parts)])
 }
 
 test "names are in felt-tip between two characters that it doesn't know" with scenarios {

@@ -51,8 +51,9 @@ fn is_blue(color: Str) -> Bool {
 }
 
 // `ink` has the middle of each stroke and the edge of each typeset box, with how far ink spreads.
-// `in_font` has the text of each box.
-pub data Words { text: Text, ink: List<(List<Point>, F64)>, in_font: List<Text> }
+// `in_font` has the text of each box. The label is only what they say they are, and ./reading
+// checks what the ink spells.
+pub data Words { label: Text, ink: List<(List<Point>, F64)>, in_font: List<Text> }
 
 fn unescaped(xml: Str) -> Text {
   xml.replace("&lt;", "<").replace("&gt;", ">").replace("&amp;", "&")
@@ -82,7 +83,7 @@ pub fn Printout.words(self) -> List<Words> {
   @svg.split_text("<g role=\"img\"").list()[1..].map(rest => {
     lines = rest.cut_text("</g>").0.lines()
     Words {
-      text: unescaped(attribute(lines[0], "aria-label")),
+      label: unescaped(attribute(lines[0], "aria-label")),
       ink: lines[1..].flat_map(line => ink_of(line, view)),
       in_font: lines[1..].filter_map(line => font_text_of(line)),
     }

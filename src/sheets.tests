@@ -1,7 +1,8 @@
 // These tests cut and fold the printed sheets, knowing only what their lines say.
 import random
 import ./card
-import ./printout { Printout }
+import ./printout { Printout, Words }
+import ./reading
 import ./samples { GuestCount }
 import ./seating
 import ./svg
@@ -128,17 +129,20 @@ test "each guest's name is on one berg, clear of its cut and its crease" (
   seed: Int,
   guests: GuestCount,
 ) {
-  var seated = List<Text>(), count = 0
+  var seated = List<Words>(), count = 0
   for sheet in fronts(printed(seed, guests, :a4)) {
     for (cut, crease) in bergs(sheet) {
       count += 1
       for words in sheet.words() {
-        if words.is_inside(peak_of(cut, crease), 1.0) { seated.push(words.text) }
+        if words.is_inside(peak_of(cut, crease), 1.0) { seated.push(words) }
       }
     }
   }
 
-  for name in samples.names[..guests] { expect seated.count(other => other == name) == 1 }
+  for name in samples.names[..guests] {
+    expect seated.count(words => reading.spells(words, name)) == 1
+  }
+
   expect count == if guests <= 6 { 6 } else { 8 }
 }
 

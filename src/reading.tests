@@ -1,0 +1,188 @@
+// Reads a text from printed ink, by the shape and the place of every stroke, and never by its
+// label. Lengths are in the alphabet's units, where a capital is 10 high, unless they're on the
+// page.
+import random
+import unicode
+import ./alphabet
+import ./geometry { Point, Rect, point }
+import ./lettering { Lettering }
+import ./pen { Pen }
+import ./picture { Page }
+import ./printout { Printout, Words }
+import ./svg
+
+const nib = 1.55
+
+// A letter, or a run of the font. It starts at `left`, and `on_page` has all of its ink.
+data Found { left: F64, right: F64, baseline: F64, on_page: Rect }
+
+fn distance_to_side(spot: Point, from: Point, to: Point) -> F64 {
+  along = to.minus(from)
+  share = spot.minus(from).dot(along) / max(along.dot(along), 1e-12)
+  spot.distance(from.toward(to, share.clamp(0.0, 1.0)))
+}
+
+fn follows(path: [Point], other: [Point], within: F64) -> Bool {
+  path.all(spot => any i in 1..other.size {
+    distance_to_side(spot, other[i - 1], other[i]) <= within
+  })
+}
+
+fn landmarks(path: List<Point>) -> List<Point> {
+  box = geometry.bounds([path])
+  [path[0], path[path.size - 1], point(box.left, box.top), point(box.right, box.bottom)]
+}
+
+// Where the letter's origin is, if these strokes are its own in an unsteady hand. A stroke may
+// stray by half a unit each way, and the printed width of the nib gives the scale to 1.5%.
+fn origin_of(ideal: [List<Point>], drawn: [List<Point>]) -> Point? {
+  size = geometry.bounds(ideal)
+  slack = 1.0 + 0.015 * max(size.width(), size.height())
+  (expected, seen) =
+    (ideal.flat_map(path => landmarks(path)), drawn.flat_map(path => landmarks(path)))
+  shifts = geometry.bounds([List.filled_by(seen.size, i => seen[i].minus(expected[i]))])
+  if max(shifts.width(), shifts.height()) > slack { return none }
+  for i, path in drawn {
+    moved = path.map(spot => spot.minus(shifts.center()))
+    if not (follows(moved, ideal[i], slack) and follows(ideal[i], moved, slack)) { return none }
+  }
+
+  shifts.center()
+}
+
+fn letter_in(strokes: [(List<Point>, F64)], ideal: [List<Point>]) -> Found? {
+  if strokes.size < ideal.size { return none }
+  (paths, spread) = (strokes[..ideal.size].map(((path, _)) => path), strokes[0].1)
+  origin = try origin_of(ideal, paths.map(path => path.map(spot => spot.times(nib / 2.0 / spread))))
+  Found {
+    left: origin.x,
+    right: origin.x + geometry.bounds(ideal).right,
+    baseline: origin.y + 10.0,
+    on_page: geometry.bounds(paths).grown(spread),
+  }
+}
+
+// The font's box runs from 14 above the baseline to 4 below.
+fn run_in(box: Rect, scale: F64) -> Found {
+  Found {
+    left: box.left / scale,
+    right: box.right / scale,
+    baseline: box.bottom / scale - 4.0,
+    on_page: box,
+  }
+}
+
+// Whether `next` is where it should be after `last`, given what was typed up to it. It's none if it
+// isn't, and otherwise says whether it starts a line.
+fn starts_line(last: Found, next: Found, typed: Str) -> Bool? {
+  before = try unicode.graphemes(typed).last()
+  (gap, drop) = (next.left - last.right, next.baseline - last.baseline)
+  if drop > 10.0 and (before is " " | "\n" | "-" or unicode.display_width(before) == 2) {
+    return true
+  }
+
+  is_spaced_right = if before == " " { 5.5 < gap < 8.0 } else { 1.4 < gap < 4.5 }
+  if drop.abs() < 2.0 and is_spaced_right and before != "\n" { false } else { none }
+}
+
+// The room that each line takes on the page, or none unless the ink is just this text: every
+// character once and in order, with its spaces, and with lines that only break where they may.
+pub fn lines_of(words: Words, text: Str) -> List<Rect>? {
+  strokes = words.ink.filter(((_, spread)) => spread > 0.0)
+  boxes =
+    words.ink.filter(((_, spread)) => spread == 0.0).map(((path, _)) => geometry.bounds([path]))
+  scale = if strokes.is_empty() {
+    (try boxes.first()).height() / 18.0
+  } else {
+    2.0 * strokes[0].1 / nib
+  }
+
+  var lines = List<Rect>(), last: Found? = none, at = 0, used_strokes = 0, used_boxes = 0
+  while unicode.graphemes(text[at..]).first() is some(grapheme) {
+    typed = text[..at]
+    if grapheme is " " | "\n" {
+      at += 1
+      continue
+    }
+
+    found = if words.in_font.get(used_boxes) is some(run) and text[at..].starts_with(run) {
+      at += run.size
+      used_boxes += 1
+      run_in(boxes[used_boxes - 1], scale)
+    } else {
+      ideal = try alphabet.strokes(grapheme)
+      at += grapheme.size
+      used_strokes += ideal.size
+      try letter_in(strokes[used_strokes - ideal.size..], ideal)
+    }
+
+    var room = found.on_page
+    if last is some(before) and not (try starts_line(before, found, typed)) {
+      room = geometry.bounds([room.outline(), (try lines.pop()).outline()])
+    }
+
+    lines.push(room)
+    last = found
+  }
+
+  if used_strokes == strokes.size and used_boxes == boxes.size { lines } else { none }
+}
+
+pub fn spells(words: Words, text: Str) -> Bool { lines_of(words, text) is not none }
+
+// Writes on a page of its own, and reads that page's SVG.
+pub fn printed(fitted: Lettering, seed: Int) -> Words {
+  var pen = Pen { rng: random.new(seed) }
+  lettering.write(edit pen, fitted, :navy)
+  view = Rect { left: 0.0, top: 0.0, right: 100.0, bottom: 100.0 }
+  [words] = Printout { svg: svg.document(Page { name: "", view, picture: pen.picture }) }.words()
+    else panic("the words are one mark")
+  words
+}
+
+fn written(text: Str, size: F64 = 4.0) -> Words {
+  area = Rect { left: 0.0, top: 0.0, right: 100.0, bottom: 100.0 }.outline()
+  printed(lettering.fit(text, area, size) else panic("there's room"), 1)
+}
+
+test "characters aren't read as each other" {
+  others = "‘“–ıßøØłŁæ♥àáâãäåāăȧǎőöạąçșễ".char_list()
+  characters = List.filled_by(94, i => "{Char(u8(33 + i))}") + others.map(c => "{c}")
+  var misread = List<(Text, Text)>()
+  for character in characters {
+    words = written("H{character}", 2.2)
+    for guess in characters {
+      is_the_same = guess == character
+        or (alphabet.strokes(guess) is some(shape) and alphabet.strokes(character) == shape)
+      if spells(words, "H{guess}") != is_the_same { misread.push((character, guess)) }
+    }
+  }
+
+  // These two accents differ by less than the hand shakes.
+  expect misread == [("ă", "ǎ"), ("ǎ", "ă")]
+}
+
+test "a text isn't read with anything added, dropped, moved or spaced differently" {
+  words = written("Jo Ann ★ 李明")
+  expect spells(words, "Jo Ann ★ 李明")
+  expect not spells(
+    words,
+    each(
+      "Jo Anne ★ 李明",
+      "Jo An ★ 李明",
+      "Jo nAn ★ 李明",
+      "JoAnn ★ 李明",
+      "Jo A nn ★ 李明",
+      "Jo ★ Ann 李明",
+      "Jo Ann ★ 明李",
+      "Jo Ann ★",
+      "Jo\nAnn ★ 李明",
+      "",
+    ),
+  )
+}
+
+test "a line can't break inside a word" {
+  words = written("Jo\nAnn")
+  expect spells(words, "Jo\nAnn") and spells(words, "Jo Ann") and not spells(words, "JoAnn")
+}
