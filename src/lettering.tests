@@ -1,4 +1,7 @@
 import random
+import ./reading
+import ./samples
+import ./wedding { Wedding }
 
 fn box(wide: F64, high: F64) -> List<Point> {
   Rect { left: 0.0, top: 0.0, right: wide, bottom: high }.outline()
@@ -150,4 +153,63 @@ test "no letter's ink reaches the font on either side of it" {
     ink = geometry.bounds(line.letters[0]).grown(nib / 2.0 + nib * wobble)
     expect line.runs[0].box.right < ink.left and ink.right < line.runs[1].box.left
   }
+}
+
+// Returns how many lines it took, which is 0 if it didn't fit.
+fn expect_reads_back(text: Str, area: [Point], rest: Rest, seed: Int) -> Int {
+  fitted = fit(text, area, 9.0, rest) else return 0
+  lines = reading.lines_of(reading.printed(fitted, seed), text)
+  expect lines is not none
+  rooms = lines else []
+  expect rooms.size == fitted.line_count()
+
+  // The SVG rounds both inks, and their widths, to 0.01 mm.
+  for i in 1..rooms.size { expect rooms[i - 1].bottom < rooms[i].top + 0.015 }
+
+  // The claims about cuts are about this space, so the ink has to keep to it.
+  for i, room in rooms {
+    expect geometry.encloses(fitted.ink(i).grown(0.01).outline(), room.outline(), 0.0)
+  }
+
+  rooms.size
+}
+
+fn wrapped_lines(seed: Int, rest: Rest) -> Int {
+  var rng = random.new(seed)
+  text = samples.some_text(edit rng, 16, breaks: 0.1)
+  expect_reads_back(text, box(F64(rng.between(25, 90)), F64(rng.between(25, 90))), rest, seed)
+}
+
+test "a text that wraps reads back whole, and its lines don't overlap" (seed: Int, rest: Rest) {
+  _ = wrapped_lines(seed, rest)
+}
+
+test "most of those texts do fit, and wrap" {
+  expect List.filled_by(20, seed => wrapped_lines(seed, :middle)).count(lines => lines >= 3) > 10
+}
+
+test "tails and accents below keep off stacked accents on the next line" (seed: Int) {
+  expect expect_reads_back("gjĄç Ậș\nỄǺỄ Ǜ\n(李),\n李ǺỄ", box(90.0, 90.0), :middle, seed) == 4
+}
+
+test "any message that's accepted reads back" (typed: Text, seed: Int) {
+  occasion = Wedding("Ada", "Bo", [], typed) catch _ { return }
+  _ = expect_reads_back(occasion.message, box(30.0, 90.0), :middle, seed)
+}
+
+test "odd spaces and marks read back" {
+  typed = each(
+    "Jo \u{301}Ann \u{301}Bo",
+    "\u{301}Jo",
+    "Jo\u{a0}Ann\u{3000}Bo",
+    "Jo \u{200b} Ann",
+    "- - -",
+    "A-\u{301}B",
+    "Jo\u{2028}Ann",
+    "李 & 明&Bo",
+    "Jo\u{600} Ann",
+    "Jo \u{1f3fd} Ann",
+  )
+  occasion = Wedding("Ada", "Bo", [], typed) catch _ { return }
+  expect expect_reads_back(occasion.message, box(each(24.0, 90.0), 90.0), :middle, 1) > 0
 }

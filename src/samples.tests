@@ -25,3 +25,67 @@ pub fn sample_card(edit rng: random.Rng, guests: GuestCount) -> Card {
   occasion = sample(guests)
   card.design(edit rng, occasion, seating.seats(occasion.guests, occasion.partners))
 }
+
+// Beside plain letters there are tails, stacked accents, marks, and scripts that need the font.
+const plain = "abcdefghijklmnopqrstuvwxyzABCDEFGHIJKLMNOPQRSTUVWXYZ"
+
+const unusual: List<Text> = [
+  "7",
+  "&",
+  "'",
+  "\"",
+  ",",
+  ".",
+  "!",
+  "(",
+  ")",
+  "/",
+  "-",
+  "—",
+  "♥",
+  "ß",
+  "Ø",
+  "ç",
+  "ĩ",
+  "Ễ",
+  "Ậ",
+  "e\u{301}",
+  "ư",
+  "#",
+  "<",
+  "«",
+  "👩\u{200d}🚀",
+  "٢",
+  "ש",
+  "محمد",
+  "Иван",
+  "李",
+  "明",
+  "，",
+]
+
+fn some_word(edit rng: random.Rng) -> Text {
+  var word = ""
+  for _ in 0..rng.between(1, 9) {
+    word.add(
+      if rng.chance(0.25) {
+        unusual[rng.below(unusual.size)]
+      } else {
+        "{Char(plain[rng.below(plain.size)])}"
+      }
+    )
+  }
+
+  word
+}
+
+// `breaks` is the chance that a word starts a new line.
+pub fn some_text(edit rng: random.Rng, most_words: Int, breaks: F64 = 0.0) -> Text {
+  var text = some_word(edit rng)
+  for _ in 1..rng.between(1, most_words) {
+    text.add(if rng.chance(breaks) { "\n" } else { " " })
+    text.add(some_word(edit rng))
+  }
+
+  text
+}
