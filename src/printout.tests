@@ -95,6 +95,10 @@ pub fn Words.is_inside(self, outline: [Point], margin: F64) -> Bool {
     and @ink.all(((path, spread)) => geometry.encloses(outline, path, margin + spread))
 }
 
+pub fn Words.room(self) -> Rect {
+  geometry.bounds(@ink.map(((path, spread)) => geometry.bounds([path]).grown(spread).outline()))
+}
+
 // Walks along the guide in short steps.
 pub fn Words.is_clear_of(self, guide: [Point], margin: F64) -> Bool {
   boxes = @ink.map(((path, spread)) => geometry.bounds([path]).grown(spread))

@@ -89,3 +89,10 @@ pub fn some_text(edit rng: random.Rng, most_words: Int, breaks: F64 = 0.0) -> Te
 
   text
 }
+
+pub fn some_wedding(seed: Int, guests: Int) -> Wedding {
+  var rng = random.new(seed)
+  (first, second) = (some_text(edit rng, 4), some_text(edit rng, 4))
+  invited = List.filled_by(guests, _ => some_text(edit rng, 3))
+  Wedding(first, second, invited, some_text(edit rng, 50, breaks: 0.05))
+}

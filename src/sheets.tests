@@ -1,6 +1,8 @@
 // These tests cut and fold the printed sheets, knowing only what their lines say.
 import random
 import ./card
+import ./kit
+import ./lettering
 import ./printout { Printout, Words }
 import ./reading
 import ./samples { GuestCount }
@@ -166,6 +168,113 @@ fn expect_words_clear(all: [Printout]) {
     guides = sheet.guides("cut") + sheet.guides("mountain") + sheet.guides("valley")
     for words in sheet.words() { expect guides.all(guide => words.is_clear_of(guide, 1.0)) }
   }
+}
+
+// The fronts of each card's sheets, as the command would save them, or none if a text is too long.
+fn saved_cards(occasion: Wedding, seed: Int, paper: Paper) -> List<List<Printout>>? {
+  files = kit.files(occasion, seed, paper) catch _ { return none }
+  var cards = List<List<Printout>>()
+  for file in files {
+    if file.name.ends_with("sheet-1-front.svg") { cards.push([]) }
+    if file.name.ends_with("front.svg") {
+      cards[cards.size - 1].push(Printout { svg: file.contents })
+    }
+  }
+
+  cards
+}
+
+// What's written on each berg's peak, from the largest berg to the smallest.
+fn on_peaks(sheets: [Printout]) -> List<List<Words>> {
+  found = sheets.flat_map(sheet => {
+    written = sheet.words()
+    bergs(sheet).map(((cut, crease)) => {
+      (
+        geometry.area(cut).abs(),
+        written.filter(words => words.is_inside(peak_of(cut, crease), 1.0)),
+      )
+    })
+  })
+
+  found.sorted_by(((area, _)) => -area).map(((_, words)) => words)
+}
+
+fn expect_seated(sheets: [Printout], party: [Text], partners: (Text, Text)) {
+  peaks = on_peaks(sheets)
+  expect peaks.size == if party.size <= 6 { 6 } else { 8 }
+  var names = party.sorted_by(name => -lettering.width(name))
+  if peaks.size - party.size == 1 { names.insert(0, "{partners.0} & {partners.1}") }
+  if peaks.size - party.size >= 2 { names = [partners.0, partners.1] + names }
+  for i, peak in peaks {
+    expect peak.size == if i < names.size { 1 } else { 0 }
+    if i < names.size { expect reading.spells(peak[0], names[i]) }
+  }
+}
+
+// It has to be on what's left of the sheet's first panel when the cutting is done.
+fn expect_on_first_panel(sheet: Printout, text: Str) {
+  cuts = sheet.cuts()
+  corner = cuts[0][0]
+  panel = Rect { left: corner.x, top: corner.y, right: corner.x + 128.0, bottom: corner.y + 174.0 }
+  kept = sheet.words().filter(words => {
+    words.is_inside(panel.outline(), 1.0) and not cuts[1..].any(cut => words.is_inside(cut, 0.0))
+  })
+
+  expect kept.count(words => reading.spells(words, text)) == 1
+}
+
+fn expect_words_apart(sheet: Printout) {
+  rooms = sheet.words().map(words => words.room())
+  for i, one in rooms {
+    for other in rooms[..i] {
+      expect one.right < other.left
+        or other.right < one.left
+        or one.bottom < other.top
+        or other.bottom < one.top
+    }
+  }
+}
+
+// Returns false if it was refused.
+fn expect_well_printed(occasion: Wedding, seed: Int, paper: Paper) -> Bool {
+  cards = saved_cards(occasion, seed, paper) else return false
+  (guests, partners) = (occasion.guests, occasion.partners)
+  half = (guests.size + 1) / 2
+  parties: List<List<Text>> = if guests.size <= 8 {
+    [copy guests]
+  } else {
+    [copy guests[..half], copy guests[half..]]
+  }
+
+  expect cards.size == parties.size
+  for i, sheets in cards {
+    expect_seated(sheets, parties[i], partners)
+    expect_on_first_panel(sheets[0], "{partners.0} & {partners.1}")
+    expect_on_first_panel(sheets[sheets.size - 1], occasion.message)
+    expect_words_clear(sheets)
+    for sheet in sheets { expect_words_apart(sheet) }
+  }
+
+  // Each card has its own ice.
+  if cards.size == 2 { expect cards[0][0].cuts()[1] != cards[1][0].cuts()[1] }
+  true
+}
+
+// That's enough for one card or two.
+type Invited = Int where 1 <= it <= 16
+
+test "any wedding's names and message are in their places, and clear of everything" (
+  seed: Int,
+  guests: Invited,
+  paper: Paper,
+) {
+  set_time_limit(120s)
+  _ = expect_well_printed(samples.some_wedding(seed, guests), seed, paper)
+}
+
+test "a wedding of each size is accepted, and well printed" {
+  guests = each(1..=9)
+  expect expect_well_printed(samples.some_wedding(guests, guests), guests, :a4)
 }
 
 // Weighs the berg as a grid of 1 mm squares, with no formula in common with the code that shaped
