@@ -44,6 +44,30 @@ pub fn Printout.blue_patches(self) -> List<List<Point>> {
   fills.filter(line => is_blue(attribute(line, "fill"))).map(line => points_of(line, view))
 }
 
+// A stroke of a felt-tip, or an area that it colors in, whose `spread` is 0.
+pub data Paint { color: Text, paths: List<List<Point>>, spread: F64 }
+
+pub fn Paint.is_blue(self) -> Bool { is_blue(@color) }
+pub fn Paint.room(self) -> Rect { geometry.bounds(@paths).grown(@spread) }
+
+// All that the felt-tips drew, with each over those before it.
+pub fn Printout.paint(self) -> List<Paint> {
+  view = @view()
+  @svg.lines().filter(line => line.starts_with("<path")).filter_map(line => {
+    if line.contains(" fill=") {
+      return Paint { color: attribute(line, "fill"), paths: [points_of(line, view)], spread: 0.0 }
+    }
+
+    if not line.contains(" stroke-opacity=") { return none }
+    ink = ink_of(line, view)
+    Paint {
+      color: attribute(line, "stroke"),
+      paths: ink.map(((path, _)) => path),
+      spread: ink[0].1,
+    }
+  })
+}
+
 fn is_blue(color: Str) -> Bool {
   hex = color[1..].parse_digits(16) else panic("{color} isn't a color")
   (red, green, blue) = (hex >> 16, (hex >> 8) % 256, hex % 256)

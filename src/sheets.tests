@@ -1,9 +1,11 @@
 // These tests cut and fold the printed sheets, knowing only what their lines say.
 import random
 import ./card
+import ./finale
 import ./kit
 import ./lettering
-import ./printout { Printout, Words }
+import ./pen { Ink, Pen }
+import ./printout { Paint, Printout, Words }
 import ./reading
 import ./samples { GuestCount }
 import ./seating
@@ -99,6 +101,95 @@ fn expect_blue_in_windows(seed: Int, guests: GuestCount, paper: Paper) {
     expect back.blue_patches().any(patch => geometry.encloses(patch, on_back, 4.9))
     on_next = windows[1].map(spot => point(2.0 * ridge - spot.x, spot.y))
     expect next.blue_patches().any(patch => geometry.encloses(patch, on_next, 1.9))
+  }
+}
+
+// The last blue that's colored in all over a window hides what's under it. This is what's on top.
+fn over_the_blue(side: Printout, window: [Point]) -> List<Paint> {
+  paint = side.paint()
+  blue = paint.find_last_where(
+    area => area.spread == 0.0 and area.is_blue() and geometry.encloses(area.paths[0], window, 0.0)
+  ) else panic("the window shows no blue")
+  copy paint[blue + 1..]
+}
+
+// What you see through `window`, other than the blue. `hole` is the next window, which is cut away.
+fn seen_through(window: List<Point>, side: Printout, hole: [Point] = []) -> List<Paint> {
+  frame = geometry.bounds([window])
+  over_the_blue(side, window).filter(paint => {
+    room = paint.room()
+    is_shading = paint.is_blue() and room.width() > frame.width()
+    not is_shading and room.overlaps(frame) and paint.paths.any(path => {
+      path.any(spot => geometry.contains(window, spot) and not geometry.contains(hole, spot))
+    })
+  })
+}
+
+fn Rect.overlaps(self, other: Rect) -> Bool {
+  @left <= other.right and other.left <= @right and @top <= other.bottom and other.top <= @bottom
+}
+
+// Where an outline on the shut card lies on a sheet's first panel.
+fn on_first_panel(sheet: Printout, outline: [Point]) -> List<Point> {
+  corner = sheet.cuts()[0][0]
+  outline.map(spot => corner.plus(spot))
+}
+
+test "shut, you see the whole glass through every window, and nothing else" (
+  seed: Int,
+  guests: GuestCount,
+  paper: Paper,
+) {
+  sheets = fronts(printed(seed, guests, paper))
+  last = sheets[sheets.size - 1]
+  windows = shut_card(sheets)
+    .filter_map(each_layer => each_layer.window)
+    .map(window => on_first_panel(last, window))
+  tiniest = windows[windows.size - 1]
+  seen = seen_through(tiniest, last)
+
+  var alone = Pen { rng: random.new(seed) }
+  finale.glass(edit alone)
+  expect seen.size == alone.picture.size
+  for paint in seen {
+    expect windows.all(window => geometry.encloses(window, paint.room().outline(), 1.0))
+  }
+
+  // There's a red straw and a green one, and an ice cube between them, in the middle of the berg.
+  straws = [Ink.red, :green].map(ink => {
+    found =
+      seen.filter(paint => paint.color == "#{Int(ink.hex).hex(6)}" and paint.room().height() > 20.0)
+    expect found.size == 1
+    found[0].room().center().x
+  })
+
+  cube = seen.last_where(paint => paint.is_blue())?.room() else panic("there's no ice")
+  expect straws[0] < cube.center().x < straws[1] and cube.width() > 8.0
+  expect (cube.center().x - geometry.bounds([tiniest]).center().x).abs() < 2.0
+}
+
+test "shut, nothing is drawn over the blue between one window and the next" (
+  seed: Int,
+  guests: GuestCount,
+  paper: Paper,
+) {
+  all = printed(seed, guests, paper)
+  windows = shut_card(fronts(all)).filter_map(each_layer => each_layer.window)
+  for panel in 1..windows.size {
+    sheet = all[panel / 2 * 2]
+
+    // The berg's own color runs right up to its cut.
+    var rings = [windows[panel - 1], geometry.grown(windows[panel], 0.02)].map(
+      outline => on_first_panel(sheet, outline)
+    )
+    if panel % 2 == 0 {
+      expect seen_through(rings[0], sheet, rings[1]).is_empty()
+    } else {
+      ridge = sheet.guides("mountain")[0][0].x
+      rings =
+        rings.map(ring => ring.map(spot => point(paper.width - (2.0 * ridge - spot.x), spot.y)))
+      expect seen_through(rings[0], all[panel], rings[1]).is_empty()
+    }
   }
 }
 
@@ -225,14 +316,7 @@ fn expect_on_first_panel(sheet: Printout, text: Str) {
 
 fn expect_words_apart(sheet: Printout) {
   rooms = sheet.words().map(words => words.room())
-  for i, one in rooms {
-    for other in rooms[..i] {
-      expect one.right < other.left
-        or other.right < one.left
-        or one.bottom < other.top
-        or other.bottom < one.top
-    }
-  }
+  for i, one in rooms { expect not rooms[..i].any(other => one.overlaps(other)) }
 }
 
 // Returns false if it was refused.
