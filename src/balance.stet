@@ -103,7 +103,6 @@ fn weigh(part: [Spot]) -> Mass {
 
   var mass = Mass { weight: 0, x: 0, y: 0 }
   for i in 0..part.size {
-    invariant mass.ratio() == wedges(part, i)
     invariant mass.is_within(i * heaviest)
 
     piece = weigh_wedge(side(part, i))

@@ -140,6 +140,7 @@ pub fn Edge.clears_edge(self, other: Edge, gap: Gap) -> Bool {
   prove every step in 0..=fineness {
     every other_step in 0..=fineness { are_apart(@at(step), other.at(other_step), gap) }
   } by {
+    // Each edge stays on the side of the lane that its ends are on.
     between_ends(lane.across, self, step)
     between_ends(lane.across, other, other_step)
     across_lane(lane, @at(step), other.at(other_step), gap)
@@ -198,8 +199,6 @@ pub fn clears_block(outline: [Spot], block: Block, gap: Gap) -> Bool {
   claim if result { stays_off_block(outline, block, gap) }
 
   for i in 0..outline.size {
-    invariant every done in 0..i { side(outline, done).stays_off_block(block, gap) }
-
     if not side(outline, i).clears_block(block, gap) { return false }
   }
 

@@ -12,19 +12,11 @@ proof fn between_open_and_shut(edge: Edge, peak: Ratio, keel: Ratio, open: Int, 
 
   claim cannot_tip_over(edge, peak, keel)
 
-  prove scale > 0 and edge.from != edge.to
   prove every lean in -1000..=1000 { is_well_within(edge, center_of_mass(peak, keel, lean)) } by {
     spec distance = inward(edge, center_of_mass(peak, keel, lean))
     prove 2 * distance == (1000 + lean) * open + (1000 - lean) * shut
-    between(lean, open, shut, least)
     no_longer_than_its_steps(distance, 1500 * center_of_mass(peak, keel, lean).scale, across, down)
   }
-}
-
-proof fn between(lean: Int, open: Int, shut: Int, least: Int) {
-  require -1000 <= lean <= 1000, least <= open, least <= shut
-
-  claim (1000 + lean) * open + (1000 - lean) * shut >= 2000 * least
 }
 
 proof fn no_longer_than_its_steps(distance: Int, least: Int, across: Int, down: Int) {
@@ -33,9 +25,5 @@ proof fn no_longer_than_its_steps(distance: Int, least: Int, across: Int, down: 
   claim distance >= 0 and distance * distance >= least * least * (across * across + down * down)
 
   spec (x, y) = (across.abs(), down.abs())
-  prove x * x == across * across and y * y == down * down
-  prove least * x >= 0 and least * y >= 0
   clearance.larger_square(distance, least * (x + y))
-  prove (least * x) * (least * y) >= 0
-  prove distance * distance >= least * least * (x * x + y * y)
 }

@@ -26,8 +26,6 @@ proof fn across_lane(lane: Lane, one: FinePoint, other: FinePoint, gap: Gap) {
   spec (x, y) = (lane.across.x, lane.across.y)
   spec (across, down) = (other.x - one.x, other.y - one.y)
   spec (width, least) = ((lane.far - lane.near) * fineness, gap * fineness)
-  prove x * across + y * down >= width > 0
-  prove width * width >= least * least * (x * x + y * y)
   at_least_as_long(x, y, across, down, width, least * least)
 }
 
@@ -38,22 +36,15 @@ proof fn at_least_as_long(x: Int, y: Int, across: Int, down: Int, width: Int, le
   claim across * across + down * down >= least
 
   spec (along, aside) = (x * across + y * down, x * down - y * across)
-  spec (length, distance) = (x * x + y * y, across * across + down * down)
-  prove length * distance == along * along + aside * aside
+
+  // This is Lagrange's identity.
+  prove (x * x + y * y) * (across * across + down * down) == along * along + aside * aside
   larger_square(along, width)
   prove aside * aside >= 0
-  prove length > 0
-  cancel(length, distance, least)
 }
 
 pub proof fn larger_square(larger: Int, smaller: Int) {
   require larger >= smaller >= 0
 
   claim larger * larger >= smaller * smaller
-}
-
-proof fn cancel(factor: Int, larger: Int, smaller: Int) {
-  require factor > 0, factor * larger >= factor * smaller
-
-  claim larger >= smaller
 }

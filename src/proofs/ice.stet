@@ -51,13 +51,11 @@ proof fn in_wedge(from: Corner, to: Corner, stage: Stage, spot: Spot) {
 
   spec (a, b) = (from.spot(stage), to.spot(stage))
   spec (s, t) = (share(from, stage), share(to, stage))
-  prove s > 0 and t > 0
   prove window.turn(berg_center, a, b) == s * t * spread(from, to)
   prove window.turn(berg_center, a, spot) == s * past(from, spot)
   prove window.turn(b, berg_center, spot) == t * -past(to, spot)
   prove window.turn(a, b, spot)
     == s * t * spread(from, to) - s * past(from, spot) + t * past(to, spot)
-  keeps_sign(s, t)
   keeps_sign(s * t, spread(from, to))
   keeps_sign(s, past(from, spot))
   keeps_sign(t, -past(to, spot))
@@ -82,6 +80,7 @@ proof fn reaches_further(
 
   claim is_within(first, second, spread, new_from, new_to)
 
+  // Move one corner back out, and then the other.
   one_reaches_further(first, second, spread, from, to, new_from)
   one_reaches_further(second, first, spread, to, new_from, new_to)
 }
@@ -97,8 +96,4 @@ proof fn one_reaches_further(
   require 0 < from <= new_from, 0 < to, is_within(first, second, spread, from, to)
 
   claim is_within(first, second, spread, new_from, to)
-
-  keeps_sign(to, second)
-  keeps_sign(from, to * spread - first)
-  if new_from > from { keeps_sign(new_from - from, to * spread - first) }
 }
