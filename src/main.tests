@@ -63,6 +63,14 @@ test "refuses what it can't write readably, and saves nothing" with scenarios {
   })
 }
 
+test "a name that's too long for the second card saves nothing of the first" with scenarios {
+  with_tool(() => {
+    result = run_command("Ada Bo -m Hi -o o {"-g Jo ".repeat(8)}-g {"W".repeat(80)}")
+    expect result.exit_code == 1 and result.stdout == ""
+    expect read_file("o/card-1-sheet-1-front.svg") is none
+  })
+}
+
 test "the print page has each front followed by its back, and no previews" with scenarios {
   with_tool(() => {
     saved = run_command("Ada Bo -g Jo -m Hi -o o --paper letter").stdout
