@@ -28,27 +28,48 @@ save.
 
 ## How sure it is
 
+The proofs are about the card's design: its shapes, and the space that each text is given. Drawing
+that design in felt-tip and writing it as SVG is only tested.
+
 **Proved**
 - The place chosen for each panel's thread hole lands on the same spot when the strip is folded. So
   does any other spot that's placed through the same function, as the windows' corners are.
-- Sharing guests among cards loses and repeats nobody, and each card's seating plan has each of its
-  guests as often as you named them. Writing that plan on the bergs is only tested.
+- Whatever shows through a window shows through the one before it. No window reaches the space for
+  the couple's names, or comes within 3 mm of the thread hole.
+- Guests are shared over as few cards as possible, in order, and no card has two more than another.
+  Nobody is lost or repeated.
+- A card has six bergs for up to six guests, and otherwise eight. The couple get the largest if any
+  are left over, the guests come next with the longer names first, and the rest are blank. Each berg
+  is given that name to write. Measuring a name's length is only tested.
+- The search for ice ends. It can only fail if 200 shapes in a row are unsound.
 - The choice between felt-tip and font never gives the font a Latin letter that the felt-tip knows,
   whatever else is on the line. Telling which letters those are, and drawing them, is only tested.
 
-**Checked on every run.** The functions that shape the ice and fit a name are proved to return only
-what passes these checks. The checks themselves are only tested.
-- Each window is at least 1.5 mm inside the one before, and the tiniest leaves room for the glass.
-- Each berg's center of mass is over its foot, however far it's folded.
-- The space taken by a name on a berg is at least 1.2 mm from that berg's cut and crease.
+**Checked on every run, by checks that are proved.** No card can be made without passing them, and
+each is proved to mean what it says here. That they let good cards through is only tested.
+- Every point of a window's cut is at least 1.5 mm from the one before, and the tiniest keeps 1 mm
+  off the space for the glass.
+- Each berg's center of mass is at least 1.5 mm inside its foot, however far it's folded.
+- The space taken by the couple's names, the message and each berg's name is at least 1 mm from every
+  cut and crease of its panel. A berg's name is on its peak, and the others aren't on a piece that's
+  cut out.
+
+These proofs take a window to be the wedges between its center and its sides, and weigh a berg by
+those wedges. Tests compare both with other methods. Texts are also fitted 1.2 mm inside their
+spaces, by a check that's only tested.
 
 **Only tested,** mostly by reading the SVG back and folding it on generated seeds
+- More than half of all shapes of ice are sound.
 - The printed windows nest, the printed holes line up, and the printed bergs balance.
-- No cut or crease comes within 1 mm of any words, and each guest is on one berg.
-- Each character of a line is written once and in its order. Digits and marks that the felt-tip
-  knows are in felt-tip too, except between letters of a non-Latin script, which stay whole.
-- No felt-tip letter touches a character in the font.
-- The windows show blue, even if the backs print a few millimetres off, and the glass fits its room.
+- Through the printed windows you see blue and the whole glass, with its cube and two straws. The
+  blue is there even if the backs print a few millimetres off.
+- On generated weddings, the ink on each berg, on the cover and on the last panel spells the right
+  name or message. No cut or crease comes within 1 mm of any words, and no two texts overlap.
+- Each character is written once and in its order, also when a text wraps. A line's ink stays in
+  its space, and off the next line.
+- Digits and marks that the felt-tip knows are in felt-tip too, except between letters of a
+  non-Latin script, which stay whole. No felt-tip letter touches a character in the font.
 - Cuts and folds have different dashes, and the same seed draws the same card.
 
-No card has been made from real paper yet.
+The tests read ink by the felt-tip's own alphabet, so only an eye can say that its A looks like an A.
+They can't tell ă from ǎ. No card has been made from real paper yet.
