@@ -49,7 +49,8 @@ that design in felt-tip and writing it as SVG is only tested.
 each is proved to mean what it says here. That they let good cards through is only tested.
 - Every point of a window's cut is at least 1.5 mm from the one before, and the tiniest keeps 1 mm
   off the space for the glass.
-- Each berg's center of mass is at least 1.5 mm inside its foot, however far it's folded.
+- However far a berg is folded, its center of mass is at least 1.5 mm inside a triangle between three
+  corners of its foot.
 - The space taken by the couple's names, the message and each berg's name is at least 1 mm from every
   cut and crease of its panel. A berg's name is on its peak, and the others aren't on a piece that's
   cut out.
