@@ -213,3 +213,28 @@ test "odd spaces and marks read back" {
   occasion = Wedding("Ada", "Bo", [], typed) catch _ { return }
   expect expect_reads_back(occasion.message, box(each(24.0, 90.0), 90.0), :middle, 1) > 0
 }
+
+fn seen_from_left(text: Str, wide: F64 = 900.0) -> List<Text> {
+  fitted = fit(text, box(wide, 900.0), 5.0) else panic("there's room")
+  reading.from_left(reading.printed(fitted, 1), text)
+}
+
+// An editor would turn Hebrew and Arabic round, so what's seen is built from this.
+fn backward(word: Str) -> Text { word.char_list().reversed().map(c => "{c}").join("") }
+
+test "a Hebrew message ends at the left" {
+  expect seen_from_left("מזל טוב!") == ["!" + backward("מזלטוב")]
+}
+
+test "brackets close round a Hebrew word" {
+  expect seen_from_left("שרה (אמא)") == ["(" + backward("אמא") + ")" + backward("שרה")]
+}
+
+test "a time stays in one piece after an Arabic name" {
+  expect seen_from_left("محمد ١٢:٣٠") == ["١٢:٣٠" + backward("محمد")]
+}
+
+test "the ampersand comes before the second of two long Hebrew names" {
+  couple = Wedding("אברהם רוזנברג", "שרה גולדשטיין", [], "Hi").couple()
+  expect seen_from_left(couple) == [backward("אברהםרוזנברג"), backward("&שרהגולדשטיין")]
+}

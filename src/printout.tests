@@ -75,9 +75,14 @@ fn is_blue(color: Str) -> Bool {
 }
 
 // `ink` has the middle of each stroke and the edge of each typeset box, with how far ink spreads.
-// `in_font` has the text of each box. The label is only what they say they are, and ./reading
-// checks what the ink spells.
-pub data Words { label: Text, ink: List<(List<Point>, F64)>, in_font: List<Text> }
+// `in_font` has the text of each box, and `from_right` says if the viewer is told to start it at
+// the right. The label is only what they say they are, and ./reading checks what the ink spells.
+pub data Words {
+  label: Text,
+  ink: List<(List<Point>, F64)>,
+  in_font: List<Text>,
+  from_right: List<Bool>,
+}
 
 fn unescaped(xml: Str) -> Text {
   xml.replace("&lt;", "<").replace("&gt;", ">").replace("&amp;", "&")
@@ -110,6 +115,9 @@ pub fn Printout.words(self) -> List<Words> {
       label: unescaped(attribute(lines[0], "aria-label")),
       ink: lines[1..].flat_map(line => ink_of(line, view)),
       in_font: lines[1..].filter_map(line => font_text_of(line)),
+      from_right: lines
+        .filter(line => line.contains("</text>"))
+        .map(line => line.contains(` direction="rtl"`)),
     }
   })
 }

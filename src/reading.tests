@@ -130,6 +130,68 @@ pub fn lines_of(words: Words, text: Str) -> List<Rect>? {
 
 pub fn spells(words: Words, text: Str) -> Bool { lines_of(words, text) is not none }
 
+fn is_hebrew_or_arabic(c: Char) -> Bool {
+  unicode.script(c) is :hebrew | :arabic and not unicode.is_digit(c)
+}
+
+table mirrored(c: Char) -> Char {
+  '('  => ')'
+  ')'  => '('
+  '«'  => '»'
+  '»'  => '«'
+  else => c
+}
+
+// How a viewer shows a run, from left to right. Unless it's told to start at the right, it only
+// turns round what's between the first Hebrew or Arabic letter and the last. A viewer would keep a
+// number among them as it is, which this doesn't.
+fn as_shown(run: Str, is_from_right: Bool) -> Text {
+  var chars = run.char_list()
+  first = if is_from_right { 0 } else { chars.find_where(is_hebrew_or_arabic) else return run }
+  last = if is_from_right {
+    chars.size - 1
+  } else {
+    chars.find_last_where(is_hebrew_or_arabic) else 0
+  }
+
+  chars[first..=last].reverse()
+  for edit c in chars[first..=last] { c = mirrored(c) }
+  chars.map(c => "{c}").join("")
+}
+
+// What you see on each line, from left to right and without its spaces. `typed` only says which
+// letters to look for.
+pub fn from_left(words: Words, typed: Str) -> List<Text> {
+  strokes = words.ink.filter(((_, spread)) => spread > 0.0)
+  boxes =
+    words.ink.filter(((_, spread)) => spread == 0.0).map(((path, _)) => geometry.bounds([path]))
+  var seen = List.filled_by(boxes.size, i => {
+    (run_in(boxes[i], boxes[0].height() / 18.0), as_shown(words.in_font[i], words.from_right[i]))
+  })
+
+  shapes = "{typed}()".char_list()
+    .filter_map(c => alphabet.strokes("{c}").map(ideal => (c, ideal)))
+    .sorted_by(((_, ideal)) => -ideal.size)
+  var used = 0
+  while used < strokes.size {
+    (c, ideal) = shapes.first_where(((_, guess)) => letter_in(strokes[used..], guess) is not none)
+      else panic("some ink is no letter")
+    seen.push((letter_in(strokes[used..], ideal) else panic("it was found"), "{c}"))
+    used += ideal.size
+  }
+
+  // The font's boxes are as high as their line, so every line that's read here needs one.
+  var rows = boxes.map(box => (box.top, box.bottom)).sorted()
+  rows.dedup()
+  rows.map(((top, bottom)) => {
+    seen
+      .filter(((found, _)) => top < found.on_page.center().y < bottom)
+      .sorted_by(((found, _)) => found.on_page.center().x)
+      .map(((_, text)) => text.replace(" ", ""))
+      .join("")
+  })
+}
+
 // Writes on a page of its own, and reads that page's SVG.
 pub fn printed(fitted: Lettering, seed: Int) -> Words {
   var pen = Pen { rng: random.new(seed) }
