@@ -238,3 +238,59 @@ test "the ampersand comes before the second of two long Hebrew names" {
   couple = Wedding("אברהם רוזנברג", "שרה גולדשטיין", [], "Hi").couple()
   expect seen_from_left(couple) == [backward("אברהםרוזנברג"), backward("&שרהגולדשטיין")]
 }
+
+// What may stand among the words of a Hebrew or Arabic sentence, and how it should look there, from
+// left to right. `typed` starts with a space unless it's joined to the word before.
+table Aside   | typed: Str    | seen: Str {
+  nothing     | ""            | ""
+  cheer       | "!"           | "!"
+  question    | "?!"          | "!?"
+  arabic_mark | "؟"           | "؟"
+  comma       | ","           | ","
+  ampersand   | " &"          | "&"
+  heart       | " ♥"          | "♥"
+  symbols     | " ★☂"         | "☂★"
+  year        | " 2027"       | "2027"
+  two_numbers | " 12 34."     | ".3412"
+  date        | " 12.6.2027," | ",12.6.2027"
+  share       | " 100%"       | "100%"
+  arabic_time | " ١٢:٣٠"      | "١٢:٣٠"
+  bracketed   | " (ש)"        | "(ש)"
+  quoted      | " «ש»"        | "«ש»"
+  latin       | " Ada"        | "Ada"
+  latin_aside | " (Ada)!"     | "!(Ada)"
+  cyrillic    | " Иван"       | "Иван"
+}
+
+type Asides = List<Aside> where 1 <= it.size <= 6
+
+// A sentence as it's typed, and as it should be seen.
+fn sentence(asides: [Aside], is_arabic: Bool) -> (Text, Text) {
+  word = if is_arabic { "مبروك" } else { "ברכות" }
+  (
+    asides.map(aside => "{word}{aside.typed}").join(" "),
+    asides.reversed().map(aside => "{aside.seen}{backward(word)}").join(""),
+  )
+}
+
+test "a Hebrew or Arabic sentence reads from right to left, however it wraps" (
+  asides: Asides,
+  is_arabic: Bool,
+) {
+  (typed, seen) = sentence(asides, is_arabic)
+  expect seen_from_left(typed, each(900.0, 70.0)).reversed().join("") == seen
+}
+
+test "it reads the same in an English sentence, which goes on from left to right" (
+  asides: Asides,
+  is_arabic: Bool,
+) {
+  quoted = asides.filter(aside => aside is not :latin | :latin_aside | :cyrillic)
+  (typed, seen) = sentence(quoted + [each(Aside.nothing, :bracketed, :arabic_time)], is_arabic)
+  expect seen_from_left("We say {typed}, 3 times!") == ["Wesay{seen},3times!"]
+}
+
+test "an English sentence may start in Hebrew, and a Hebrew one may have English in it" {
+  expect seen_from_left("מזל טוב to you both!") == [backward("מזלטוב") + "toyouboth!"]
+  expect seen_from_left("מזל טוב Ada & Bo!") == ["!Ada&Bo" + backward("מזלטוב")]
+}

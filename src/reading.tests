@@ -180,12 +180,15 @@ pub fn from_left(words: Words, typed: Str) -> List<Text> {
     used += ideal.size
   }
 
-  // The font's boxes are as high as their line, so every line that's read here needs one.
-  var rows = boxes.map(box => (box.top, box.bottom)).sorted()
-  rows.dedup()
-  rows.map(((top, bottom)) => {
-    seen
-      .filter(((found, _)) => top < found.on_page.center().y < bottom)
+  var lines = List<List<(Found, Text)>>(), baseline = -F64.infinity()
+  for item in seen.sorted_by(((found, _)) => found.baseline) {
+    if item.0.baseline > baseline + 8.0 { lines.push([]) }
+    lines[lines.size - 1].push(item)
+    baseline = item.0.baseline
+  }
+
+  lines.map(line => {
+    line
       .sorted_by(((found, _)) => found.on_page.center().x)
       .map(((_, text)) => text.replace(" ", ""))
       .join("")
