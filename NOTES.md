@@ -1,7 +1,6 @@
 # Notes
 
 ## Open questions
-- **Should digits of another script count as its letters?** Only letters keep a known mark in the font with them. So in "محمد ١٢:٣٠" the colon is in felt-tip, and the parts on each side of it go from left to right.
 - **May two felt-tip letters touch?** A wide accent, as in "iĩ", can touch the letter beside it. We leave that, since a text that the felt-tip knows entirely is to be written as it always was.
 
 ## Rules that must always hold
@@ -27,5 +26,7 @@
 - A message keeps its line breaks, but not its blank lines.
 - The felt-tip writes Latin letters with most accents, digits and common punctuation, wherever they stand. Anything else, such as Cyrillic, Chinese, emoji or a letter with an accent that it doesn't know, is set in its place in a font on the computer that shows or prints the sheet, so look at it before you print.
 - Whatever lies between two non-Latin letters on one written line stays in the font with them, unless it has a Latin letter in it. So "محمد علي" stays joined, and "דוד & שרה" reads from right to left. The two letters needn't be of the same script, and a symbol such as µ or ℹ isn't a letter of any.
+- A typed line reads from right to left if its first letter and at least half of its letters do, as in Hebrew or Arabic. Its marks and emoji then follow its words, also when it wraps. Numbers and Latin words in it still go from left to right.
+- In any other line, only the Hebrew or Arabic part reads from right to left, with an Arabic number or a closing bracket that belongs to it.
 - Whether a text fits is judged as it's written: felt-tip by the width of its letters, and the font by the room it's given.
 - Saving replaces files of the same names, and removes nothing. Sheets from an earlier, larger run may remain, but print.html has only the new ones.

@@ -1,7 +1,7 @@
 // The felt-tip's handwriting. Capitals run from y = 0 down to the baseline at 10, small letters
 // start at about 3.5, and tails reach 13. Each letter starts at x = 0.
 import unicode
-import ./geometry { Point, point }
+import ./geometry { Point, moved, point }
 import ./notation
 
 pub const baseline = 10.0
@@ -119,10 +119,6 @@ table accent_below(c: Char) -> Str? {
   '\u{327}' => "~ 0.2,10 0,11.2! 1.1,12.2 -0.8,13"
   '\u{328}' => "~ 1.6,10 0.5,11.9 2.2,12.6"
   else      => none
-}
-
-fn moved(strokes: [List<Point>], by: Point) -> List<List<Point>> {
-  strokes.map(stroke => stroke.map(spot => spot.plus(by)))
 }
 
 // The strokes of one letter with its accents, or none if the felt-tip doesn't know it.

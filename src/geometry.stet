@@ -38,6 +38,10 @@ pub fn bounds(paths: [List<Point>]) -> Rect {
   box
 }
 
+pub fn moved(paths: [List<Point>], by: Point) -> List<List<Point>> {
+  paths.map(path => path.map(spot => spot.plus(by)))
+}
+
 pub fn Rect.grown(self, by: F64) -> Rect {
   Rect { left: @left - by, top: @top - by, right: @right + by, bottom: @bottom + by }
 }

@@ -7,6 +7,7 @@ import ./alphabet
 import ./geometry { Point, Rect, point }
 import ./pen { Ink, Pen, wobble }
 import ./picture { Mark }
+import ./reading_order { Depth, Flow }
 
 pub const smallest_size = 2.2
 
@@ -22,7 +23,7 @@ const bounce = 0.35
 const spread = nib / 2.0 + nib * wobble + bounce
 
 // Text that the felt-tip can't write is set in the viewer's own font, squeezed into `box`.
-data Typeset { text: Text, box: Rect }
+data Typeset { text: Text, box: Rect, flow: Flow }
 
 // `ink` has everything in it, however the hand shakes.
 data Line { letters: List<List<List<Point>>>, runs: List<Typeset>, ink: Rect }
@@ -72,26 +73,70 @@ fn set_in_font(graphemes: [Str]) -> List<Bool> {
   in_font
 }
 
-fn set_line(text: Str) -> Line {
+// A letter of the felt-tip, a run of the font that all goes one way, or a space.
+type Shape = letter(List<List<Point>>) | run(Text) | space
+data Piece { shape: Shape, depth: Depth }
+
+// They're in the order that they were typed.
+fn pieces_of(text: Str, flow: Flow) -> List<Piece> {
   graphemes = unicode.graphemes(text).list()
   in_font = set_in_font(graphemes)
-  var letters = List<List<List<Point>>>(), runs = List<Typeset>(), run = "", x = 0.0
+  depths = reading_order.depths(graphemes, flow)
+  var pieces = List<Piece>(), run = ""
   for at, grapheme in graphemes {
-    if in_font[at] {
+    depth = depths[at]
+    goes_on = in_font.get(at + 1) == true and depths[at + 1] == depth
+    if in_font[at] and (grapheme != " " or (goes_on and run != "")) {
       run.add(grapheme)
-      if in_font.get(at + 1) == true { continue }
-      right = x + 6.8 * F64(max(unicode.display_width(run), 1))
-      runs.push(Typeset { text: run, box: Rect { left: x, top: -4.0, right, bottom: 14.0 } })
-      run = ""
-      x = right + letter_gap
-    } else if alphabet.strokes(grapheme) is some(strokes) {
-      // An accent can be wider than its letter, as in ĩ.
-      shape = geometry.bounds(strokes)
-      if runs.last() is some(before) { x = max(x, before.box.right + spread - shape.left) }
-      letters.push(strokes.map(stroke => stroke.map(spot => spot.plus(point(x, 0.0)))))
-      x += shape.right + letter_gap
+      if goes_on and (graphemes[at + 1] != " " or depths.get(at + 2) == depth) { continue }
+      pieces.push(Piece { shape: :run(replace(edit run, "")), depth })
+    } else if alphabet.strokes(reading_order.facing(grapheme, depth)) is some(strokes) {
+      pieces.push(Piece { shape: :letter(strokes), depth })
     } else {
-      x += word_gap
+      pieces.push(Piece { shape: :space, depth })
+    }
+  }
+
+  pieces
+}
+
+fn run_width(run: Str) -> F64 { 6.8 * F64(max(unicode.display_width(run), 1)) }
+
+// Where each piece starts along the line.
+fn lefts_of(pieces: [Piece]) -> List<F64> {
+  var lefts = List.filled(pieces.size, 0.0), x = 0.0, font_ends: F64? = none
+  for at in reading_order.from_left(pieces.map(piece => piece.depth)) {
+    match pieces[at].shape {
+      :run(run) => {
+        lefts[at] = x
+        font_ends = x + run_width(run)
+        x = x + run_width(run) + letter_gap
+      }
+      :letter(strokes) => {
+        // An accent can be wider than its letter, as in ĩ.
+        shape = geometry.bounds(strokes)
+        if font_ends is some(end) { x = max(x, end + spread - shape.left) }
+        lefts[at] = x
+        x += shape.right + letter_gap
+      }
+      :space => x += word_gap
+    }
+  }
+
+  lefts
+}
+
+fn set_line(text: Str, flow: Flow) -> Line {
+  pieces = pieces_of(text, flow)
+  var letters = List<List<List<Point>>>(), runs = List<Typeset>()
+  for at, left in lefts_of(pieces) {
+    match pieces[at].shape {
+      :letter(strokes) => letters.push(geometry.moved(strokes, point(left, 0.0)))
+      :run(run) => {
+        box = Rect { left, top: -4.0, right: left + run_width(run), bottom: 14.0 }
+        runs.push(Typeset { text: run, box, flow: reading_order.flow_at(pieces[at].depth) })
+      }
+      :space => {}
     }
   }
 
@@ -102,10 +147,10 @@ fn set_line(text: Str) -> Line {
 }
 
 // How wide the text is on one line, in the alphabet's units.
-pub fn width(text: Str) -> F64 { set_line(text).ink.width() }
+pub fn width(text: Str) -> F64 { set_line(text, reading_order.flow_of(text)).ink.width() }
 
-// A piece of text that isn't broken across lines.
-data Word { text: Text, width: F64, starts_line: Bool }
+// A piece of text that isn't broken across lines. `flow` is that of the line that it was typed on.
+data Word { text: Text, width: F64, starts_line: Bool, flow: Flow }
 
 // A line can break after a space, a hyphen, or a character of a script that has no spaces.
 fn split_line(text: Str) -> List<Word> {
@@ -118,24 +163,26 @@ fn split_line(text: Str) -> List<Word> {
     can_break = grapheme == " " or grapheme == "-" or unicode.display_width(grapheme) == 2
   }
 
+  flow = reading_order.flow_of(text)
   List.filled_by(words.size, i => Word {
     text: words[i],
     width: width(words[i]),
     starts_line: i == 0,
+    flow,
   })
 }
 
 fn split_words(text: Str) -> List<Word> { text.lines().flat_map(line => split_line(line)) }
 
-fn wrap(words: [Word], limit: F64) -> List<Text> {
-  var lines = List<Text>(), used = 0.0
+fn wrap(words: [Word], limit: F64) -> List<(Text, Flow)> {
+  var lines = List<(Text, Flow)>(), used = 0.0
   for word in words {
     if word.starts_line or used + word.width > limit {
-      lines.push("")
+      lines.push(("", word.flow))
       used = 0.0
     }
 
-    lines[lines.size - 1].add(word.text)
+    lines[lines.size - 1].0.add(word.text)
     used += word.width + word_gap
   }
 
@@ -151,7 +198,7 @@ fn balanced(words: [Word], count: Int) -> List<Line> {
     if wrap(words, middle).size <= count { wide = middle } else { narrow = middle }
   }
 
-  var lines = wrap(words, wide).map(line => set_line(line.trim()))
+  var lines = wrap(words, wide).map(((line, flow)) => set_line(line.trim(), flow))
 
   // Lines are evenly spaced, whether or not their letters have tails.
   for i in 1..lines.size {
@@ -254,7 +301,8 @@ pub fn write(edit pen: Pen, lettering: Lettering, ink: Ink) {
 
     if not paths.is_empty() { pen.lines(paths, ink.color(), nib * scale, opacity: 1.0) }
     for run in placed.line.runs {
-      pen.picture.push(:typeset(run.text, placed.on_page(lettering.size, run.box), ink.color()))
+      box = placed.on_page(lettering.size, run.box)
+      pen.picture.push(:typeset(run.text, box, ink.color(), run.flow))
     }
   }
 

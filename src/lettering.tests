@@ -26,14 +26,16 @@ test "a newline always starts a line" {
 }
 
 test "unknown letters are typeset as one run, between the ones that are drawn" {
-  line = set_line("Dr Иван Петров!")
+  line = set_line("Dr Иван Петров!", :from_left)
   expect line.runs.map(run => copy run.text) == ["Иван Петров"] and line.letters.size == 3
 }
 
-fn font_runs(text: Str) -> List<Text> { set_line(text).runs.map(run => copy run.text) }
+fn font_runs(text: Str) -> List<Text> {
+  set_line(text, reading_order.flow_of(text)).runs.map(run => copy run.text)
+}
 
 test font_runs {
-  "محمد ٢٠٢٧"        => ["محمد ٢٠٢٧"]
+  "محمد ٢٠٢٧"        => ["محمد", "٢٠٢٧"]
   "Иван (1), 李 2"   => ["Иван (1), 李"]
   "ルビー & ケン"    => ["ルビー & ケン"]
   "Иван 1 ư 2 Ольга" => ["Иван", "ư", "Ольга"]
@@ -51,7 +53,7 @@ test "every letter is written, and all the ink stays inside" (text: Text, seed: 
     if mark is :stroke(ink) {
       expect ink.paths.all(path => geometry.encloses(area, path, margin + ink.width / 2.0))
     } else {
-      expect mark is :typeset(_, frame, _) and geometry.encloses(area, frame.outline(), margin)
+      expect mark is :typeset(_, frame, _, _) and geometry.encloses(area, frame.outline(), margin)
     }
   }
 }
@@ -88,6 +90,19 @@ fn is_amid_other_script(keys: [Key], at: Int) -> Bool {
     and keys[at..].first_where(key => key.script != :neither)?.script == :other
 }
 
+// Whether this has to be in the same run as what's before it. A run only goes one way, so it can
+// end where Hebrew meets a number or another script.
+fn is_tied(keys: [Key], at: Int) -> Bool {
+  if at == 0 or not (is_amid_other_script(keys, at - 1) and is_amid_other_script(keys, at)) {
+    return false
+  }
+
+  from = keys[..at].find_last_where(key => key.script == :other) else panic("it's amid letters")
+  to = at + (keys[at..].find_where(key => key.script == :other) else panic("it's amid letters"))
+  not keys[from..=to].has(:hebrew)
+    or not keys[from..=to].any(key => key is :digit | :arabic_digit | :cyrillic | :chinese)
+}
+
 // Writes one line, and finds each of its characters in the ink. Returns the room that each letter
 // and each run of the font takes, in the order they were typed.
 fn read_back(keys: [Key], seed: Int) -> List<Rect> {
@@ -98,14 +113,14 @@ fn read_back(keys: [Key], seed: Int) -> List<Rect> {
   var paths = List<List<Point>>(), runs = List<(Text, Rect)>()
   for mark in marks {
     if mark is :stroke(ink) { paths.extend(ink.paths) }
-    if mark is :typeset(text, frame, _) { runs.push((text, frame)) }
+    if mark is :typeset(text, frame, _, _) { runs.push((text, frame)) }
   }
 
   var found = List<Rect>(), rest_of_run = ""
   for at, key in keys {
     is_joined = is_amid_other_script(keys, at)
     if key == :space {
-      if is_joined { expect rest_of_run != "" }
+      if is_tied(keys, at) { expect rest_of_run != "" }
       rest_of_run = rest_of_run.trim_prefix(" ")
     } else if key.is_known and not is_joined {
       ideal = alphabet.strokes(key.text) else panic("it's known")
@@ -117,7 +132,7 @@ fn read_back(keys: [Key], seed: Int) -> List<Rect> {
     } else {
       if rest_of_run == "" {
         expect not runs.is_empty()
-        expect not (is_joined and at > 0 and is_amid_other_script(keys, at - 1))
+        expect not is_tied(keys, at)
         (text, frame) = runs.remove(0)
         rest_of_run = text
         found.push(frame)
@@ -136,12 +151,15 @@ test "each character is written once, in order, and in felt-tip if it can be" (
   keys: Keys,
   seed: Int,
 ) {
-  found = read_back(keys, seed)
+  var found = read_back(keys, seed)
+
+  // The tests of sentences, below, have the order of a line with Hebrew in it.
+  if keys.has(:hebrew) { found.sort_by(room => room.left) }
   for i in 1..found.size { expect found[i - 1].right < found[i].left }
 }
 
 test "a wide accent keeps off the character in the font before it" {
-  line = set_line("«ĩ")
+  line = set_line("«ĩ", :from_left)
   expect geometry.bounds(line.letters[0]).left - nib / 2.0 - nib * wobble > line.runs[0].box.right
 }
 
@@ -149,7 +167,7 @@ test "no letter's ink reaches the font on either side of it" {
   for code in 33..0x2800 {
     letter = "{Char.of(u32(code)) else panic("it's below the surrogates")}"
     if is_unknown(letter) { continue }
-    line = set_line("«{letter}»")
+    line = set_line("«{letter}»", :from_left)
     ink = geometry.bounds(line.letters[0]).grown(nib / 2.0 + nib * wobble)
     expect line.runs[0].box.right < ink.left and ink.right < line.runs[1].box.left
   }
@@ -254,6 +272,7 @@ table Aside   | typed: Str    | seen: Str {
   two_numbers | " 12 34."     | ".3412"
   date        | " 12.6.2027," | ",12.6.2027"
   share       | " 100%"       | "100%"
+  price       | " $20"        | "$20"
   arabic_time | " ١٢:٣٠"      | "١٢:٣٠"
   bracketed   | " (ש)"        | "(ש)"
   quoted      | " «ש»"        | "«ש»"

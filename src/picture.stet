@@ -1,5 +1,6 @@
 // What a page is made of. Lengths are in millimetres.
 import ./geometry { Point, Rect, point }
+import ./reading_order { Flow }
 
 pub data Color { red: u8, green: u8, blue: u8 }
 
@@ -40,7 +41,7 @@ pub fn Placement.apply(self, spot: Point) -> Point {
 pub type Mark =
   | stroke(Stroke)
   | fill(outline: List<Point>, color: Color)
-  | typeset(text: Text, box: Rect, color: Color)
+  | typeset(text: Text, box: Rect, color: Color, flow: Flow)
   | words(text: Text, marks: List<Mark>)
   | guide(kind: Guide, points: List<Point>)
   | sample(kind: Guide, points: List<Point>)  // a guide in the key, which is only to look at

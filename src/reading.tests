@@ -62,6 +62,11 @@ fn letter_in(strokes: [(List<Point>, F64)], ideal: [List<Point>]) -> Found? {
   }
 }
 
+// A bracket that faces the other way.
+fn turned_in(strokes: [(List<Point>, F64)], grapheme: Str) -> Found? {
+  letter_in(strokes, try alphabet.strokes(grapheme.chars.map(c => "{mirrored(c)}").join("")))
+}
+
 // The font's box runs from 14 above the baseline to 4 below.
 fn run_in(box: Rect, scale: F64) -> Found {
   Found {
@@ -72,17 +77,36 @@ fn run_in(box: Rect, scale: F64) -> Found {
   }
 }
 
-// Whether `next` is where it should be after `last`, given what was typed up to it. It's none if it
-// isn't, and otherwise says whether it starts a line.
-fn starts_line(last: Found, next: Found, typed: Str) -> Bool? {
-  before = try unicode.graphemes(typed).last()
-  (gap, drop) = (next.left - last.right, next.baseline - last.baseline)
-  if drop > 10.0 and (before is " " | "\n" | "-" or unicode.display_width(before) == 2) {
-    return true
-  }
+// Something on a line, with the text that it was read as, and whether a space was typed before it.
+data Written { found: Found, text: Text, is_spaced: Bool }
 
-  is_spaced_right = if before == " " { 5.5 < gap < 8.0 } else { 1.4 < gap < 4.5 }
-  if drop.abs() < 2.0 and is_spaced_right and before != "\n" { false } else { none }
+// Whether `next` stands a space after `last`, or just after it. It's none if it does neither.
+fn is_spaced(last: Found, next: Found) -> Bool? {
+  gap = next.left - last.right
+  if 5.5 < gap < 8.0 { true } else if 1.4 < gap < 4.5 { false } else { none }
+}
+
+fn is_in_typed_order(line: [Written]) -> Bool {
+  every i in 1..line.size {
+    is_spaced(line[i - 1].found, line[i].found) == line[i].is_spaced
+  }
+}
+
+// Among Hebrew or Arabic, this asks for the right gaps, and that Latin words go from left to right.
+// `from_left` gives the whole order.
+fn is_in_mixed_order(line: [Written]) -> Bool {
+  on_page = line.map(each_one => each_one.found).sorted_by(found => found.left)
+  gaps = List.filled_by(line.size - 1, i => is_spaced(on_page[i], on_page[i + 1]))
+  not gaps.has(none)
+    and gaps.count(gap => gap == true) == line[1..].count(each_one => each_one.is_spaced)
+    and line
+      .split_where(each_one => not each_one.text.chars.all(c => unicode.script(c) == :latin))
+      .all(latin => is_in_typed_order(latin))
+}
+
+fn can_break_after(typed: Str) -> Bool {
+  before = unicode.graphemes(typed).last() else return false
+  before is " " | "\n" | "-" or unicode.display_width(before) == 2
 }
 
 // The room that each line takes on the page, or none unless the ink is just this text: every
@@ -97,7 +121,8 @@ pub fn lines_of(words: Words, text: Str) -> List<Rect>? {
     2.0 * strokes[0].1 / nib
   }
 
-  var lines = List<Rect>(), last: Found? = none, at = 0, used_strokes = 0, used_boxes = 0
+  is_mixed = text.chars.any(is_hebrew_or_arabic)
+  var lines = List<List<Written>>(), baseline = 0.0, at = 0, used_strokes = 0, used_boxes = 0
   while unicode.graphemes(text[at..]).first() is some(grapheme) {
     typed = text[..at]
     if grapheme is " " | "\n" {
@@ -111,21 +136,39 @@ pub fn lines_of(words: Words, text: Str) -> List<Rect>? {
       run_in(boxes[used_boxes - 1], scale)
     } else {
       ideal = try alphabet.strokes(grapheme)
+      drawn = strokes[used_strokes..]
       at += grapheme.size
       used_strokes += ideal.size
-      try letter_in(strokes[used_strokes - ideal.size..], ideal)
+      try (letter_in(drawn, ideal) else if is_mixed { turned_in(drawn, grapheme) } else { none })
     }
 
-    var room = found.on_page
-    if last is some(before) and not (try starts_line(before, found, typed)) {
-      room = geometry.bounds([room.outline(), (try lines.pop()).outline()])
+    drop = found.baseline - baseline
+    if lines.is_empty() or (drop > 10.0 and can_break_after(typed)) {
+      lines.push([])
+    } else if drop.abs() >= 2.0 or typed.ends_with("\n") {
+      return none
     }
 
-    lines.push(room)
-    last = found
+    is_after_space = unicode.graphemes(typed).last() == " "
+    lines[lines.size - 1].push(Written {
+      found,
+      text: text[typed.size..at],
+      is_spaced: is_after_space,
+    })
+
+    baseline = found.baseline
   }
 
-  if used_strokes == strokes.size and used_boxes == boxes.size { lines } else { none }
+  if used_strokes != strokes.size or used_boxes != boxes.size { return none }
+  if not lines.all(line => if is_mixed {
+    is_in_mixed_order(line)
+  } else {
+    is_in_typed_order(line)
+  }) {
+    return none
+  }
+
+  lines.map(line => geometry.bounds(line.map(each_one => each_one.found.on_page.outline())))
 }
 
 pub fn spells(words: Words, text: Str) -> Bool { lines_of(words, text) is not none }

@@ -2,6 +2,7 @@
 import markup
 import ./geometry { Point, Rect }
 import ./picture { Color, Guide, Mark, Page, Placement, Stroke, rgb }
+import ./reading_order { Flow }
 
 fn number(value: F64) -> Text { "{(value * 100.0).round() / 100.0 + 0.0}" }
 
@@ -32,10 +33,11 @@ fn stroke(ink: Stroke) -> Html {
 }
 
 // Whatever font the viewer has, the text is stretched to the box and can't spill out of it.
-fn typeset(text: Str, box: Rect, color: Color) -> Html {
+fn typeset(text: Str, box: Rect, color: Color, flow: Flow) -> Html {
   (width, height) = (box.width(), box.height())
+  direction = if flow == :from_right { "rtl" } else { "ltr" }
   """
-    <svg x="{number(box.left)}" y="{number(box.top)}" width="{number(width)}" height="{number(height)}"><text x="{number(width * 0.02)}" y="{number(height * 0.76)}" textLength="{number(width * 0.96)}" lengthAdjust="spacingAndGlyphs" font-family="sans-serif" font-weight="bold" font-size="{number(height * 0.7)}" fill="{hex(color)}">{text}</text></svg>
+    <svg x="{number(box.left)}" y="{number(box.top)}" width="{number(width)}" height="{number(height)}"><text x="{number(width / 2.0)}" y="{number(height * 0.76)}" text-anchor="middle" direction="{direction}" textLength="{number(width * 0.96)}" lengthAdjust="spacingAndGlyphs" font-family="sans-serif" font-weight="bold" font-size="{number(height * 0.7)}" fill="{hex(color)}">{text}</text></svg>
 
     """
 }
@@ -59,7 +61,7 @@ fn element(mark: Mark, edit clips: Int) -> Html {
   match mark {
     :stroke(ink) => stroke(ink)
     :fill(outline, color) => "<path d=\"{path_data(outline)}Z\" fill=\"{hex(color)}\"/>\n"
-    :typeset(text, box, color) => typeset(text, box, color)
+    :typeset(text, box, color, flow) => typeset(text, box, color, flow)
     :words(text, marks) => {
       contents = marks.map(inner => element(inner, edit clips))
       "<g role=\"img\" aria-label=\"{text}\">\n{contents}</g>\n"
