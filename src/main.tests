@@ -142,3 +142,21 @@ test "wide letters between two symbols are too long" with scenarios {
     }
   })
 }
+
+test "a message of hashtags wraps at its spaces" with scenarios {
+  message = "#AdaAndBo #JustMarried #IcebergWedding #HappilyEverAfter #TeamAda #TeamBo #Forever2027"
+  expect_in_font("Ada Bo -g Jo -m '{message}'", [(message, List.filled(7, "#"))])
+}
+
+test "a nickname in quotes can have its own line on the smallest berg" with scenarios {
+  name = `Christopher "Topher" Lee`
+  others = "-g 'Great Aunt Wilhelmina of Hove' ".repeat(5)
+  expect_in_font("Ada Bo {others}-g '{name}' -m Hi", [(name, [])])
+}
+
+test "a Korean message wraps between its words" with scenarios {
+  message = "결혼을 진심으로 축하합니다 행복하세요"
+  expect_in_font("Ada Bo -g Jo -m '{message}'", [
+    (message, ["결혼을 진심으로", "축하합니다 행복하세요"]),
+  ])
+}
