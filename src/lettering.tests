@@ -206,6 +206,22 @@ test "most of those texts do fit, and wrap" {
   expect List.filled_by(20, seed => wrapped_lines(seed, :middle)).count(lines => lines >= 3) > 10
 }
 
+const openings: List<Text> = ["", "\"", "'", "(", "#", "@", "*", "¡", "¿", "«", "...", "&", "7"]
+const stems: List<Text> = ["Wilhelmina", "Ольга", "ברכות", "축하합니다", "Ｗｉｌｍａ", "สวัสดี"]
+const endings: List<Text> = ["", "\"", ")", "!", ",", "»", " !"]
+
+test "a text fits in a column as wide as its widest word, and no word is split" (seed: Int) {
+  var rng = random.new(seed)
+  words = List.filled_by(rng.between(2, 5), _ => {
+    [openings, stems, endings].map(all => all[rng.below(all.size)]).join("")
+  })
+
+  // Its capitals can be 2.5 mm high.
+  widest = words.map(word => width(word)).max() else panic("there are words")
+  column = box(0.25 * widest + 2.0 * margin, 60.0)
+  expect expect_reads_back(words.join(" "), column, :middle, seed) > 0
+}
+
 test "tails and accents below keep off stacked accents on the next line" (seed: Int) {
   expect expect_reads_back("gjĄç Ậș\nỄǺỄ Ǜ\n(李),\n李ǺỄ", box(90.0, 90.0), :middle, seed) == 4
 }

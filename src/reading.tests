@@ -104,9 +104,14 @@ fn is_in_mixed_order(line: [Written]) -> Bool {
       .all(latin => is_in_typed_order(latin))
 }
 
+// Of the wide letters, only Chinese and Japanese ones are written without spaces.
 fn can_break_after(typed: Str) -> Bool {
   before = unicode.graphemes(typed).last() else return false
-  before is " " | "\n" | "-" or unicode.display_width(before) == 2
+  is_in_a_word = before.chars.any(c => {
+    unicode.is_letter(c) and unicode.script(c) is not :han | :hiragana | :katakana | :bopomofo | :yi | :common
+  })
+
+  before is " " | "\n" | "-" or (unicode.display_width(before) == 2 and not is_in_a_word)
 }
 
 // The room that each line takes on the page, or none unless the ink is just this text: every
