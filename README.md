@@ -68,6 +68,7 @@ spaces, by a check that's only tested.
   name or message. No cut or crease comes within 1 mm of any words, and no two texts overlap.
 - Each character is written once and in its order, also when a text wraps. A line's ink stays in
   its space, and off the next line.
+- Lines break between words, and a few words are accepted wherever each has room on its own line.
 - Hebrew and Arabic sentences read from right to left, with their marks, numbers and brackets.
 - Digits and marks that the felt-tip knows are in felt-tip too, except between letters of a
   non-Latin script, which stay whole. No felt-tip letter touches a character in the font.

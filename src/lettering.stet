@@ -152,15 +152,36 @@ pub fn width(text: Str) -> F64 { set_line(text, reading_order.flow_of(text)).ink
 // A piece of text that isn't broken across lines. `flow` is that of the line that it was typed on.
 data Word { text: Text, width: F64, starts_line: Bool, flow: Flow }
 
+// Such a mark keeps to the word before it.
+fn is_closing(grapheme: Str) -> Bool {
+  grapheme != "&" and grapheme.chars.all(c => unicode.category(c) == :other_punctuation)
+}
+
+// Korean and full-width Latin are as wide as Chinese, but they have spaces between their words.
+fn needs_no_space(grapheme: Str) -> Bool {
+  unicode.display_width(grapheme) == 2
+    and not grapheme.chars.any(c => unicode.script(c) is :hangul | :latin)
+}
+
 // A line can break after a space, a hyphen, or a character of a script that has no spaces.
+fn can_break(before: Str, rest: [Str]) -> Bool {
+  require not rest.is_empty()
+
+  // After a space, a mark opens a word, as in "#tag", unless it stands alone, as in "Bravo !".
+  if before == " " {
+    return not rest[..rest.find(" ") else rest.size].all(is_closing)
+  }
+
+  (before == "-" or needs_no_space(before)) and rest[0] != " " and not is_closing(rest[0])
+}
+
 fn split_line(text: Str) -> List<Word> {
-  var words = List<Text>(), can_break = true
-  for grapheme in unicode.graphemes(unicode.words(text).join(" ")) {
-    is_closing =
-      grapheme == " " or grapheme.chars.all(c => unicode.category(c) == :other_punctuation)
-    if words.is_empty() or (can_break and (not is_closing or grapheme == "&")) { words.push("") }
+  spaced = unicode.words(text).join(" ")
+  graphemes = unicode.graphemes(spaced).list()
+  var words = List<Text>()
+  for at, grapheme in graphemes {
+    if at == 0 or can_break(graphemes[at - 1], graphemes[at..]) { words.push("") }
     words[words.size - 1].add(grapheme)
-    can_break = grapheme == " " or grapheme == "-" or unicode.display_width(grapheme) == 2
   }
 
   flow = reading_order.flow_of(text)

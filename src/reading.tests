@@ -108,7 +108,8 @@ fn is_in_mixed_order(line: [Written]) -> Bool {
 fn can_break_after(typed: Str) -> Bool {
   before = unicode.graphemes(typed).last() else return false
   is_in_a_word = before.chars.any(c => {
-    unicode.is_letter(c) and unicode.script(c) is not :han | :hiragana | :katakana | :bopomofo | :yi | :common
+    unicode.is_letter(c)
+      and unicode.script(c) is not :han | :hiragana | :katakana | :bopomofo | :yi | :common
   })
 
   before is " " | "\n" | "-" or (unicode.display_width(before) == 2 and not is_in_a_word)
