@@ -160,3 +160,14 @@ test "a Korean message wraps between its words" with scenarios {
     (message, ["결혼을 진심으로", "축하합니다 행복하세요"]),
   ])
 }
+
+test "characters that can't be seen leave no mark on a name" with scenarios {
+  expect_in_font(
+    "Ada Bo -g 'Wolf\u{ad}gang' -g 'Jo\u{200b}hann' -g 'Rolf\u{200c}i' -m 'Love,\n\u{200b}\nJo'",
+    [("Wolfgang", []), ("Johann", []), ("Rolfi", []), ("Love,\nJo", [])],
+  )
+}
+
+test "a message pasted from a word processor keeps its line breaks" with scenarios {
+  expect_in_font("Ada Bo -g Jo -m 'A\u{2028}B\u{b}C\rD'", [("A\nB\nC\nD", [])])
+}
