@@ -23,7 +23,8 @@
 - Nobody is turned away. More than eight guests are shared evenly, in the order given, over whole cards whose files begin `card-1-`, `card-2-` and so on. Each card has its own ice, and its own bergs for the couple if there's room.
 - At least one guest and a message are needed. The seed is 1 unless you give one.
 - A text is refused if it's blank, has control characters, or would need capitals under 2.2 mm high. Words aren't split, except at a hyphen, after an emoji, or in Chinese and Japanese, which can break between any two characters. A name that only just fits may fit on one seed's ice and not on another's. Nothing is saved after a refusal.
-- A message keeps its line breaks, but not its blank lines.
+- A message keeps its line breaks, of any kind, but not its blank lines.
+- Characters that can't be seen, such as soft hyphens, are left out, unless they shape an emoji or another script. Marks that change the direction of text count as control characters.
 - The felt-tip writes Latin letters with most accents, digits and common punctuation, wherever they stand. Anything else, such as Cyrillic, Chinese, emoji or a letter with an accent that it doesn't know, is set in its place in a font on the computer that shows or prints the sheet, so look at it before you print.
 - Whatever lies between two non-Latin letters on one written line stays in the font with them, unless it has a Latin letter in it. So "محمد علي" stays joined, and "דוד & שרה" reads from right to left. The two letters needn't be of the same script, and a symbol such as µ or ℹ isn't a letter of any.
 - A typed line reads from right to left if its first letter and at least half of its letters do, as in Hebrew or Arabic. Its marks and emoji then follow its words, also when it wraps. Numbers and Latin words in it still go from left to right.

@@ -1,5 +1,6 @@
 // What the card has to say.
 import unicode
+import ./alphabet
 
 pub data Wedding { partners: (Text, Text), guests: List<Text>, message: Text }
 
@@ -14,22 +15,43 @@ pub fn Refusal.message(self) -> Text {
   }
 }
 
+// Pasted text brings characters that can't be seen, such as soft hyphens. They're only kept where
+// they shape something in the font, as in an emoji or a Persian word.
+fn as_seen(grapheme: Str) -> Text {
+  visible = grapheme.chars.filter(c => not unicode.is_default_ignorable(c)).map(c => "{c}").join("")
+  is_mongolian_gap = grapheme == "\u{180e}"
+  is_emoji = visible is "♥" | "❤"
+  if visible == grapheme or is_mongolian_gap or is_emoji { return grapheme }
+  if visible.is_empty() or alphabet.strokes(visible) is not none { visible } else { grapheme }
+}
+
+fn is_blank(text: Str) -> Bool {
+  text.chars.all(c => c.is_space() or unicode.is_default_ignorable(c))
+}
+
 // Runs of whitespace become single spaces.
 fn tidy(text: Str, what: Str) -> Text {
-  tidied = unicode.words(text).join(" ")
+  words = unicode.words(text)
 
   // XML has no way to write the last two.
-  if tidied.chars.any(c => c.is_unsafe_to_print() or c is '\u{fffe}' | '\u{ffff}') {
+  if words.any(
+    word => word.chars.any(c => c.is_unsafe_to_print() or c is '\u{fffe}' | '\u{ffff}')
+  ) {
     fail Refusal.unprintable(what)
   }
 
-  if tidied.chars.all(c => c == ' ' or unicode.is_default_ignorable(c)) { fail Refusal.blank(what) }
-  tidied
+  if is_blank(text) { fail Refusal.blank(what) }
+  words
+    .map(word => unicode.graphemes(word).map(as_seen).join(""))
+    .filter(word => word != "")
+    .join(" ")
 }
+
+fn ends_line(c: Char) -> Bool { c is '\n'..='\r' | '\u{85}' | '\u{2028}' | '\u{2029}' }
 
 // The message keeps its line breaks, but not its blank lines.
 fn tidy_message(message: Str) -> Text {
-  lines = message.lines().filter(line => not unicode.trim(line).is_empty())
+  lines = unicode.split_where(message, ends_line).filter(line => not is_blank(line))
   if lines.is_empty() { fail Refusal.blank("the message") }
   lines.map(line => tidy(line, "a line of the message")).join("\n")
 }
