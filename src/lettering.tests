@@ -174,6 +174,29 @@ test "no letter's ink reaches the font on either side of it" {
   }
 }
 
+// Between the middles of their strokes, which are 1.55 wide.
+fn gap_between(pair: Str) -> F64 {
+  [one, other] = set_line(pair, :from_left).letters else panic("{pair} is two letters")
+  gaps = one.flat_map(path => path.map(spot => reading.distance_to(other, spot)))
+    + other.flat_map(path => path.map(spot => reading.distance_to(one, spot)))
+  gaps.min() else panic("they have ink")
+}
+
+test "a wide accent keeps off the capital before it, as in Vĩnh and Tīna" {
+  expect gap_between(each("Vĩ", "Tī", "Hĩ")) > 2.2
+}
+
+// How far a letter's last accent gets from the rest of it.
+fn reach_of_accent(letter: Str) -> F64 {
+  var strokes = alphabet.strokes(letter) else panic("{letter} is known")
+  accent = strokes.pop() else panic("it has ink")
+  accent.map(spot => reading.distance_to(strokes, spot)).max() else panic("it has ink")
+}
+
+test "an accent isn't lost in a tail, as in Thỵ and Kuģis" {
+  expect reach_of_accent(each("ỵ", "ģ")) > 1.9
+}
+
 // Returns how many lines it took, which is 0 if it didn't fit.
 fn expect_reads_back(text: Str, area: [Point], rest: Rest, seed: Int) -> Int {
   fitted = fit(text, area, 9.0, rest) else return 0

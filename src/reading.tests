@@ -22,6 +22,16 @@ fn distance_to_side(spot: Point, from: Point, to: Point) -> F64 {
   spot.distance(from.toward(to, share.clamp(0.0, 1.0)))
 }
 
+// How far the spot is from the middle of the nearest stroke.
+pub fn distance_to(strokes: [List<Point>], spot: Point) -> F64 {
+  var nearest = F64.infinity()
+  for path in strokes {
+    for i in 1..path.size { nearest = min(nearest, distance_to_side(spot, path[i - 1], path[i])) }
+  }
+
+  nearest
+}
+
 fn follows(path: [Point], other: [Point], within: F64) -> Bool {
   path.all(spot => any i in 1..other.size {
     distance_to_side(spot, other[i - 1], other[i]) <= within
