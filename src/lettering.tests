@@ -197,6 +197,35 @@ test "an accent isn't lost in a tail, as in Thỵ and Kuģis" {
   expect reach_of_accent(each("ỵ", "ģ")) > 1.9
 }
 
+fn known_letters(codes_below: Int) -> List<Text> {
+  List
+    .filled_by(codes_below - 33, i => "{Char.of(u32(33 + i)) else panic("it's no surrogate")}")
+    .filter(letter => not is_unknown(letter))
+}
+
+test "no letter is on top of the one before it" {
+  set_time_limit(120s)
+  seconds = known_letters(0x2800)
+  for first in known_letters(127) + ["ĩ", "Ï", "ő", "ą", "ł", "Ú"] {
+    for second in seconds {
+      [one, other] = set_line(first + second, :from_left).letters else panic("they're two letters")
+      if geometry.bounds(other).left - geometry.bounds(one).right > 2.2 { continue }
+      expect gap_between(first + second) > 2.2
+    }
+  }
+}
+
+test "every accent can be seen on every letter, also after another accent" {
+  accents = List
+    .filled_by(0x70, i => "{Char.of(u32(0x300 + i)) else panic("it's an accent")}")
+    .filter(accent => not is_unknown("a{accent}"))
+  for letter in known_letters(127).filter(known => kind_of(known) == :latin_letter) {
+    for first in accents + [""] {
+      for second in accents { expect reach_of_accent(letter + first + second) > 1.9 }
+    }
+  }
+}
+
 // Returns how many lines it took, which is 0 if it didn't fit.
 fn expect_reads_back(text: Str, area: [Point], rest: Rest, seed: Int) -> Int {
   fitted = fit(text, area, 9.0, rest) else return 0
