@@ -1,7 +1,6 @@
 # Notes
 
 ## Open questions
-- **May two felt-tip letters touch?** A wide accent, as in "iĩ", can touch the letter beside it. We leave that, since a text that the felt-tip knows entirely is to be written as it always was.
 
 ## Rules that must always hold
 1. When I shut the card, each window lies inside the one before, and I see one blue berg with the whole glass in the middle.

@@ -72,6 +72,7 @@ spaces, by a check that's only tested.
 - Hebrew and Arabic sentences read from right to left, with their marks, numbers and brackets.
 - Digits and marks that the felt-tip knows are in felt-tip too, except between letters of a
   non-Latin script, which stay whole. No felt-tip letter touches a character in the font.
+- No letter is written on top of the one before, and no accent is lost in its own letter.
 - Cuts and folds have different dashes, and the same seed draws the same card.
 
 The tests read ink by the felt-tip's own alphabet, so only an eye can say that its A looks like an A.

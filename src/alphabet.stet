@@ -110,6 +110,7 @@ table accent_above(c: Char) -> Str? {
   '\u{30a}' => "o 0,-1.1 1.3,1.2"
   '\u{30b}' => "-0.4,-1.6 -1.4,0; 2,-1.6 1,0"
   '\u{30c}' => "-1.6,-1.6 0,0 1.6,-1.6"
+  '\u{312}' => "0.5,-1.6 -0.3,0"
   else      => none
 }
 
@@ -123,16 +124,20 @@ table accent_below(c: Char) -> Str? {
 
 // The strokes of one letter with its accents, or none if the felt-tip doesn't know it.
 pub fn strokes(grapheme: Str) -> List<List<Point>>? {
-  chars = unicode.nfd(grapheme).char_list()
+  // Latvian turns the cedilla of ģ over, and puts it on top.
+  chars = unicode.nfd(grapheme).replace("g\u{327}", "g\u{312}").char_list()
   base = try chars.first()
   loses_dot = base == 'i' and chars.any(c => accent_above(c) is not none)
   var drawn = notation.strokes(try letter(if loses_dot { 'ı' } else { base }))
   middle = geometry.bounds(drawn).center().x
   for accent in chars[1..] {
+    so_far = geometry.bounds(drawn)
     if accent_above(accent) is some(above) {
-      drawn.append(moved(notation.strokes(above), point(middle, geometry.bounds(drawn).top - 2.2)))
+      drawn.append(moved(notation.strokes(above), point(middle, so_far.top - 2.2)))
     } else {
-      drawn.append(moved(notation.strokes(try accent_below(accent)), point(middle, 0.0)))
+      // It hangs from the baseline, or else from a tail or another accent.
+      drop = if so_far.bottom > baseline + 1.0 { so_far.bottom - baseline } else { 0.0 }
+      drawn.append(moved(notation.strokes(try accent_below(accent)), point(middle, drop)))
     }
   }
 

@@ -86,6 +86,13 @@ fn keeps_away(spots: [Point], outline: [Point], margin: F64) -> Bool {
   edges(outline).all(((from, to)) => spots.all(spot => distance_to_edge(spot, from, to) >= margin))
 }
 
+// Whether any point of these paths is less than `gap` from one of the other paths.
+pub fn comes_near(paths: [List<Point>], others: [List<Point>], gap: F64) -> Bool {
+  others.any(other => any i in 1..other.size {
+    paths.any(path => path.any(spot => distance_to_edge(spot, other[i - 1], other[i]) < gap))
+  })
+}
+
 fn separates(from: Point, to: Point, a: Point, b: Point) -> Bool {
   along = to.minus(from)
   along.cross(a.minus(from)) * along.cross(b.minus(from)) < 0.0

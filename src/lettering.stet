@@ -22,6 +22,9 @@ const bounce = 0.35
 // How far ink can reach beyond a letter's ideal strokes.
 const spread = nib / 2.0 + nib * wobble + bounce
 
+// Strokes that are this far apart have paper between them, unless the hand shakes its worst.
+const least_gap = 2.25
+
 // Text that the felt-tip can't write is set in the viewer's own font, squeezed into `box`.
 data Typeset { text: Text, box: Rect, flow: Flow }
 
@@ -102,24 +105,35 @@ fn pieces_of(text: Str, flow: Flow) -> List<Piece> {
 
 fn run_width(run: Str) -> F64 { 6.8 * F64(max(unicode.display_width(run), 1)) }
 
+// Whether two letters could run together, if the second starts `apart` to the right of the first.
+fn would_touch(first: [List<Point>], second: [List<Point>], apart: F64) -> Bool {
+  placed = geometry.moved(second, point(apart, 0.0))
+  geometry.comes_near(first, placed, least_gap) or geometry.comes_near(placed, first, least_gap)
+}
+
 // Where each piece starts along the line.
 fn lefts_of(pieces: [Piece]) -> List<F64> {
-  var lefts = List.filled(pieces.size, 0.0), x = 0.0, font_ends: F64? = none
+  var lefts = List.filled(pieces.size, 0.0), x = 0.0, previous: Int? = none
   for at in reading_order.from_left(pieces.map(piece => piece.depth)) {
-    match pieces[at].shape {
-      :run(run) => {
-        lefts[at] = x
-        font_ends = x + run_width(run)
-        x = x + run_width(run) + letter_gap
+    // An accent can be wider than its letter, as in ĩ, which then has to keep off what's before it.
+    if pieces[at].shape is :letter(strokes) and previous is some(before) {
+      overhang = -geometry.bounds(strokes).left
+      match pieces[before].shape {
+        :run(_) => x += max(overhang + spread - letter_gap, 0.0)
+        :letter(other) => if letter_gap - overhang < least_gap
+            and would_touch(other, strokes, x - lefts[before]) {
+          x += overhang
+        }
+        :space => {}
       }
-      :letter(strokes) => {
-        // An accent can be wider than its letter, as in ĩ.
-        shape = geometry.bounds(strokes)
-        if font_ends is some(end) { x = max(x, end + spread - shape.left) }
-        lefts[at] = x
-        x += shape.right + letter_gap
-      }
-      :space => x += word_gap
+    }
+
+    lefts[at] = x
+    previous = at
+    x += match pieces[at].shape {
+      :letter(strokes) => geometry.bounds(strokes).right + letter_gap
+      :run(run) => run_width(run) + letter_gap
+      :space => word_gap
     }
   }
 

@@ -13,8 +13,9 @@ import ./svg
 
 const nib = 1.55
 
-// A letter, or a run of the font. It starts at `left`, and `on_page` has all of its ink.
-data Found { left: F64, right: F64, baseline: F64, on_page: Rect }
+// A letter, or a run of the font. It starts at `left`, though an accent may reach `overhang`
+// further back, and `on_page` has all of its ink.
+data Found { left: F64, overhang: F64 = 0.0, right: F64, baseline: F64, on_page: Rect }
 
 fn distance_to_side(spot: Point, from: Point, to: Point) -> F64 {
   along = to.minus(from)
@@ -26,7 +27,9 @@ fn distance_to_side(spot: Point, from: Point, to: Point) -> F64 {
 pub fn distance_to(strokes: [List<Point>], spot: Point) -> F64 {
   var nearest = F64.infinity()
   for path in strokes {
-    for i in 1..path.size { nearest = min(nearest, distance_to_side(spot, path[i - 1], path[i])) }
+    for i in 1..path.size {
+      nearest = min(nearest, distance_to_side(spot, path[i - 1], path[i]))
+    }
   }
 
   nearest
@@ -66,6 +69,7 @@ fn letter_in(strokes: [(List<Point>, F64)], ideal: [List<Point>]) -> Found? {
   origin = try origin_of(ideal, paths.map(path => path.map(spot => spot.times(nib / 2.0 / spread))))
   Found {
     left: origin.x,
+    overhang: -geometry.bounds(ideal).left,
     right: origin.x + geometry.bounds(ideal).right,
     baseline: origin.y + 10.0,
     on_page: geometry.bounds(paths).grown(spread),
@@ -93,7 +97,13 @@ data Written { found: Found, text: Text, is_spaced: Bool }
 // Whether `next` stands a space after `last`, or just after it. It's none if it does neither.
 fn is_spaced(last: Found, next: Found) -> Bool? {
   gap = next.left - last.right
-  if 5.5 < gap < 8.0 { true } else if 1.4 < gap < 4.5 { false } else { none }
+  if 5.5 < gap < 8.0 {
+    true
+  } else if 1.4 < gap < max(4.5, 3.4 + next.overhang) {
+    false
+  } else {
+    none
+  }
 }
 
 fn is_in_typed_order(line: [Written]) -> Bool {
