@@ -171,3 +171,8 @@ test "characters that can't be seen leave no mark on a name" with scenarios {
 test "a message pasted from a word processor keeps its line breaks" with scenarios {
   expect_in_font("Ada Bo -g Jo -m 'A\u{2028}B\u{b}C\rD'", [("A\nB\nC\nD", [])])
 }
+
+test "a message that only fits at the smallest size is accepted" with scenarios {
+  message = "W".repeat(39)
+  expect_in_font("Ada Bo -g Jo -m {message}", [(message, [])])
+}
