@@ -22,6 +22,15 @@ test "a short text gets the largest size, a longer one wraps, and too much is re
   expect fit("word ".repeat(100), box(40.0, 20.0), 8.0) is none
 }
 
+test "a word is refused just when it would need capitals under 2.2 mm" (seed: Int) {
+  var rng = random.new(seed)
+  word = "Wilhelmina".repeat(4)[..rng.between(1, 40)]
+  largest = 2.2 + 11.0 * rng.float()
+  needed = 0.22 * width(word) + 2.0 * margin
+  expect fit(word, box(needed + 0.001, 30.0), largest) is not none
+  expect fit(word, box(needed - 0.001, 30.0), largest) is none
+}
+
 test "a newline always starts a line" {
   expect fit("Love,\nJo", box(90.0, 40.0), 5.0)?.lines.size == 2
 }
