@@ -318,7 +318,8 @@ pub fn fit(text: Str, area: [Point], largest: F64, rest: Rest = :middle) -> Lett
       if fitted.is_inside(area) { return fitted }
     }
 
-    size *= 0.96
+    if size == smallest_size { break }
+    size = max(size * 0.96, smallest_size)
   }
 
   none
