@@ -351,6 +351,7 @@ table Aside   | typed: Str    | seen: Str {
   date        | " 12.6.2027," | ",12.6.2027"
   share       | " 100%"       | "100%"
   price       | " $20"        | "$20"
+  hindi_year  | " २०२७"       | "२०२७"
   arabic_time | " ١٢:٣٠"      | "١٢:٣٠"
   bracketed   | " (ש)"        | "(ש)"
   quoted      | " «ש»"        | "«ש»"

@@ -12,7 +12,6 @@ pub fn flow_at(depth: Depth) -> Flow {
 }
 
 fn is_arabic_digit(c: Char) -> Bool { c is '٠'..='٩' | '۰'..='۹' }
-fn is_digit(grapheme: Str) -> Bool { grapheme.chars.any(c => c.is_digit() or is_arabic_digit(c)) }
 
 // Unicode keeps these blocks for the scripts that go from the right, and for their punctuation.
 fn is_from_right(c: Char) -> Bool {
@@ -34,6 +33,11 @@ pub fn flow_of(line: Str) -> Flow {
   flows = unicode.graphemes(line).filter_map(grapheme => own_flow(grapheme))
   is_mostly = 2 * flows.count(flow => flow == :from_right) >= flows.size
   if flows.first() == :from_right and is_mostly { :from_right } else { :from_left }
+}
+
+// N'Ko and Adlam write their numbers from the right, like their words.
+fn is_digit(grapheme: Str) -> Bool {
+  grapheme.chars.any(c => unicode.is_digit(c)) and own_flow(grapheme) is none
 }
 
 fn is_unit(c: Char) -> Bool {
