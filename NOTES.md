@@ -1,6 +1,10 @@
 # Notes
 
 ## Open questions
+- **Should saving replace a card's sheets all at once, and remove leftover ones?** It saves one file at a time. If it fails partway, it says so, but the folder then has sheets of two different ices, which won't nest. A smaller run also leaves the larger one's extra sheets behind. Removing them would mean deleting files from your folder.
+- **Should a name that doesn't fit its berg swap with one that would?** Bergs go by a name's whole length. So Wolfeschlegelsteinhausen, which can't wrap, is refused if five longer names that can wrap push it onto the smallest berg.
+- **Should invisible marks of direction be left out, and not refused?** A name copied from a phone's contacts can have them, and the refusal doesn't say which guest it is. Leaving them out could change the order that a Hebrew or Arabic line was meant to have.
+- **Should Thai, Lao, Khmer and Burmese wrap between words?** They only wrap at spaces, so a long sentence without any is refused. Finding their words would take a dictionary.
 
 ## Rules that must always hold
 1. When I shut the card, each window lies inside the one before, and I see one blue berg with the whole glass in the middle.
@@ -28,5 +32,6 @@
 - Whatever lies between two non-Latin letters on one written line stays in the font with them, unless it has a Latin letter in it. So "محمد علي" stays joined, and "דוד & שרה" reads from right to left. The two letters needn't be of the same script, and a symbol such as µ or ℹ isn't a letter of any.
 - A typed line reads from right to left if its first letter and at least half of its letters do, as in Hebrew or Arabic. Its marks and emoji then follow its words, also when it wraps. Numbers and Latin words in it still go from left to right.
 - In any other line, only the Hebrew or Arabic part reads from right to left, with an Arabic number or a closing bracket that belongs to it.
+- A letter moves along if its accent would touch the one before, as in "Vĩnh". An accent under a letter with a tail hangs below the tail.
 - Whether a text fits is judged as it's written: felt-tip by the width of its letters, and the font by the room it's given.
 - Saving replaces files of the same names, and removes nothing. Sheets from an earlier, larger run may remain, but print.html has only the new ones.

@@ -28,8 +28,9 @@ save.
 
 ## How sure it is
 
-The proofs are about the card's design: its shapes, and the space that each text is given. Drawing
-that design in felt-tip and writing it as SVG is only tested.
+The proofs are about the card's design: its shapes, and the space that each text is given. Passing
+the guests from one step to the next, drawing the design in felt-tip and writing it as SVG are only
+tested. So is that a text is accepted when it has room.
 
 **Proved**
 - The place chosen for each panel's thread hole lands on the same spot when the strip is folded. So
@@ -68,7 +69,8 @@ spaces, by a check that's only tested.
   name or message. No cut or crease comes within 1 mm of any words, and no two texts overlap.
 - Each character is written once and in its order, also when a text wraps. A line's ink stays in
   its space, and off the next line.
-- Lines break between words, and a few words are accepted wherever each has room on its own line.
+- Lines break between words. A few words are accepted wherever each has room on its own line.
+- Invisible characters don't change a Latin text, and every kind of line break is kept.
 - Hebrew and Arabic sentences read from right to left, with their marks, numbers and brackets.
 - Digits and marks that the felt-tip knows are in felt-tip too, except between letters of a
   non-Latin script, which stay whole. No felt-tip letter touches a character in the font.
@@ -76,4 +78,5 @@ spaces, by a check that's only tested.
 - Cuts and folds have different dashes, and the same seed draws the same card.
 
 The tests read ink by the felt-tip's own alphabet, so only an eye can say that its A looks like an A.
-They can't tell ă from ǎ. No card has been made from real paper yet.
+They can't tell ă from ǎ, and they don't see what your computer's font draws. No card has been made
+from real paper yet.
