@@ -305,6 +305,7 @@ test "odd spaces and marks read back" {
     "李 & 明&Bo",
     "Jo\u{600} Ann",
     "Jo \u{1f3fd} Ann",
+    "Иван 'Ольга\" Петров",
   )
   occasion = Wedding("Ada", "Bo", [], typed) catch _ { return }
   expect expect_reads_back(occasion.message, box(each(24.0, 90.0), 90.0), :middle, 1) > 0
