@@ -173,6 +173,12 @@ test "shut, nothing is drawn over the blue between one window and the next" (
   guests: GuestCount,
   paper: Paper,
 ) {
+  expect_bare_blue(seed, guests, paper)
+}
+
+test "the frost under a steep spire stays off the blue" { expect_bare_blue(118, 1, :letter) }
+
+fn expect_bare_blue(seed: Int, guests: GuestCount, paper: Paper) {
   all = printed(seed, guests, paper)
   windows = shut_card(fronts(all)).filter_map(each_layer => each_layer.window)
   for panel in 1..windows.size {
