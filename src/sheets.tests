@@ -184,8 +184,8 @@ fn expect_bare_blue(seed: Int, guests: GuestCount, paper: Paper) {
   for panel in 1..windows.size {
     sheet = all[panel / 2 * 2]
 
-    // The berg's own color runs right up to its cut.
-    var rings = [windows[panel - 1], geometry.grown(windows[panel], 0.02)].map(
+    // The berg's own color runs right up to its cut, which ends where it starts.
+    var rings = [windows[panel - 1], geometry.grown(windows[panel][1..], 0.02)].map(
       outline => on_first_panel(sheet, outline)
     )
     if panel % 2 == 0 {
