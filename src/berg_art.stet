@@ -4,7 +4,7 @@ import ./concertina { Panel, berg_center }
 import ./geometry { Point, grown, point }
 import ./ice { Stage }
 import ./lettering
-import ./pen { Ink, Pen }
+import ./pen { Ink, Pen, wobble }
 import ./picture { Color, rgb }
 import ./voyage
 
@@ -35,6 +35,11 @@ pub fn back_ring(edit pen: Pen, design: Card, panel: Panel) {
   pen.color_in(turned_over, depth_color(design, panel), 1.8, slant: 0.6)
 }
 
+// Shading that could stray over the cut is left out, since it would stay behind on the blue.
+fn stays_on(berg: [Point], shading: [Point], nib: F64) -> Bool {
+  geometry.encloses(berg, shading, nib * wobble)
+}
+
 // The piece that's cut out: a white peak with a name on it, and a pale blue keel.
 pub fn face(edit pen: Pen, design: Card, stage: Stage) {
   center = concertina.unfold(stage, berg_center).point()
@@ -47,13 +52,14 @@ pub fn face(edit pen: Pen, design: Card, stage: Stage) {
   inner = grown(window, -1.0)
   for i in 1..peak.size - 2 by 2 {
     foot = peak[i].toward(point(peak[i].x, center.y), pen.between(0.4, 0.6))
-    pen.color_in([inner[i], inner[i + 1], foot], Ink.frost.color(), 1.2)
+    facet: List<Point> = [inner[i], inner[i + 1], foot]
+    if stays_on(window, facet, 1.2) { pen.color_in(facet, Ink.frost.color(), 1.2) }
   }
 
   for i in 2..keel.size - 2 by 2 {
     bend = keel[i].toward(center, 0.2).plus(point(pen.between(-2.0, 2.0), 0.0))
     crack = [keel[i].toward(center, 0.05), bend, bend.toward(point(bend.x, center.y), 0.2)]
-    pen.lines([crack], Ink.white.color(), 1.0)
+    if stays_on(window, crack, 1.0) { pen.lines([crack], Ink.white.color(), 1.0) }
   }
 
   pen.lines([inner + [inner[0]]], Ink.blue.color(), 1.1)

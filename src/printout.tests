@@ -85,7 +85,12 @@ pub data Words {
 }
 
 fn unescaped(xml: Str) -> Text {
-  xml.replace("&lt;", "<").replace("&gt;", ">").replace("&quot;", "\"").replace("&#39;", "'").replace("&amp;", "&")
+  xml
+    .replace("&lt;", "<")
+    .replace("&gt;", ">")
+    .replace("&quot;", "\"")
+    .replace("&#39;", "'")
+    .replace("&amp;", "&")
 }
 
 fn font_text_of(element: Str) -> Text? {
