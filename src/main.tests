@@ -176,3 +176,46 @@ test "a message that only fits at the smallest size is accepted" with scenarios 
   message = "W".repeat(39)
   expect_in_font("Ada Bo -g Jo -m {message}", [(message, [])])
 }
+
+fn invited(guests: [Str]) -> Text { guests.map(guest => "-g \"{guest}\"").join(" ") }
+
+// Expects this many files, and each guest's name once on the sheets.
+fn expect_all_seated(guests: [Str], options: Str, files: Int) {
+  with_tool(() => {
+    result = run_command("Ada Bo {invited(guests)} -m 'With love' {options} -o card")
+    expect result.stderr == "" and result.exit_code == 0 and result.stdout.lines().size == files
+    written = result.stdout.lines().filter(name => name.ends_with("front.svg")).flat_map(name => {
+      Printout { svg: read_file("card/{name}") else panic("it was listed") }.words()
+    })
+
+    for guest in guests {
+      expect written.count(words => reading.spells(words, guest)) == 1
+    }
+  })
+}
+
+test "a name that can't wrap gets a larger berg than longer ones that can" with scenarios {
+  guests = [
+    "Great Aunt Wilhelmina",
+    "Christopher van der Berg",
+    "Alexandra Papadopoulos",
+    "Maximilian Okonkwo-Lee",
+    "Bartholomew de la Cruz",
+    "Siobhán Mary O'Brien",
+    "Mary Anne Subramanian",
+    "Venkatasubramanian",
+  ]
+  expect_all_seated(guests, "-s 3", files: 13)
+}
+
+test "a name that can't wrap finds room on a card of six bergs" with scenarios {
+  guests = [
+    "Great Aunt Wilhelmina Smith",
+    "Grandpa Christopher Jones",
+    "Alexandra Maria Papadopoulos",
+    "Professor Maximilian Okonkwo",
+    "Reverend Bartholomew Smith",
+    "Wolfeschlegelsteinhausen",
+  ]
+  expect_all_seated(guests, "", files: 11)
+}
