@@ -1,0 +1,62 @@
+import ./seating
+
+const long_word = "Wolfeschlegelsteinhausenbergerdorff"
+
+// Each is near the limit of some berg. It's one word, or several that can wrap.
+fn awkward_name(edit rng: random.Rng) -> Text {
+  if rng.chance(0.4) { return long_word[..rng.between(16, 30)] }
+  List.filled_by(rng.between(2, 4), _ => copy long_word[..rng.between(6, 13)]).join(" ")
+}
+
+fn can_be_written(name: Str, shape: Ice, stage: Stage) -> Bool {
+  lettering.fit(name, on_panel(stage, shape.peak_at(stage)), 11.0, :floor) is not none
+}
+
+// Given the bergs that have room for each guest, this is how many guests have to go without. By
+// Hall's theorem, it's the most by which any group outnumbers the bergs that suit its members.
+fn shortfall(room: [List<Int>]) -> Int {
+  var worst = 0
+  for group in 0..1 << room.size {
+    members = List.filled_by(room.size, i => i).filter(i => (group >> i) % 2 == 1)
+    worst = max(worst, members.size - Set.of(members.flat_map(i => room[i])).size)
+  }
+
+  worst
+}
+
+type Outcome = in_order | moved | refused
+
+fn expect_seated_if_possible(seed: Int, count: Int) -> Outcome {
+  var rng = random.new(seed)
+  occasion = Wedding("Ada", "Bo", List.filled_by(count, _ => awkward_name(edit rng)), "Hi")
+  seats = seating.seats(occasion.guests, occasion.partners)
+  var same_rng = copy rng
+  shape = ice.calve(edit same_rng, seats.size)
+  hosts = min(seats.size - count, 2)
+  for_guests = List.filled_by(seats.size - hosts, i => hosts + i)
+  usual = seats.map(seat => name_for(seat, occasion))
+  guests = usual[hosts..].filter_map(name => name)
+  room = guests.map(guest => for_guests.filter(stage => can_be_written(guest, shape, stage)))
+  made = design(edit rng, occasion, seats) catch _ {
+    expect shortfall(room) > 0
+    return :refused
+  }
+
+  // The next card's ice comes from what's left of the seed.
+  expect made.ice == shape and rng.next() == same_rng.next()
+  written = made.names.map(name => name.map(words => copy words.text))
+  expect written.size == usual.size and written[..hosts] == usual[..hosts]
+  expect written[hosts..].filter_map(name => name).sorted() == occasion.guests.sorted()
+  if not every i, bergs in room { bergs.has(hosts + i) } { return :moved }
+  expect written == usual
+  :in_order
+}
+
+test "guests are refused only if no seating fits, and move only if they must" (seed: Int) {
+  _ = expect_seated_if_possible(seed, each(3, 5, 6, 7, 8))
+}
+
+test "those guests are sometimes left in order, sometimes moved and sometimes refused" {
+  outcomes = List.filled_by(40, seed => expect_seated_if_possible(seed, 4 + seed % 5))
+  for outcome in Outcome.all { expect outcomes.count(seen => seen == outcome) >= 3 }
+}
