@@ -2,7 +2,6 @@
 
 ## Open questions
 - **Should saving replace a card's sheets all at once, and remove leftover ones?** It saves one file at a time. If it fails partway, it says so, but the folder then has sheets of two different ices, which won't nest. A smaller run also leaves the larger one's extra sheets behind. Removing them would mean deleting files from your folder.
-- **Should a name that doesn't fit its berg swap with one that would?** Bergs go by a name's whole length. So Wolfeschlegelsteinhausen, which can't wrap, is refused if five longer names that can wrap push it onto the smallest berg.
 - **Should invisible marks of direction be left out, and not refused?** A name copied from a phone's contacts can have them, and the refusal doesn't say which guest it is. Leaving them out could change the order that a Hebrew or Arabic line was meant to have.
 - **Should Thai, Lao, Khmer and Burmese wrap between words?** They only wrap at spaces, so a long sentence without any is refused. Finding their words would take a dictionary.
 
@@ -16,6 +15,7 @@
 7. The same names and seed give me the same card again, and another seed gives me other ice.
 8. A letter that the felt-tip knows is always in felt-tip, whatever else is on its line.
 9. Every character that I typed is written once, in its order, and none on top of another.
+10. A guest's name is refused as too long only if no seating of that card's guests fits.
 
 ## Other rules
 - The last panel has no window, since the glass is drawn on it.
@@ -23,6 +23,8 @@
 - Up to six guests get a card with six bergs, and seven or eight get one with eight and a longer sea.
 - If one berg is left over, the couple share it. If two are, they get one each. Any more have a blank line to write on.
 - The couple's bergs are the largest, and then longer names get larger bergs. Two guests may have the same name.
+- If that order leaves a name without room, that card's guests change bergs, and may take a blank one. Longer names still get the largest that they can. The couple keep theirs, nobody changes card, and the ice stays as it is.
+- If no seating fits, the refusal names the first guest, from the longest name down, who can't be seated with those before, and suggests a shorter name or another seed.
 - Nobody is turned away. More than eight guests are shared evenly, in the order given, over whole cards whose files begin `card-1-`, `card-2-` and so on. Each card has its own ice, and its own bergs for the couple if there's room.
 - At least one guest and a message are needed. The seed is 1 unless you give one.
 - A text is refused if it's blank, has control characters, or would need capitals under 2.2 mm high. Words aren't split, except at a hyphen, after an emoji, or in Chinese and Japanese, which can break between any two characters. A name that only just fits may fit on one seed's ice and not on another's. Nothing is saved after a refusal.

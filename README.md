@@ -40,8 +40,11 @@ tested. So is that a text is accepted when it has room.
 - Guests are shared over as few cards as possible, in order, and no card has two more than another.
   Nobody is lost or repeated.
 - A card has six bergs for up to six guests, and otherwise eight. The couple get the largest if any
-  are left over, the guests come next with the longer names first, and the rest are blank. Each berg
-  is given that name to write. Measuring a name's length is only tested.
+  are left over, the guests come next with the longer names first, and the rest are blank. If every
+  name has room there, each berg is given that name to write. Otherwise the couple keep their bergs,
+  and each guest still gets one. Measuring a name's length is only tested.
+- The search for a seating only gives up if there's none in which every name has room. Whether one
+  name has room on one berg, and which guest a refusal names, are only tested.
 - The search for ice ends. It can only fail if 200 shapes in a row are unsound.
 - The choice between felt-tip and font never gives the font a Latin letter that the felt-tip knows,
   whatever else is on the line. Telling which letters those are, and drawing them, is only tested.

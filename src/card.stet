@@ -36,15 +36,85 @@ fn name_for(seat: Seat, occasion: Wedding) -> Text? {
   }
 }
 
-// The peak is bounded by the berg's cut and its crease, so a name inside it is clear of both.
-fn name_on_berg(name: Str, shape: Ice, stage: Stage) -> Lettering {
-  claim if succeeds { result.is_inside(on_panel(stage, shape.peak_at(stage))) }
-  claim if succeeds {
-    result.text == name and keep_clear.is_safe(result, :peak, shape, stage)
+fn fit_on_peak(name: Str, shape: Ice, stage: Stage) -> Lettering? {
+  lettering.fit(name, on_panel(stage, shape.peak_at(stage)), 11.0, :floor)
+}
+
+fn has_room(name: Text?, shape: Ice, stage: Stage) -> Bool {
+  text = name else return true
+  fit_on_peak(text, shape, stage) is not none
+}
+
+// `bergs` says where each seat goes. No two share a berg, and the couple keep theirs.
+spec fn is_seating(bergs: [Int], seats: [Seat]) -> Bool {
+  bergs.size == seats.size and every at, stage in bergs {
+    0 <= stage < seats.size
+      and not bergs[..at].has(stage)
+      and (stage == at or seats[at] is :guest(_) | :spare)
+  }
+}
+
+// The couple can only have their usual bergs. A guest can have any with room, even a spare one.
+fn choices_for(seat: Seat, usual: Stage, occasion: Wedding, shape: Ice) -> List<Int> {
+  claim every stage in result { 0 <= stage < shape.windows }
+  claim every stage in 0..shape.windows {
+    result.has(stage)
+      == ((stage == usual or not seat.is_host())
+        and has_room(name_for(seat, occasion), shape, stage))
   }
 
-  fitted = lettering.fit(name, on_panel(stage, shape.peak_at(stage)), 11.0, :floor)
-    else fail Refusal.too_long("the name \"{name.replace("\n", " ")}\"")
+  List.filled_by(shape.windows, stage => stage).filter(stage => {
+    (stage == usual or not seat.is_host()) and has_room(name_for(seat, occasion), shape, stage)
+  })
+}
+
+fn bergs_for(seats: [Seat], occasion: Wedding, shape: Ice) -> List<Int> {
+  require seats.size == shape.windows
+  claim if succeeds { is_seating(result, seats) }
+  claim if succeeds {
+    every at, stage in result { has_room(name_for(seats[at], occasion), shape, stage) }
+  }
+
+  // It only refuses if no seating gives every name room.
+  claim every bergs: List<Int> {
+    if is_seating(bergs, seats)
+        and every at, stage in bergs { has_room(name_for(seats[at], occasion), shape, stage) } {
+      succeeds
+    }
+  }
+
+  // Nobody moves if everyone has room where they are.
+  claim if succeeds
+      and every stage, seat in seats { has_room(name_for(seat, occasion), shape, stage) } {
+    every at, stage in result { stage == at }
+  }
+
+  in_order = List.filled_by(seats.size, stage => stage)
+  if in_order.all(stage => has_room(name_for(seats[stage], occasion), shape, stage)) {
+    return in_order
+  }
+
+  choices = in_order.map(at => choices_for(seats[at], at, occasion, shape))
+  prove every bergs: List<Int> {
+    if is_seating(bergs, seats)
+        and every at, stage in bergs { has_room(name_for(seats[at], occasion), shape, stage) } {
+      seating.is_shared_out(bergs, choices)
+    }
+  }
+
+  if seating.share_out(choices) is some(bergs) { return bergs }
+  at = seating.first_left_out(choices)
+  name = name_for(seats[at], occasion) else panic("there's a berg left for each spare seat")
+  what = "the name \"{name.replace("\n", " ")}\""
+  fail if seats[at].is_host() { Refusal.too_long(what) } else { Refusal.no_berg(what) }
+}
+
+// The peak is bounded by the berg's cut and its crease, so a name inside it is clear of both.
+fn name_on_berg(name: Str, shape: Ice, stage: Stage) -> Lettering {
+  claim result.is_inside(on_panel(stage, shape.peak_at(stage)))
+  claim result.text == name and keep_clear.is_safe(result, :peak, shape, stage)
+
+  fitted = fit_on_peak(name, shape, stage) else panic("a name is only given a berg with room")
   if not keep_clear.is_clear(fitted, :peak, shape, stage) { too_near_a_cut() }
   fitted
 }
@@ -62,8 +132,16 @@ spec fn is_named_for(name: Lettering?, seat: Seat, couple: Str) -> Bool {
 
 pub fn design(edit rng: random.Rng, occasion: Wedding, seats: [Seat]) -> Card {
   claim if succeeds {
-    result.names.size == seats.size
-      and every stage, seat in seats { is_named_for(result.names[stage], seat, occasion.couple()) }
+    result.names.size == seats.size and any bergs: List<Int> {
+      is_seating(bergs, seats) and every at, seat in seats {
+        is_named_for(result.names[bergs[at]], seat, occasion.couple())
+      }
+    }
+  }
+
+  claim if succeeds
+      and every stage, seat in seats { has_room(name_for(seat, occasion), result.ice, stage) } {
+    every stage, seat in seats { is_named_for(result.names[stage], seat, occasion.couple()) }
   }
 
   claim if succeeds {
@@ -71,9 +149,14 @@ pub fn design(edit rng: random.Rng, occasion: Wedding, seats: [Seat]) -> Card {
   }
 
   shape = ice.calve(edit rng, seats.size)
-  var names = List<Lettering?>()
-  for stage, seat in seats {
-    names.push(name_for(seat, occasion).map(name => name_on_berg(name, shape, stage)))
+  bergs = bergs_for(seats, occasion, shape)
+  var names = List<Lettering?>.filled(seats.size, none)
+  for at, stage in bergs {
+    invariant every done in 0..at {
+      is_named_for(names[bergs[done]], seats[done], occasion.couple())
+    }
+
+    names[stage] = name_for(seats[at], occasion).map(name => name_on_berg(name, shape, stage))
   }
 
   title = lettering.fit(occasion.couple(), title_space.outline(), 13.0)

@@ -1,10 +1,8 @@
-import ./seating
-
 const long_word = "Wolfeschlegelsteinhausenbergerdorff"
 
 // Each is near the limit of some berg. It's one word, or several that can wrap.
 fn awkward_name(edit rng: random.Rng) -> Text {
-  if rng.chance(0.4) { return long_word[..rng.between(16, 30)] }
+  if rng.chance(0.5) { return long_word[..rng.between(18, 35)] }
   List.filled_by(rng.between(2, 4), _ => copy long_word[..rng.between(6, 13)]).join(" ")
 }
 
@@ -37,8 +35,13 @@ fn expect_seated_if_possible(seed: Int, count: Int) -> Outcome {
   usual = seats.map(seat => name_for(seat, occasion))
   guests = usual[hosts..].filter_map(name => name)
   room = guests.map(guest => for_guests.filter(stage => can_be_written(guest, shape, stage)))
-  made = design(edit rng, occasion, seats) catch _ {
+  made = design(edit rng, occasion, seats) catch refusal {
     expect shortfall(room) > 0
+
+    // The guest who's named is one that the fullest seating can leave out.
+    named = guests.find_last_where(guest => refusal == :no_berg("the name \"{guest}\""))
+      else panic("{refusal.message()} names no guest")
+    expect shortfall(room[..named] + room[named + 1..]) < shortfall(room)
     return :refused
   }
 

@@ -50,11 +50,17 @@ test "a name can't break out of the SVG" with scenarios {
   })
 }
 
+fn no_room_for(guest: Str) -> CommandResult {
+  problem = "the name \"{guest}\" is too long to be readable on the card"
+  CommandResult { exit_code: 1, stderr: "iceberg: {problem}. Try a shorter name or another seed\n" }
+}
+
 test "refuses what it can't write readably, and saves nothing" with scenarios {
   with_tool(() => {
     long = "W".repeat(80)
     too_long = "is too long to be readable on the card\n"
-    expect run_command("Ada Bo -g {long} -m Hi -o o")
+    expect run_command("Ada Bo -g {long} -m Hi -o o") == no_room_for(long)
+    expect run_command("Ada {long} -g W{long} -m Hi -o o")
       == CommandResult { exit_code: 1, stderr: "iceberg: the name \"{long}\" {too_long}" }
     expect run_command("Ada Bo -g Jo -m {long} -o o")
       == CommandResult { exit_code: 1, stderr: "iceberg: the message {too_long}" }
@@ -218,4 +224,12 @@ test "a name that can't wrap finds room on a card of six bergs" with scenarios {
     "Wolfeschlegelsteinhausen",
   ]
   expect_all_seated(guests, "", files: 11)
+}
+
+test "if no seating fits, it names a guest and suggests another seed" with scenarios {
+  with_tool(() => {
+    name = "Wolfeschlegelsteinhausen"
+    expect run_command("Ada Bo {"-g {name} ".repeat(6)}-m 'With love' -o card") == no_room_for(name)
+    expect read_file("card/print.html") is none
+  })
 }

@@ -5,6 +5,8 @@ import ./lettering
 // A spare berg has a line to write a name on.
 pub type Seat = guest(Text) | partner(Text) | couple | spare
 
+pub fn Seat.is_host(self) -> Bool { self is :partner(_) | :couple }
+
 // Shares the guests out as evenly as possible over as few cards as possible.
 pub fn parties(guests: [Text]) -> List<List<Text>> {
   // Nobody is left out or invited twice, and every party fits on a card.
@@ -82,6 +84,52 @@ pub fn seats(party: [Text], partners: (Text, Text)) -> List<Seat> {
   hosts + guests + List.filled(bergs - hosts.size - party.size, Seat.spare)
 }
 
+// Each of these seats has a berg of its own, which is one of its choices.
+pub spec fn is_shared_out(bergs: [Int], choices: [List<Int>]) -> Bool {
+  bergs.size == choices.size
+    and every at, berg in bergs { choices[at].has(berg) and not bergs[..at].has(berg) }
+}
+
+// Finds a berg for each seat, given those that the first few have `taken`. Earlier seats get the
+// earliest of their choices that they can.
+pub fn share_out(choices: [List<Int>], taken: [Int] = []) -> List<Int>? {
+  proved require taken.size <= choices.size and is_shared_out(taken, choices[..taken.size])
+  claim if result is some(bergs) { is_shared_out(bergs, choices) }
+
+  // It only gives up if there's no way at all.
+  claim every bergs: List<Int> {
+    if is_shared_out(bergs, choices) and bergs[..taken.size] == taken { result is not none }
+  }
+
+  if taken.size == choices.size { return copy taken }
+  for tried, berg in choices[taken.size] {
+    invariant every bergs: List<Int> {
+      if is_shared_out(bergs, choices) and bergs[..taken.size] == taken {
+        not choices[taken.size][..tried].has(bergs[taken.size])
+      }
+    }
+
+    prove every bergs: List<Int> {
+      if bergs.size > taken.size and bergs[..taken.size] == taken and bergs[taken.size] == berg {
+        bergs[..taken.size + 1] == taken + [berg]
+      }
+    }
+
+    if not taken.has(berg) and share_out(choices, taken + [berg]) is some(bergs) { return bergs }
+  }
+
+  none
+}
+
+// The first seat that can't have a berg if all those before it do.
+pub fn first_left_out(choices: [List<Int>]) -> Int {
+  for at in 0..choices.size {
+    if share_out(choices[..=at]) is none { return at }
+  }
+
+  panic("every seat can have a berg")
+}
+
 fn numbered(count: Int) -> List<Text> { List.filled_by(count, i => "Guest {i}") }
 
 test "parties are even" {
@@ -101,4 +149,10 @@ test "bergs that are left over go to the couple, and then are spare" {
 test "a name's length is the room that it takes, and not its bytes or its letters" {
   expect seats(["éé", "iiii", "WWW", "李明李明"], ("Ada", "Bo"))[2..]
     == [:guest("李明李明"), :guest("WWW"), :guest("éé"), :guest("iiii")]
+}
+
+test "bergs are shared out even if everyone has to move, or a larger one has less room" {
+  expect share_out([[0, 1], [1, 2], [2, 3], [0]]) == [1, 2, 3, 0]
+  expect share_out([[1], [0, 1]]) == [1, 0]
+  expect first_left_out([[0, 1, 2], [0], [0], [1, 2, 3]]) == 2
 }

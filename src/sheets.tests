@@ -281,30 +281,40 @@ fn saved_cards(occasion: Wedding, seed: Int, paper: Paper) -> List<List<Printout
   cards
 }
 
-// What's written on each berg's peak, from the largest berg to the smallest.
-fn on_peaks(sheets: [Printout]) -> List<List<Words>> {
+data Peak { outline: List<Point>, words: List<Words> }
+
+// Each berg's peak with what's written on it, from the largest berg to the smallest.
+fn peaks_of(sheets: [Printout]) -> List<Peak> {
   found = sheets.flat_map(sheet => {
     written = sheet.words()
     bergs(sheet).map(((cut, crease)) => {
-      (
-        geometry.area(cut).abs(),
-        written.filter(words => words.is_inside(peak_of(cut, crease), 1.0)),
-      )
+      outline = peak_of(cut, crease)
+      words = written.filter(text => text.is_inside(outline, 1.0))
+      (geometry.area(cut).abs(), Peak { outline, words })
     })
   })
 
-  found.sorted_by(((area, _)) => -area).map(((_, words)) => words)
+  found.sorted_by(((area, _)) => -area).map(((_, peak)) => peak)
+}
+
+fn Peak.says(self, name: Str) -> Bool { @words is [words] and reading.spells(words, name) }
+
+// The SVG rounds the outline, so a name that only just fits doesn't count.
+fn Peak.has_room_for(self, name: Str) -> Bool {
+  lettering.fit(name, geometry.grown(@outline, -0.05), lettering.smallest_size, :floor) is not none
 }
 
 fn expect_seated(sheets: [Printout], party: [Text], partners: (Text, Text)) {
-  peaks = on_peaks(sheets)
+  peaks = peaks_of(sheets)
   expect peaks.size == if party.size <= 6 { 6 } else { 8 }
   var names = party.sorted_by(name => -lettering.width(name))
   if peaks.size - party.size == 1 { names.insert(0, "{partners.0} & {partners.1}") }
   if peaks.size - party.size >= 2 { names = [partners.0, partners.1] + names }
-  for i, peak in peaks {
-    expect peak.size == if i < names.size { 1 } else { 0 }
-    if i < names.size { expect reading.spells(peak[0], names[i]) }
+  is_usual_order = every i, name in names { peaks[i].has_room_for(name) }
+  expect peaks.sum(peak => peak.words.size) == names.size
+  for i, name in names {
+    if is_usual_order or i < names.size - party.size { expect peaks[i].says(name) }
+    expect peaks.count(peak => peak.says(name)) == names.count(other => other == name)
   }
 }
 
@@ -365,6 +375,12 @@ test "any wedding's names and message are in their places, and clear of everythi
 test "a wedding of each size is accepted, and well printed" {
   guests = each(1..=9)
   expect expect_well_printed(samples.some_wedding(guests, guests), guests, :a4)
+}
+
+test "guests who change bergs are well printed, and stay on their own cards" {
+  wrapping = List.filled_by(4, i => "Great Aunt Wilhelmina Smith {i}")
+  guests = wrapping + ["Wolfeschlegelsteinhausen"] + wrapping + ["Hubertblainewolfeschlegel"]
+  expect expect_well_printed(Wedding("Ada", "Bo", guests, "With love"), 1, :a4)
 }
 
 // Weighs the berg as a grid of 1 mm squares, with no formula in common with the code that shaped

@@ -5,13 +5,15 @@ import ./alphabet
 pub data Wedding { partners: (Text, Text), guests: List<Text>, message: Text }
 
 // Each case says which text is at fault, as in "a guest's name".
-pub type Refusal = blank(Text) | unprintable(Text) | too_long(Text)
+pub type Refusal = blank(Text) | unprintable(Text) | too_long(Text) | no_berg(Text)
 
 pub fn Refusal.message(self) -> Text {
   match self {
     :blank(what) => "{what} is blank"
     :unprintable(what) => "{what} has a character that can't be printed"
     :too_long(what) => "{what} is too long to be readable on the card"
+    :no_berg(what) =>
+      "{what} is too long to be readable on the card. Try a shorter name or another seed"
   }
 }
 
