@@ -233,3 +233,26 @@ test "if no seating fits, it names a guest and suggests another seed" with scena
     expect read_file("card/print.html") is none
   })
 }
+
+test "marks of direction from a phone's contacts change no file" with scenarios {
+  with_tool(() => {
+    guests = "-g '\u{202a}Mary Smith\u{202c}' -g '\u{200f}דוד' -g '\u{2067}محمد\u{61c} علي\u{2069}'"
+    message = "\u{200f}מזל טוב!\n\u{200e}\nWith \u{202e}love"
+    pasted = run_command("\u{200e}Ada Bo {guests} -m '{message}' -o pasted")
+    expect pasted.stderr == "" and pasted.stdout.lines().size == 11
+    typed = "Ada Bo -g 'Mary Smith' -g דוד -g 'محمد علي' -m 'מזל טוב!\n\nWith love' -o typed"
+    expect run_command(typed) == pasted
+    for name in pasted.stdout.lines() {
+      expect read_file("pasted/{name}") == read_file("typed/{name}")
+    }
+  })
+}
+
+test "a refusal says which guest, counting over the whole wedding" with scenarios {
+  with_tool(() => {
+    first_eight = invited(["Jo", "Al", "Peggy", "Kwame", "Zoë", "Gwyn", "Émile", "José"])
+    expect run_command(
+      "Ada Bo {first_eight} -g \u{202a}\u{202c} -g Ma\u{7}ry -m 'With love' -o card"
+    ) == CommandResult { exit_code: 1, stderr: "iceberg: the name of guest 9 is blank\n" }
+  })
+}
