@@ -2,7 +2,6 @@
 
 ## Open questions
 - **Should saving replace a card's sheets all at once, and remove leftover ones?** It saves one file at a time. If it fails partway, it says so, but the folder then has sheets of two different ices, which won't nest. A smaller run also leaves the larger one's extra sheets behind. Removing them would mean deleting files from your folder.
-- **Should invisible marks of direction be left out, and not refused?** A name copied from a phone's contacts can have them, and the refusal doesn't say which guest it is. Leaving them out could change the order that a Hebrew or Arabic line was meant to have.
 - **Should Thai, Lao, Khmer and Burmese wrap between words?** They only wrap at spaces, so a long sentence without any is refused. Finding their words would take a dictionary.
 
 ## Rules that must always hold
@@ -16,6 +15,7 @@
 8. A letter that the felt-tip knows is always in felt-tip, whatever else is on its line.
 9. Every character that I typed is written once, in its order, and none on top of another.
 10. A guest's name is refused as too long only if no seating of that card's guests fits.
+11. Invisible marks of direction never change my card.
 
 ## Other rules
 - The last panel has no window, since the glass is drawn on it.
@@ -29,7 +29,9 @@
 - At least one guest and a message are needed. The seed is 1 unless you give one.
 - A text is refused if it's blank, has control characters, or would need capitals under 2.2 mm high. Words aren't split, except at a hyphen, after an emoji, or in Chinese and Japanese, which can break between any two characters. A name that only just fits may fit on one seed's ice and not on another's. Nothing is saved after a refusal.
 - A message keeps its line breaks, of any kind, but not its blank lines.
-- Characters that can't be seen, such as soft hyphens, are left out, unless they shape an emoji or another script. Marks that change the direction of text count as control characters.
+- Characters that can't be seen, such as soft hyphens, are left out, unless they shape an emoji or another script.
+- Marks of direction (U+061C, U+200E, U+200F, U+202A to U+202E, U+2066 to U+2069) are always left out, even if one asks for another order. A text with nothing else in it is blank.
+- If a guest's name is blank or unprintable, the refusal gives the number of the first such guest, as in "guest 2", counting over the whole wedding.
 - The felt-tip writes Latin letters with most accents, digits and common punctuation, wherever they stand. Anything else, such as Cyrillic, Chinese, emoji or a letter with an accent that it doesn't know, is set in its place in a font on the computer that shows or prints the sheet, so look at it before you print.
 - Whatever lies between two non-Latin letters on one written line stays in the font with them, unless it has a Latin letter in it. So "محمد علي" stays joined, and "דוד & שרה" reads from right to left. The two letters needn't be of the same script, and a symbol such as µ or ℹ isn't a letter of any.
 - A typed line reads from right to left if its first letter and at least half of its letters do, as in Hebrew or Arabic. Its marks and emoji then follow its words, also when it wraps. Numbers and Latin words in it still go from left to right.

@@ -74,6 +74,8 @@ spaces, by a check that's only tested.
   its space, and off the next line.
 - Lines break between words. A few words are accepted wherever each has room on its own line.
 - Invisible characters don't change a Latin text, and every kind of line break is kept.
+- Marks of direction change no text, in any script. A blank or unprintable name is refused with its
+  guest's number.
 - Hebrew and Arabic sentences read from right to left, with their marks, numbers and brackets.
 - Digits and marks that the felt-tip knows are in felt-tip too, except between letters of a
   non-Latin script, which stay whole. No felt-tip letter touches a character in the font.

@@ -4,7 +4,7 @@ import ./alphabet
 
 pub data Wedding { partners: (Text, Text), guests: List<Text>, message: Text }
 
-// Each case says which text is at fault, as in "a guest's name".
+// Each case says which text is at fault, as in "the name of guest 2".
 pub type Refusal = blank(Text) | unprintable(Text) | too_long(Text) | no_berg(Text)
 
 pub fn Refusal.message(self) -> Text {
@@ -31,8 +31,14 @@ fn is_blank(text: Str) -> Bool {
   text.chars.all(c => c.is_space() or unicode.is_default_ignorable(c))
 }
 
+fn is_direction_mark(c: Char) -> Bool {
+  c is '\u{61c}' | '\u{200e}' | '\u{200f}' | '\u{202a}'..='\u{202e}' | '\u{2066}'..='\u{2069}'
+}
+
 // Runs of whitespace become single spaces.
-fn tidy(text: Str, what: Str) -> Text {
+fn tidy(typed: Str, what: Str) -> Text {
+  // These go first, since one could part a letter from its accent.
+  text = unicode.split_where(typed, is_direction_mark).join("")
   words = unicode.words(text)
 
   // XML has no way to write the last two.
@@ -61,7 +67,7 @@ fn tidy_message(message: Str) -> Text {
 pub fn Wedding.new(first: Str, second: Str, guests: [Text], message: Str) -> Wedding {
   Wedding {
     partners: (tidy(first, "a partner's name"), tidy(second, "a partner's name")),
-    guests: guests.map(guest => tidy(guest, "a guest's name")),
+    guests: List.filled_by(guests.size, at => tidy(guests[at], "the name of guest {at + 1}")),
     message: tidy_message(message),
   }
 }
@@ -73,7 +79,7 @@ pub fn Wedding.couple(self) -> Text {
 }
 
 expect Wedding(" Ada\n L ", "Bo", [], "Hi").couple() == "Ada L & Bo"
-expect Wedding("Ada", "Bo", [" \u{200b}"], "Hi") fails :blank("a guest's name")
+expect Wedding("Ada", "Bo", [" \u{200b}"], "Hi") fails :blank("the name of guest 1")
 expect Wedding("Ada", "Bo", [], "Hi\u{7}") fails :unprintable("a line of the message")
 expect Wedding("Jacqueline Vázquez", "Søren", [], "Hi").couple() == "Jacqueline Vázquez\n& Søren"
 expect Wedding("Ada", "Bo", [], "Love, \r\n\n Jo").message == "Love,\nJo"
