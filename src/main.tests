@@ -77,12 +77,15 @@ test "a name that's too long for the second card saves nothing of the first" wit
   })
 }
 
+fn sheets_on(page: Str) -> List<Text> {
+  page.split_text("src=\"./").list()[1..].map(rest => copy rest.cut('"').0)
+}
+
 test "the print page has each front followed by its back, and no previews" with scenarios {
   with_tool(() => {
     saved = run_command("Ada Bo -g Jo -m Hi -o o --paper letter").stdout
     page = read_file("o/print.html") else panic("it was saved")
-    shown = page.split_text("src=\"./").list()[1..].map(rest => rest.cut('"').0)
-    expect shown.join(" ") == saved.lines()[..8].join(" ")
+    expect sheets_on(page).join(" ") == saved.lines()[..8].join(" ")
     expect page.contains("size: 279.4mm 215.9mm")
   })
 }
@@ -254,5 +257,26 @@ test "a refusal says which guest, counting over the whole wedding" with scenario
     expect run_command(
       "Ada Bo {first_eight} -g \u{202a}\u{202c} -g Ma\u{7}ry -m 'With love' -o card"
     ) == CommandResult { exit_code: 1, stderr: "iceberg: the name of guest 9 is blank\n" }
+  })
+}
+
+test "after a failed save, the print page has no sheets and says why" with scenarios {
+  with_tool(() => {
+    scenarios.write_file("card/sheet-5-front.svg/mine.txt", "Keep this.\n")
+    small = "Ada Bo -g Jo -m 'With love' -o card"
+    saved = run_command(small)
+    expect saved.exit_code == 0 and saved.stdout.lines().size == 11
+    files = saved.stdout.lines().map(name => read_file("card/{name}"))
+
+    seven = invited(["Jo", "Al", "Peggy", "Kwame", "Zoë", "Gwyn", "Émile"])
+    failed = run_command("Ada Bo {seven} -m 'With love' -s 2 -o card")
+    expect failed.exit_code == 3 and failed.stdout == ""
+    expect failed.stderr.contains("sheet-5-front.svg")
+    page = read_file("card/print.html") else panic("saving removes nothing")
+    expect sheets_on(page) == [] and page.contains("didn't finish")
+
+    expect run_command(small) == saved
+    expect saved.stdout.lines().map(name => read_file("card/{name}")) == files
+    expect read_file("card/sheet-5-front.svg/mine.txt") == "Keep this.\n"
   })
 }
