@@ -1,5 +1,7 @@
 // These tests run the real main on a simulated machine.
+import tasks
 import server/scenarios { CommandResult, read_file, run_command }
+import ./print_page
 import ./printout { Printout }
 import ./reading
 
@@ -279,4 +281,67 @@ test "after a failed save, the print page has no sheets and says why" with scena
     expect saved.stdout.lines().map(name => read_file("card/{name}")) == files
     expect read_file("card/sheet-5-front.svg/mine.txt") == "Keep this.\n"
   })
+}
+
+// The contents of the sheets that a browser would print from the folder.
+fn printed() -> List<Text?> {
+  page = read_file("card/print.html") else return []
+  expect sheets_on(page).is_empty() == page.contains("didn't finish")
+  sheets_on(page).map(name => read_file("card/{name}"))
+}
+
+test "whichever file can't be written, the print page has one run's sheets or none" with scenarios {
+  blocked = each(0..11)
+  with_tool(() => {
+    names = run_command("Ada Bo -g Jo -m Hi -s 1 -o card").stdout.lines()
+    before = printed()
+    expect names.size == 11 and before.size == 8
+    scenarios.main_host().edit_disk(disk => disk.denied = ["card/{names[blocked]}"])
+    failed = run_command("Ada Bo -g Jo -m Hi -s 2 -o card")
+    expect failed.exit_code == 3 and failed.stdout == "" and failed.stderr.contains(names[blocked])
+    expect printed() == before or printed() == []
+    expect names.all(name => read_file("card/{name}") is not none)
+  })
+}
+
+// Stands in for drawing, which is too slow to repeat for every fault. Each sheet holds its run's
+// name.
+data Sketch { run: Text, sheets: Size }
+
+Sketch is cli.Cli { run as "RUN", sheets as "SHEETS" }
+
+fn save_sketch() -> u8 {
+  sketch = cli.read<Sketch>("sketch") catch e { return cli.report(e) }
+  pages =
+    List.filled_by(sketch.sheets, i => kit.File { name: "{i}.svg", contents: copy sketch.run })
+  contents = print_page.document(pages.map(page => copy page.name), :a4)
+  save("card", pages + [kit.File { name: "print.html", contents }]) catch _ { return 3 }
+  0
+}
+
+fn whole(run: Str, count: Size) -> List<Text?> { List.filled(count, some(copy run)) }
+
+test "wherever a save stops, the print page has one run's sheets or none" with scenarios {
+  (before, after): (Size, Size) = each((0, 2), (2, 3), (3, 2))
+  scenarios.run(save_sketch, autostart: false, () => {
+    if before > 0 { expect run_command("old {before}").exit_code == 0 }
+    result = simulate(() => run_command("new {after}"))
+    expect [whole("old", before), whole("new", after), []].has(printed())
+    if result.exit_code == 0 { expect printed() == whole("new", after) }
+
+    expect run_command("later {after}").exit_code == 0 and printed() == whole("later", after)
+    expect every i in 0..before { read_file("card/{i}.svg") is not none }
+  })
+}
+
+test "two saves at once leave one run's whole set of sheets" with scenarios {
+  scenarios.run(save_sketch, autostart: false, () => {
+    codes =
+      simulate(only: [], () => tasks.map_index(2, i => run_command("run{i} {2 + i}").exit_code))
+    expect codes == [0, 0] and [whole("run0", 2), whole("run1", 3)].has(printed())
+  })
+}
+
+test "a save that starts at any point of another acts as if they took turns" with scenarios {
+  scenarios.run(save_sketch, autostart: false, () => scenarios.check_concurrent("one 2", "other 3"))
 }
