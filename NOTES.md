@@ -1,7 +1,6 @@
 # Notes
 
 ## Open questions
-- **Should saving replace a card's sheets all at once, and remove leftover ones?** It saves one file at a time. If it fails partway, it says so, but the folder then has sheets of two different ices, which won't nest. A smaller run also leaves the larger one's extra sheets behind. Removing them would mean deleting files from your folder.
 - **Should Thai, Lao, Khmer and Burmese wrap between words?** They only wrap at spaces, so a long sentence without any is refused. Finding their words would take a dictionary.
 
 ## Rules that must always hold
@@ -16,6 +15,7 @@
 9. Every character that I typed is written once, in its order, and none on top of another.
 10. A guest's name is refused as too long only if no seating of that card's guests fits.
 11. Invisible marks of direction never change my card.
+12. print.html never shows sheets from two different runs.
 
 ## Other rules
 - The last panel has no window, since the glass is drawn on it.
@@ -39,3 +39,5 @@
 - A letter moves along if its accent would touch the one before, as in "Vĩnh". An accent under a letter with a tail hangs below the tail.
 - Whether a text fits is judged as it's written: felt-tip by the width of its letters, and the font by the room it's given.
 - Saving replaces files of the same names, and removes nothing. Sheets from an earlier, larger run may remain, but print.html has only the new ones.
+- A save replaces print.html first, with a page that has no sheets and says that the save didn't finish, and saves the real page last. If it can't replace print.html, it changes no sheet.
+- Two saves in one folder take turns, by a lock on the folder. On a disk without locks it saves anyway, so run one at a time there.

@@ -24,7 +24,7 @@ ones are folds. The last sheet has the instructions. You'll need a craft knife, 
 thread and two buttons.
 
 It exits with 1 if a name or the message can't be written, 2 for a wrong option, and 3 if it can't
-save.
+save. If a save stops partway, `print.html` says so and shows no sheets, until you save again.
 
 ## How sure it is
 
@@ -80,6 +80,8 @@ spaces, by a check that's only tested.
 - Digits and marks that the felt-tip knows are in felt-tip too, except between letters of a
   non-Latin script, which stay whole. No felt-tip letter touches a character in the font.
 - No letter is written on top of the one before, and no accent is lost in its own letter.
+- `print.html` shows one run's whole set of sheets or none, through a failing disk, a kill, a power
+  cut or two saves at once.
 - Cuts and folds have different dashes, and the same seed draws the same card.
 
 The tests read ink by the felt-tip's own alphabet, so only an eye can say that its A looks like an A.

@@ -16,6 +16,13 @@ fn saved_as(page: Page, prefix: Str) -> File {
   File { name: "{prefix}{page.name}.svg", contents: svg.document(page) }
 }
 
+const page_name: Text = "print.html"
+
+pub fn unfinished_page() -> File {
+  File { name: copy page_name, contents: print_page.unfinished() }
+}
+
+// The print page comes last, so that it's saved after the sheets that it shows.
 pub fn files(occasion: Wedding, seed: Int, paper: Paper) -> List<File> {
   var rng = random.new(seed), to_print = List<File>(), previews = List<File>()
   parties = seating.parties(occasion.guests)
@@ -30,5 +37,5 @@ pub fn files(occasion: Wedding, seed: Int, paper: Paper) -> List<File> {
   }
 
   contents = print_page.document(to_print.map(file => copy file.name), paper)
-  to_print + previews + [File { name: "print.html", contents }]
+  to_print + previews + [File { name: copy page_name, contents }]
 }

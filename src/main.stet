@@ -35,8 +35,18 @@ fn draw(options: Options) -> List<kit.File> {
   kit.files(occasion, options.seed, options.paper)
 }
 
+// Waits until no other run is saving in the folder, if its disk has locks.
+fn take_turn(folder: Path) -> io.Lock? {
+  io.lock("{folder}/") catch io.Error { reason: :unsupported, .. } { none }
+}
+
+// The print page is emptied before any sheet is replaced, and the last of the files fills it again.
+// Each file is on the disk before the next is begun.
 fn save(folder: Path, files: [kit.File]) {
   io.make_folders(folder)
+  _turn = take_turn(folder)
+  unfinished = kit.unfinished_page()
+  io.save("{folder}/{unfinished.name}", unfinished.contents)
   for file in files { io.save("{folder}/{file.name}", file.contents) }
 }
 

@@ -345,3 +345,10 @@ test "two saves at once leave one run's whole set of sheets" with scenarios {
 test "a save that starts at any point of another acts as if they took turns" with scenarios {
   scenarios.run(save_sketch, autostart: false, () => scenarios.check_concurrent("one 2", "other 3"))
 }
+
+test "a disk without locks can still be saved on" with scenarios {
+  scenarios.run(save_sketch, autostart: false, () => {
+    scenarios.main_host().edit_disk(disk => disk.has_flock = false)
+    expect run_command("new 2").exit_code == 0 and printed() == whole("new", 2)
+  })
+}

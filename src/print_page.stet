@@ -21,6 +21,16 @@ pub fn document(files: [Text], paper: Paper) -> Text {
   html.into_text()
 }
 
+// What the page says while its sheets are being replaced, and so after a save that stopped.
+pub fn unfinished() -> Text {
+  """
+    <!doctype html>
+    <meta charset="utf-8">
+    <title>An Iceberg for the Wedding</title>
+    <p>The save didn't finish, so there's nothing to print. Save the card again.</p>
+    """
+}
+
 test "the page is the size of the paper" (paper: Paper) {
   expect document([], paper).contains("size: {paper.width}mm {paper.height}mm")
 }
