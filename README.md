@@ -84,6 +84,7 @@ spaces, by a check that's only tested.
   cut or two saves at once.
 - Cuts and folds have different dashes, and the same seed draws the same card.
 
-The tests read ink by the felt-tip's own alphabet, so only an eye can say that its A looks like an A.
-They can't tell ă from ǎ, and they don't see what your computer's font draws. No card has been made
-from real paper yet.
+The tests read ink by the felt-tip's own alphabet, and hold each of its letters, digits, marks and
+accents to [a record of their shapes](src/golden/alphabet.html) that has been checked by eye. The
+record tells ă from ǎ, though the tests that read wobbly ink can't. They don't see what your
+computer's font draws. No card has been made from real paper yet.

@@ -1,5 +1,7 @@
 // The felt-tip's handwriting. Capitals run from y = 0 down to the baseline at 10, small letters
 // start at about 3.5, and tails reach 13. Each letter starts at x = 0.
+//
+// A new or changed shape also goes in golden/alphabet.html, which the tests compare with.
 import unicode
 import ./geometry { Point, moved, point }
 import ./notation

@@ -352,3 +352,7 @@ test "a disk without locks can still be saved on" with scenarios {
     expect run_command("new 2").exit_code == 0 and printed() == whole("new", 2)
   })
 }
+
+test "names with letters that are easily mixed up are on their bergs" with scenarios {
+  expect_all_seated(["Bob", "Dad", "Mădălina", "Dvořák"], "", files: 11)
+}
