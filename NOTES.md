@@ -1,7 +1,7 @@
 # Notes
 
 ## Open questions
-- **Should Thai, Lao, Khmer and Burmese wrap between words?** They only wrap at spaces, so a long sentence without any is refused. Finding their words would take a dictionary.
+None.
 
 ## Rules that must always hold
 1. When I shut the card, each window lies inside the one before, and I see one blue berg with the whole glass in the middle.

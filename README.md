@@ -23,6 +23,9 @@ side, color the backs blue around the windows by hand. Solid pink lines are cuts
 ones are folds. The last sheet has the instructions. You'll need a craft knife, glue, a needle,
 thread and two buttons.
 
+Thai, Lao, Khmer and Burmese wrap only at spaces, so a long sentence without any is refused. Type a
+space where a line may break.
+
 It exits with 1 if a name or the message can't be written, 2 for a wrong option, and 3 if it can't
 save. If a save stops partway, `print.html` says so and shows no sheets, until you save again.
 

@@ -356,3 +356,11 @@ test "a disk without locks can still be saved on" with scenarios {
 test "names with letters that are easily mixed up are on their bergs" with scenarios {
   expect_all_seated(["Bob", "Dad", "Mădălina", "Dvořák"], "", files: 11)
 }
+
+test "a long Thai message needs a space where a line may break" with scenarios {
+  wish = "ขอให้มีความสุขมากๆ"
+  with_tool(() => {
+    expect run_command("Ada Bo -g Jo -m {wish.repeat(6)} -o card").exit_code == 1
+    expect run_command("Ada Bo -g Jo -m '{"{wish} ".repeat(6)}' -o card").exit_code == 0
+  })
+}
