@@ -131,16 +131,19 @@ pub fn strokes(grapheme: Str) -> List<List<Point>>? {
   base = try chars.first()
   loses_dot = base == 'i' and chars.any(c => accent_above(c) is not none)
   var drawn = notation.strokes(try letter(if loses_dot { 'ı' } else { base }))
-  middle = geometry.bounds(drawn).center().x
+  var so_far = geometry.bounds(drawn)
+  middle = so_far.center().x
   for accent in chars[1..] {
-    so_far = geometry.bounds(drawn)
-    if accent_above(accent) is some(above) {
-      drawn.append(moved(notation.strokes(above), point(middle, so_far.top - 2.2)))
+    added = if accent_above(accent) is some(above) {
+      moved(notation.strokes(above), point(middle, so_far.top - 2.2))
     } else {
       // It hangs from the baseline, or else from a tail or another accent.
       drop = if so_far.bottom > baseline + 1.0 { so_far.bottom - baseline } else { 0.0 }
-      drawn.append(moved(notation.strokes(try accent_below(accent)), point(middle, drop)))
+      moved(notation.strokes(try accent_below(accent)), point(middle, drop))
     }
+
+    so_far = geometry.bounds(added + [so_far.outline()])
+    drawn.append(added)
   }
 
   drawn

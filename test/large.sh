@@ -22,3 +22,6 @@ expect_too_long "$book" Bo -g Jo -m Hi
 
 # One word that changes between felt-tip and font at every character.
 expect_too_long Ada Bo -g Jo -m "$(seq 1 60000 | sed 's/.*/#a/' | tr -d '\n')"
+
+# One letter with a tower of accents, which is tried on every berg.
+expect_too_long Ada Bo -g "a$(seq 1 60000 | sed "s/.*/$(printf '\314\201')/" | tr -d '\n')" -m Hi
