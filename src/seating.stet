@@ -109,12 +109,6 @@ pub fn share_out(choices: [List<Int>], taken: [Int] = []) -> List<Int>? {
       }
     }
 
-    prove every bergs: List<Int> {
-      if bergs.size > taken.size and bergs[..taken.size] == taken and bergs[taken.size] == berg {
-        bergs[..taken.size + 1] == taken + [berg]
-      }
-    }
-
     if not taken.has(berg) and share_out(choices, taken + [berg]) is some(bergs) { return bergs }
   }
 

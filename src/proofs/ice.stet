@@ -80,8 +80,10 @@ proof fn reaches_further(
 
   claim is_within(first, second, spread, new_from, new_to)
 
-  // Move one corner back out, and then the other.
+  // Move one corner back out.
   one_reaches_further(first, second, spread, from, to, new_from)
+
+  // Then move the other.
   one_reaches_further(second, first, spread, to, new_from, new_to)
 }
 
