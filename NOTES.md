@@ -1,7 +1,7 @@
 # Notes
 
 ## Open questions
-None.
+- **Should a disk without locks be refused?** A few network disks have none. Saving there works as it did, but two saves in one folder at the same moment could still mix their sheets, against rule 12.
 
 ## Rules that must always hold
 1. When I shut the card, each window lies inside the one before, and I see one blue berg with the whole glass in the middle.

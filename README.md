@@ -84,7 +84,7 @@ spaces, by a check that's only tested.
   non-Latin script, which stay whole. No felt-tip letter touches a character in the font.
 - No letter is written on top of the one before, and no accent is lost in its own letter.
 - `print.html` shows one run's whole set of sheets or none, through a failing disk, a kill, a power
-  cut or two saves at once.
+  cut or two saves at once. The last needs a disk that has locks.
 - Cuts and folds have different dashes, and the same seed draws the same card.
 
 The tests read ink by the felt-tip's own alphabet, and hold each of its letters, digits, marks and

@@ -306,14 +306,14 @@ test "whichever file can't be written, the print page has one run's sheets or no
 
 // Stands in for drawing, which is too slow to repeat for every fault. Each sheet holds its run's
 // name.
-data Sketch { run: Text, sheets: Size }
+data Sketch { run: Text, sheets: u8 }
 
 Sketch is cli.Cli { run as "RUN", sheets as "SHEETS" }
 
 fn save_sketch() -> u8 {
   sketch = cli.read<Sketch>("sketch") catch e { return cli.report(e) }
   pages =
-    List.filled_by(sketch.sheets, i => kit.File { name: "{i}.svg", contents: copy sketch.run })
+    List.filled_by(Int(sketch.sheets), i => kit.File { name: "{i}.svg", contents: copy sketch.run })
   contents = print_page.document(pages.map(page => copy page.name), :a4)
   save("card", pages + [kit.File { name: "print.html", contents }]) catch _ { return 3 }
   0
