@@ -1,7 +1,7 @@
 # Notes
 
 ## Open questions
-- **Should a disk without locks be refused?** A few network disks have none. Saving there works as it did, but two saves in one folder at the same moment could still mix their sheets, against rule 12.
+None.
 
 ## Rules that must always hold
 1. When I shut the card, each window lies inside the one before, and I see one blue berg with the whole glass in the middle.
@@ -15,17 +15,20 @@
 9. Every character that I typed is written once, in its order, and none on top of another.
 10. A guest's name is refused as too long only if no seating of that card's guests fits.
 11. Invisible marks of direction never change my card.
-12. print.html never shows sheets from two different runs.
+12. print.html never shows sheets from two different runs. On a disk without locks, that's if I save one at a time.
+13. Changing, adding, removing or moving one table never changes another table's files.
+14. Every guest in my list gets exactly one berg, on a card of their own table, with that table's name on it.
+15. No cut or crease crosses a table's name.
 
 ## Other rules
 - The last panel has no window, since the glass is drawn on it.
 - Sheets print on both sides, since every other panel of the shut card shows its back through the windows.
 - Up to six guests get a card with six bergs, and seven or eight get one with eight and a longer sea.
-- If one berg is left over, the couple share it. If two are, they get one each. Any more have a blank line to write on.
+- With `-g`, if one berg is left over, the couple share it. If two are, they get one each. Any more have a blank line to write on.
 - The couple's bergs are the largest, and then longer names get larger bergs. Two guests may have the same name.
 - If that order leaves a name without room, that card's guests change bergs, and may take a blank one. Longer names still get the largest that they can. The couple keep theirs, nobody changes card, and the ice stays as it is.
 - If no seating fits, the refusal names the first guest, from the longest name down, who can't be seated with those before, and suggests a shorter name or another seed.
-- Nobody is turned away. More than eight guests are shared evenly, in the order given, over whole cards whose files begin `card-1-`, `card-2-` and so on. Each card has its own ice, and its own bergs for the couple if there's room.
+- Nobody is turned away. More than eight guests given by `-g` are shared evenly, in the order given, over whole cards whose files begin `card-1-`, `card-2-` and so on. Each card has its own ice, and its own bergs for the couple if there's room.
 - At least one guest and a message are needed. The seed is 1 unless you give one.
 - A text is refused if it's blank, has control characters, or would need capitals under 2.2 mm high. Words aren't split, except at a hyphen, after an emoji, or in Chinese and Japanese, which can break between any two characters. A name that only just fits may fit on one seed's ice and not on another's. Nothing is saved after a refusal.
 - A message keeps its line breaks, of any kind, but not its blank lines.
@@ -41,3 +44,15 @@
 - Saving replaces files of the same names, and removes nothing. Sheets from an earlier, larger run may remain, but print.html has only the new ones.
 - A save replaces print.html first, with a page that has no sheets and says that the save didn't finish, and saves the real page last. If it can't replace print.html, it changes no sheet.
 - Two saves in one folder take turns, by a lock on the folder. On a disk without locks it saves anyway, so run one at a time there.
+
+## Other rules for a guest list
+- Each table's guests are shared over its own cards and seated as those of `-g` are, but every leftover berg is blank.
+- Every berg has its table's name on its keel, below the words already there. "Friends from school" fits on any seed. A name has no room unless it fits every keel of its table, and the sheets' headings.
+- A sheet's heading begins with its table and card, as in "Top table. Card 1."
+- A table's ice comes from the seed and the table's name, so a table that's renamed gets other ice.
+- Headings and names are tidied before they're compared, and so is the name after `--only`. So "3", " 3 " and "Table 3" are one table, and "03" is another. A table's case has to match.
+- A table's files begin with its name in lower case, with one hyphen for each run of anything but letters, accents and digits, and none at its ends. Characters that can't be seen aren't accents.
+- Two tables count as having the same file names if a Mac would take them for the same, as when one has é and the other has e with a separate accent.
+- Row 1 is the headings even if it's blank. A later row of blank cells is skipped however many it has, but it still counts in the rows' numbers.
+- Rows may also end in a lone CR, as on old Macs, if row 1 does. Otherwise a lone CR is a space.
+- A list is refused for the first of these: it can't be read, it isn't UTF-8, a row is bad, it has no guests, `--only` names no table of it, or a text can't be written.
