@@ -6,7 +6,6 @@ import ./ice { Stage }
 import ./lettering
 import ./pen { Ink, Pen, wobble }
 import ./picture { Color, rgb }
-import ./voyage
 
 // How far the blue runs on under the panel above. The back has more, since printers seldom line
 // the two sides of a sheet up.
@@ -63,9 +62,9 @@ pub fn face(edit pen: Pen, design: Card, stage: Stage) {
   }
 
   pen.lines([inner + [inner[0]]], Ink.blue.color(), 1.1)
-  size = 1.2 + geometry.bounds([keel]).width() / 32.0
-  alibi = lettering.fit(voyage.alibi(design.ice.windows, stage), keel, size, :ceiling)
-  lettering.write(edit pen, alibi else panic("even the smallest keel has room"), :navy)
+  table_name = design.table_names.get(stage)
+  lettering.write(edit pen, card.alibi_on(design.ice, stage, table_name is not none), :navy)
+  if table_name is some(words) { lettering.write(edit pen, words, :navy) }
   if design.names[stage] is some(name) {
     lettering.write(edit pen, name, :navy)
   } else {

@@ -1,21 +1,24 @@
 // One concertina, with everything placed on the open strip.
 import random
 import ./concertina { Panel, Spot }
-import ./geometry { Point, Rect }
+import ./geometry { Point, Rect, point }
 import ./ice { Ice, Stage }
 import ./keep_clear
 import ./lettering { Lettering }
 import ./seating { Seat }
+import ./voyage
 import ./wedding { Refusal, Wedding }
 
 // Above the window on the cover, and above the glass on the last panel.
 const title_space = Rect { left: 6.0, top: 14.0, right: 122.0, bottom: 37.0 }
 const message_space = Rect { left: 8.0, top: 17.0, right: 120.0, bottom: 55.0 }
 
-// There's a name for each berg, which is none if it's spare.
+// There's a name for each berg, which is none if it's spare. A table's card also has that table's
+// name for each berg, and any other card has none.
 pub type Card {
   pub readonly ice: Ice,
   pub readonly names: List<Lettering?>,
+  pub readonly table_names: List<Lettering>,
   pub readonly title: Lettering,
   pub readonly message: Lettering,
 }
@@ -27,6 +30,9 @@ pub type Card {
   claim @names.size == @ice.windows and every stage, name in @names {
     if name is some(words) { keep_clear.is_safe(words, :peak, @ice, stage) }
   }
+
+  claim @table_names.size <= @ice.windows
+    and every stage, words in @table_names { keep_clear.is_safe(words, :keel, @ice, stage) }
 
 fn name_for(seat: Seat, occasion: Wedding) -> Text? {
   match seat {
@@ -105,7 +111,8 @@ fn bergs_for(seats: [Seat], occasion: Wedding, shape: Ice) -> List<Int> {
   if seating.share_out(choices) is some(bergs) { return bergs }
   at = seating.first_left_out(choices)
   name = name_for(seats[at], occasion) else panic("there's a berg left for each spare seat")
-  what = "the name \"{name.replace("\n", " ")}\""
+  place = if occasion.table_name is some(table_name) { " at \"{table_name}\"" } else { "" }
+  what = "the name \"{name.replace("\n", " ")}\"{place}"
   fail if seats[at].is_host() { Refusal.too_long(what) } else { Refusal.no_berg(what) }
 }
 
@@ -116,6 +123,43 @@ fn name_on_berg(name: Str, shape: Ice, stage: Stage) -> Lettering {
 
   fitted = fit_on_peak(name, shape, stage) else panic("a name is only given a berg with room")
   if not keep_clear.is_clear(fitted, :peak, shape, stage) { too_near_a_cut() }
+  fitted
+}
+
+// The program's own words on a keel. They're a little smaller if a table's name goes below them.
+pub fn alibi_on(shape: Ice, stage: Stage, has_table: Bool) -> Lettering {
+  keel = on_panel(stage, shape.keel_at(stage))
+  usual = 1.2 + geometry.bounds([keel]).width() / 32.0
+  size = if has_table { max(0.85 * usual, lettering.smallest_size) } else { usual }
+  lettering.fit(voyage.alibi(shape.windows, stage), keel, size, :ceiling)
+    else panic("even the smallest keel has room")
+}
+
+// Words hang at least 2.3 mm under their ceiling. The smallest keel can't spare that, so a table's
+// name has its ceiling this far up inside the alibi.
+const ceiling_overlap = 2.1
+
+fn room_below_alibi(shape: Ice, stage: Stage) -> List<Point> {
+  alibi = alibi_on(shape, stage, has_table: true)
+  ceiling = alibi.ink(alibi.line_count() - 1).bottom - ceiling_overlap
+  keel = on_panel(stage, shape.keel_at(stage))
+  room = geometry.beyond(keel, point(0.0, ceiling), point(0.0, 1.0))
+
+  // The wider flank is trimmed, or it would pull the words away from the keel's narrow point.
+  middle = concertina.unfold(stage, concertina.berg_center).point().x
+  box = geometry.bounds([room])
+  (left, right) = (point(2.0 * middle - box.right, 0.0), point(2.0 * middle - box.left, 0.0))
+  geometry.beyond(geometry.beyond(room, left, point(1.0, 0.0)), right, point(-1.0, 0.0))
+}
+
+pub fn table_name_on(name: Str, shape: Ice, stage: Stage) -> Lettering {
+  claim if succeeds {
+    result.text == name and keep_clear.is_safe(result, :keel, shape, stage)
+  }
+
+  fitted = lettering.fit(name, room_below_alibi(shape, stage), 5.0, :ceiling)
+    else fail Refusal.no_berg("the table's name \"{name}\"")
+  if not keep_clear.is_clear(fitted, :keel, shape, stage) { too_near_a_cut() }
   fitted
 }
 
@@ -148,6 +192,12 @@ pub fn design(edit rng: random.Rng, occasion: Wedding, seats: [Seat]) -> Card {
     result.title.text == occasion.couple() and result.message.text == occasion.message
   }
 
+  // Every berg has the table's name, even a spare one.
+  claim if succeeds and occasion.table_name is some(name) {
+    result.table_names.size == seats.size
+      and every words in result.table_names { words.text == name }
+  }
+
   shape = ice.calve(edit rng, seats.size)
   bergs = bergs_for(seats, occasion, shape)
   var names = List<Lettering?>.filled(seats.size, none)
@@ -159,13 +209,18 @@ pub fn design(edit rng: random.Rng, occasion: Wedding, seats: [Seat]) -> Card {
     names[stage] = name_for(seats[at], occasion).map(name => name_on_berg(name, shape, stage))
   }
 
+  var table_names = List<Lettering>()
+  if occasion.table_name is some(name) {
+    for stage in 0..shape.windows { table_names.push(table_name_on(name, shape, stage)) }
+  }
+
   title = lettering.fit(occasion.couple(), title_space.outline(), 13.0)
     else fail Refusal.too_long("the couple's pair of names")
   message = lettering.fit(occasion.message, within(shape.windows, message_space), 8.0)
     else fail Refusal.too_long("the message")
   if not keep_clear.is_clear(title, :card, shape, 0) { too_near_a_cut() }
   if not keep_clear.is_clear(message, :card, shape, shape.windows) { too_near_a_cut() }
-  Card { ice: shape, names, title, message }
+  Card { ice: shape, names, table_names, title, message }
 }
 
 // Whatever the seed, a window leaves room for the couple's names above it and the hole beside it.

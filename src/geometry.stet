@@ -112,6 +112,19 @@ pub fn encloses(outer: [Point], inner: [Point], margin: F64) -> Bool {
     and not crosses(outer, inner)
 }
 
+// The part of an outline that's past `start` in this direction. If that's in pieces, they're joined
+// along the cut.
+pub fn beyond(outline: [Point], start: Point, direction: Point) -> List<Point> {
+  var kept = List<Point>()
+  for (from, to) in edges(outline) {
+    (a, b) = (from.minus(start).dot(direction), to.minus(start).dot(direction))
+    if a > 0.0 { kept.push(from) }
+    if (a > 0.0) != (b > 0.0) { kept.push(from.toward(to, a / (a - b))) }
+  }
+
+  kept
+}
+
 pub fn polar(angle: F64, reach: F64) -> Point { point(angle.cos(), angle.sin()).times(reach) }
 
 pub fn circle(center: Point, radius: F64) -> List<Point> {

@@ -32,3 +32,12 @@ test "an outline grows evenly, whichever way it runs" {
 }
 
 expect area(without_dents(notched(5.0))) == 100.0
+
+test "what's beyond a line is cut off straight, even across a dent" {
+  arch = [(0, 0), (8, 0), (8, 8), (6, 8), (6, 4), (2, 4), (2, 8), (0, 8)].map(
+    ((x, y)) => point(F64(x), F64(y))
+  )
+  expect [-1.0, 0.0, 2.0, 6.0, 8.0].map(y => area(beyond(arch, point(0.0, y), point(0.0, 1.0))))
+    == [48.0, 48.0, 32.0, 8.0, 0.0]
+  expect area(beyond(arch, point(2.0, 0.0), point(-1.0, 0.0))) == 16.0
+}

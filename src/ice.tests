@@ -1,3 +1,5 @@
+import ./card
+
 fn from_seed(seed: Int, windows: WindowCount) -> Ice {
   var rng = random.new(seed)
   calve(edit rng, windows)
@@ -63,4 +65,42 @@ test "the exact check takes just the shapes whose windows plainly nest" (seed: I
   ice = Ice { peak: rough_peak(edit rng, windows), keel: rough_keel(edit rng, windows), windows }
   if plainly_nests(ice, 1e-9) { expect ice.windows_nest() }
   if not plainly_nests(ice, -1e-9) { expect not ice.windows_nest() }
+}
+
+fn expect_room_for_friends(ice: Ice) {
+  for stage in 0..ice.windows {
+    alibi = card.alibi_on(ice, stage, has_table: true)
+    name = card.table_name_on("Friends from school", ice, stage)
+    expect name.ink(0).top > alibi.ink(alibi.line_count() - 1).bottom
+  }
+}
+
+test "every keel has room for Friends from school, below its alibi" (seed: Int) {
+  expect_room_for_friends(from_seed(seed, each(6, 8)))
+}
+
+// A flank of the keel whose corners are all as far in and up as they can be, or as far out.
+fn extreme_flank(direction: Int, drift: Int, is_wide: Bool, windows: WindowCount) -> List<Corner> {
+  [(41, 9), (36, 27), (27, 32), (21, 48), (11, 51)].map(((reach, depth)) => {
+    x = direction * (reach + if is_wide { 2 } else { -3 }) + if depth > 40 { drift / 2 } else { 0 }
+    melting(x, depth - 4, if is_wide { 500 } else { 520 }, windows)
+  })
+}
+
+// Generated seeds hardly ever come near these.
+test "the narrowest and the most lopsided keels have room for Friends from school" {
+  (windows, drift) = (each(6, 8), each(-7, 0, 7))
+  keel = extreme_flank(1, drift, each(false, true), windows)
+    + [melting(drift, 59, 540, windows)]
+    + extreme_flank(-1, drift, each(false, true), windows).reversed()
+  expect_room_for_friends(Ice { ..from_seed(1, windows), keel })
+}
+
+test "a keel that's wide at the top and narrow at the bottom of one flank has room too" {
+  narrow = extreme_flank(1, -7, false, 6)
+  keel = extreme_flank(1, -7, true, 6)[..2]
+    + narrow[2..]
+    + [melting(-7, 59, 540, 6)]
+    + extreme_flank(-1, -7, false, 6).reversed()
+  expect_room_for_friends(Ice { ..from_seed(1, 6), keel })
 }

@@ -6,8 +6,8 @@ import ./ice { Ice }
 import ./lettering { Lettering }
 import ./window
 
-// Whether words stay on the card, or leave with the standing part of its berg.
-pub type Ground = card | peak
+// Whether words stay on the card, or leave with the standing or the lying part of its berg.
+pub type Ground = card | peak | keel
 
 const panel_outline = [
   Spot { x: 0, y: 0 },
@@ -32,6 +32,7 @@ spec fn is_on(ground: Ground, block: Block, shape: Ice, panel: Panel) -> Bool {
   match ground {
     :card => not is_cut_out
     :peak => is_cut_out and block.top_left.y < berg_center.y
+    :keel => is_cut_out and block.top_left.y > berg_center.y
   }
 }
 
@@ -104,10 +105,11 @@ fn has_room(block: Block, ground: Ground, shape: Ice, panel: Panel) -> Bool {
   outline = shape.window(panel)
   if not clearance.clears_block(outline, block, least_gap) { return false }
   if not clearance.clears_block(shape.peak_at(panel), block, least_gap) { return false }
-  if window.shows(outline, block.top_left) {
-    ground == :peak and block.top_left.y < berg_center.y
-  } else {
-    ground == :card
+  is_cut_out = window.shows(outline, block.top_left)
+  match ground {
+    :card => not is_cut_out
+    :peak => is_cut_out and block.top_left.y < berg_center.y
+    :keel => is_cut_out and block.top_left.y > berg_center.y
   }
 }
 

@@ -18,6 +18,12 @@ test "words are clear on the open card and on a peak, but not on the wrong one" 
   expect not is_clear_at(50.0, 105.0, :peak, panel)
 }
 
+test "words are only on a keel if they're inside the window and below its waterline" {
+  panel = each(0, 1, 5)
+  expect is_clear_at(50.0, 105.0, :keel, panel) and not is_clear_at(50.0, 105.0, :card, panel)
+  expect not is_clear_at(50.0, 88.0, :keel, panel) and not is_clear_at(110.0, 130.0, :keel, panel)
+}
+
 test "words aren't clear of a crease, a cut or a hole that's under them or just beside them" {
   (x, y) = each(
     (50.0, 94.0),  // the waterline

@@ -21,8 +21,8 @@ pub fn sample(guests: GuestCount) -> Wedding {
   Wedding("Ada", "Bo", names[..guests], "We set out with rather more than this.")
 }
 
-pub fn sample_card(edit rng: random.Rng, guests: GuestCount) -> Card {
-  occasion = sample(guests)
+pub fn sample_card(edit rng: random.Rng, guests: GuestCount, table_name: Text? = none) -> Card {
+  occasion = Wedding { ..sample(guests), table_name }
   card.design(edit rng, occasion, seating.seats(occasion.guests, occasion.partners))
 }
 

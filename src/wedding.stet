@@ -2,7 +2,13 @@
 import unicode
 import ./alphabet
 
-pub data Wedding { partners: (Text, Text), guests: List<Text>, message: Text }
+// If there's a `table_name`, the guests are just those who sit at that table.
+pub data Wedding {
+  partners: (Text, Text),
+  guests: List<Text>,
+  message: Text,
+  table_name: Text? = none,
+}
 
 // Each case says which text is at fault, as in "the name of guest 2".
 pub type Refusal = blank(Text) | unprintable(Text) | too_long(Text) | no_berg(Text)
