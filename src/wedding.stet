@@ -33,7 +33,7 @@ fn as_seen(grapheme: Str) -> Text {
   if visible.is_empty() or alphabet.strokes(visible) is not none { visible } else { grapheme }
 }
 
-fn is_blank(text: Str) -> Bool {
+pub fn is_blank(text: Str) -> Bool {
   text.chars.all(c => c.is_space() or unicode.is_default_ignorable(c))
 }
 
@@ -42,7 +42,7 @@ fn is_direction_mark(c: Char) -> Bool {
 }
 
 // Runs of whitespace become single spaces.
-fn tidy(typed: Str, what: Str) -> Text {
+pub fn tidy(typed: Str, what: Str) -> Text {
   // These go first, since one could part a letter from its accent.
   text = unicode.split_where(typed, is_direction_mark).join("")
   words = unicode.words(text)
