@@ -48,7 +48,7 @@ None.
 ## Other rules for a guest list
 - Each table's guests are shared over its own cards and seated as those of `-g` are, but every leftover berg is blank.
 - Every berg has its table's name on its keel, below the words already there. "Friends from school" fits on any seed. A name has no room unless it fits every keel of its table, and the sheets' headings.
-- A sheet's heading begins with its table and card, as in "Top table. Card 1."
+- A sheet's heading begins with its table and card, as in "Top table – Card 1."
 - A table's ice comes from the seed and the table's name, so a table that's renamed gets other ice.
 - Headings and names are tidied before they're compared, and so is the name after `--only`. So "3", " 3 " and "Table 3" are one table, and "03" is another. A table's case has to match.
 - A table's files begin with its name in lower case, with one hyphen for each run of anything but letters, accents and digits, and none at its ends. Characters that can't be seen aren't accents.

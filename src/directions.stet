@@ -16,9 +16,11 @@ table meaning(kind: Guide) -> Str {
 fn steady_pen() -> Pen { Pen { rng: random.new(0) } }
 
 // `strip` is where the sheet's two panels are. The heading goes above it, and the key below.
-pub fn heading(text: Str, strip: Rect) -> Picture {
+// It's none if the text has no room.
+pub fn heading(text: Str, strip: Rect) -> Picture? {
   var pen = steady_pen()
-  say(edit pen, text, Rect { ..strip, top: strip.top - 11.5, bottom: strip.top - 2.0 }, 3.2)
+  space = Rect { ..strip, top: strip.top - 11.5, bottom: strip.top - 2.0 }
+  lettering.write(edit pen, try lettering.fit(text, space.outline(), 3.2), :navy)
   pen.picture
 }
 

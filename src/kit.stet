@@ -1,7 +1,9 @@
 // Everything that the command saves, worked out before anything is written.
 import random
+import siphash
 import ./artwork
 import ./card
+import ./guest_list
 import ./picture { Page }
 import ./preview
 import ./print_page
@@ -22,18 +24,49 @@ pub fn unfinished_page() -> File {
   File { name: copy page_name, contents: print_page.unfinished() }
 }
 
-// The print page comes last, so that it's saved after the sheets that it shows.
-pub fn files(occasion: Wedding, seed: Int, paper: Paper) -> List<File> {
-  var rng = random.new(seed), to_print = List<File>(), previews = List<File>()
+// A table's ice comes from its name, and not from its place in the list.
+fn rng_for(occasion: Wedding, seed: Int) -> random.Rng {
+  name = occasion.table_name else return random.new(seed)
+  random.new(siphash.siphash13([0; 16], u64.wrap(seed), name))
+}
+
+// What a card's file names and its headings begin with.
+fn prefix_and_label(occasion: Wedding, number: Int, cards: Int) -> (Text, Text) {
+  if occasion.table_name is some(name) {
+    return ("{guest_list.file_stem(name)}-card-{number}-", "{name} – Card {number}. ")
+  }
+
+  if cards == 1 { ("", "") } else { ("card-{number}-", "Card {number}. ") }
+}
+
+data Cards { to_print: List<File>, previews: List<File> }
+
+fn cards_for(occasion: Wedding, seed: Int, paper: Paper) -> Cards {
+  var rng = rng_for(occasion, seed), to_print = List<File>(), previews = List<File>()
   parties = seating.parties(occasion.guests)
+
+  // At tables, the couple only have bergs if they're among the guests.
+  hosts = if occasion.table_name is none { some(occasion.partners) } else { none }
   for index, party in parties {
-    prefix = if parties.size == 1 { "" } else { "card-{index + 1}-" }
-    label = if parties.size == 1 { "" } else { "Card {index + 1}. " }
-    design = card.design(edit rng, occasion, seating.seats(party, occasion.partners))
+    (prefix, label) = prefix_and_label(occasion, index + 1, parties.size)
+    design = card.design(edit rng, occasion, seating.seats(party, hosts))
     art = artwork.draw(edit rng, design)
     for page in sheets.pages(design, art, paper, label) { to_print.push(saved_as(page, prefix)) }
     previews.push(saved_as(preview.shut(design, art), prefix))
     previews.push(saved_as(preview.open(design, art), prefix))
+  }
+
+  Cards { to_print, previews }
+}
+
+// There's one occasion for each table, or just one if the wedding has no tables. The print page
+// comes last, so that it's saved after the sheets that it shows.
+pub fn files(occasions: [Wedding], seed: Int, paper: Paper) -> List<File> {
+  var to_print = List<File>(), previews = List<File>()
+  for occasion in occasions {
+    cards = cards_for(occasion, seed, paper)
+    to_print.append(take cards.to_print)
+    previews.append(take cards.previews)
   }
 
   contents = print_page.document(to_print.map(file => copy file.name), paper)

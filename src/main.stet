@@ -32,7 +32,7 @@ Options is cli.Cli {
 
 fn draw(options: Options) -> List<kit.File> {
   occasion = Wedding(options.first, options.second, options.guests, options.message)
-  kit.files(occasion, options.seed, options.paper)
+  kit.files([occasion], options.seed, options.paper)
 }
 
 // Waits until no other run is saving in the folder, if its disk has locks.

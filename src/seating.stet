@@ -38,9 +38,9 @@ pub fn parties(guests: [Text]) -> List<List<Text>> {
   all
 }
 
-// One seat for each berg, from the largest to the smallest. The couple get the largest if there are
-// any to spare, and longer names get larger bergs.
-pub fn seats(party: [Text], partners: (Text, Text)) -> List<Seat> {
+// One seat for each berg, from the largest to the smallest. If `partners` are given, they get the
+// largest if there are any to spare. Longer names get larger bergs.
+pub fn seats(party: [Text], partners: (Text, Text)?) -> List<Seat> {
   require party.size <= most_windows
   claim result.size == if party.size <= 6 { 6 } else { 8 }
   claim every name: Text {
@@ -50,16 +50,16 @@ pub fn seats(party: [Text], partners: (Text, Text)) -> List<Seat> {
 
   // The couple share one berg that's left over, and have one each if there are more.
   spec left_over = result.size - party.size
-  claim if left_over == 1 { result[0] is :couple }
-  claim if left_over >= 2 {
+  claim if partners is not none and left_over == 1 { result[0] is :couple }
+  claim if partners is some(pair) and left_over >= 2 {
     result[0] is :partner(first)
-      and first == partners.0
+      and first == pair.0
       and result[1] is :partner(second)
-      and second == partners.1
+      and second == pair.1
   }
 
   // The guests come next, and only the smallest bergs are spare.
-  spec first_guest = min(left_over, 2)
+  spec first_guest = if partners is none { 0 } else { min(left_over, 2) }
   claim every at in first_guest..result.size {
     if at < first_guest + party.size { result[at] is :guest(_) } else { result[at] is :spare }
   }
@@ -74,10 +74,10 @@ pub fn seats(party: [Text], partners: (Text, Text)) -> List<Seat> {
   }
 
   bergs = if party.size <= 6 { 6 } else { most_windows }
-  hosts: List<Seat> = match bergs - party.size {
-    0 => []
-    1 => [:couple]
-    else => [:partner(partners.0), :partner(partners.1)]
+  hosts: List<Seat> = match (bergs - party.size, partners) {
+    (0, _) | (_, none) => []
+    (1, _) => [:couple]
+    (_, some(pair)) => [:partner(pair.0), :partner(pair.1)]
   }
 
   guests = party.sorted_by(name => -lettering.width(name)).map(name => Seat.guest(name))
@@ -138,6 +138,12 @@ test "bergs that are left over go to the couple, and then are spare" {
     == [:partner("Ada"), :partner("Bo"), :guest("Wilhelmina"), :guest("Jo"), :guest("Jo"), :spare]
   expect seats(numbered(each(5, 7)), pair)[0] == :couple
   expect seats(numbered(each(6, 8)), pair).all(seat => seat is :guest(_))
+}
+
+test "without the couple, all the bergs that are left over are spare" {
+  expect seats(["Jo", "Wilhelmina"], none)
+    == [Seat.guest("Wilhelmina"), :guest("Jo")] + List.filled(4, Seat.spare)
+  expect seats(numbered(each(5, 7)), none).filter(seat => seat is not :guest(_)) == [:spare]
 }
 
 test "a name's length is the room that it takes, and not its bytes or its letters" {

@@ -5,6 +5,7 @@ import ./concertina { Panel }
 import ./directions
 import ./geometry { Point, Rect, point }
 import ./picture { Mark, Page, Picture, cut_round }
+import ./wedding { Refusal }
 
 // Both are used sideways.
 pub table Paper | width: F64 | height: F64 {
@@ -80,6 +81,12 @@ fn last_front(design: Card, art: [PanelArt]) -> Picture {
 
 fn turned_over(area: Rect) -> Rect { Rect { ..area, left: -area.right, right: -area.left } }
 
+// The program's own words always fit, but a table's name with a stack of accents can be too tall.
+fn heading(design: Card, text: Str, strip: Rect) -> Picture {
+  directions.heading(text, strip)
+    else fail Refusal.too_long("the table's name \"{design.table_names[0].text}\"")
+}
+
 // The front and back of each sheet, in the order that they're printed. `label` tells one card's
 // sheets from another's.
 pub fn pages(design: Card, art: [PanelArt], paper: Paper, label: Str = "") -> List<Page> {
@@ -95,18 +102,14 @@ pub fn pages(design: Card, art: [PanelArt], paper: Paper, label: Str = "") -> Li
       name: "sheet-{number}-front",
       view: view(first, paper),
       picture: front
-        + directions.heading(
-          "{title}. Print at 100% on both sides, flipping on the short edge.",
-          pair,
-        )
+        + heading(design, "{title}. Print at 100% on both sides, flipping on the short edge.", pair)
         + directions.key(pair),
     })
 
     all.push(Page {
       name: "sheet-{number}-back",
       view: turned_over(view(first, paper)),
-      picture: back
-        + directions.heading("{title}, back. Cut from the other side.", turned_over(pair)),
+      picture: back + heading(design, "{title}, back. Cut from the other side.", turned_over(pair)),
     })
   }
 

@@ -269,7 +269,7 @@ fn expect_words_clear(all: [Printout]) {
 
 // The fronts of each card's sheets, as the command would save them, or none if a text is too long.
 fn saved_cards(occasion: Wedding, seed: Int, paper: Paper) -> List<List<Printout>>? {
-  files = kit.files(occasion, seed, paper) catch _ { return none }
+  files = kit.files([occasion], seed, paper) catch _ { return none }
   var cards = List<List<Printout>>()
   for file in files {
     if file.name.ends_with("sheet-1-front.svg") { cards.push([]) }
@@ -281,7 +281,7 @@ fn saved_cards(occasion: Wedding, seed: Int, paper: Paper) -> List<List<Printout
   cards
 }
 
-data Peak { outline: List<Point>, words: List<Words> }
+data Peak { outline: List<Point>, words: List<Words>, on_keel: List<Words> }
 
 // Each berg's peak with what's written on it, from the largest berg to the smallest.
 fn peaks_of(sheets: [Printout]) -> List<Peak> {
@@ -290,7 +290,9 @@ fn peaks_of(sheets: [Printout]) -> List<Peak> {
     bergs(sheet).map(((cut, crease)) => {
       outline = peak_of(cut, crease)
       words = written.filter(text => text.is_inside(outline, 1.0))
-      (geometry.area(cut).abs(), Peak { outline, words })
+      keel = cut[1..].filter(spot => spot.y >= crease[0].y)
+      on_keel = written.filter(text => text.is_inside(keel, 1.0))
+      (geometry.area(cut).abs(), Peak { outline, words, on_keel })
     })
   })
 
@@ -304,17 +306,33 @@ fn Peak.has_room_for(self, name: Str) -> Bool {
   lettering.fit(name, geometry.grown(@outline, -0.05), lettering.smallest_size, :floor) is not none
 }
 
-fn expect_seated(sheets: [Printout], party: [Text], partners: (Text, Text)) {
+fn expect_seated(sheets: [Printout], party: [Text], hosts: (Text, Text)?) {
   peaks = peaks_of(sheets)
   expect peaks.size == if party.size <= 6 { 6 } else { 8 }
   var names = party.sorted_by(name => -lettering.width(name))
-  if peaks.size - party.size == 1 { names.insert(0, "{partners.0} & {partners.1}") }
-  if peaks.size - party.size >= 2 { names = [partners.0, partners.1] + names }
+  if hosts is some(partners) {
+    if peaks.size - party.size == 1 { names.insert(0, "{partners.0} & {partners.1}") }
+    if peaks.size - party.size >= 2 { names = [partners.0, partners.1] + names }
+  }
+
   is_usual_order = every i, name in names { peaks[i].has_room_for(name) }
   expect peaks.sum(peak => peak.words.size) == names.size
   for i, name in names {
     if is_usual_order or i < names.size - party.size { expect peaks[i].says(name) }
     expect peaks.count(peak => peak.says(name)) == names.count(other => other == name)
+  }
+}
+
+fn expect_table_named(sheets: [Printout], name: Str, card_number: Int) {
+  for berg in peaks_of(sheets) {
+    [alibi, below] = berg.on_keel else panic("a keel has two texts")
+    expect alibi.label.starts_with("Lost on day") and reading.spells(below, name)
+    expect alibi.room().bottom < below.room().top
+  }
+
+  for sheet in sheets {
+    heading = sheet.words().min_by(words => words.room().top) else panic("there are no words")
+    expect heading.label.starts_with("{name} – Card {card_number}. Sheet ")
   }
 }
 
@@ -348,7 +366,13 @@ fn expect_well_printed(occasion: Wedding, seed: Int, paper: Paper) -> Bool {
 
   expect cards.size == parties.size
   for i, sheets in cards {
-    expect_seated(sheets, parties[i], partners)
+    if occasion.table_name is some(name) {
+      expect_seated(sheets, parties[i], none)
+      expect_table_named(sheets, name, i + 1)
+    } else {
+      expect_seated(sheets, parties[i], partners)
+    }
+
     expect_on_first_panel(sheets[0], "{partners.0} & {partners.1}")
     expect_on_first_panel(sheets[sheets.size - 1], occasion.message)
     expect_words_clear(sheets)
@@ -381,6 +405,24 @@ test "guests who change bergs are well printed, and stay on their own cards" {
   wrapping = List.filled_by(4, i => "Great Aunt Wilhelmina Smith {i}")
   guests = wrapping + ["Wolfeschlegelsteinhausen"] + wrapping + ["Hubertblainewolfeschlegel"]
   expect expect_well_printed(Wedding("Ada", "Bo", guests, "With love"), 1, :a4)
+}
+
+test "any table's cards have its guests and its name in their places, and clear of everything" (
+  seed: Int,
+  guests: Invited,
+  paper: Paper,
+) {
+  set_time_limit(120s)
+  var rng = random.new(seed)
+  table_name = "{samples.some_text(edit rng, 2)} 7"
+  _ = expect_well_printed(Wedding { ..samples.some_wedding(seed, guests), table_name }, seed, paper)
+}
+
+test "a table of each size is accepted, and well printed" {
+  guests = each(1..=9)
+  names: List<Text> = ["Friends from school", "Table 3", "שולחן א", "Côte d'Azur ★"]
+  occasion = Wedding { ..samples.some_wedding(guests, guests), table_name: names[guests % 4] }
+  expect expect_well_printed(occasion, guests, :a4)
 }
 
 // Weighs the berg as a grid of 1 mm squares, with no formula in common with the code that shaped

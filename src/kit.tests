@@ -1,0 +1,44 @@
+import ./printout { Printout }
+
+fn at_table(name: Str, guests: Size = 1) -> Wedding {
+  Wedding { ..Wedding("Ada", "Bo", List.filled(guests, "Jo"), "Hi"), table_name: copy name }
+}
+
+test "every card has its own ice, even with the same guests, and another seed gives other ice" {
+  tables = [
+    at_table("Table 1", 10),
+    at_table("Table 2", 10),
+    at_table("Table 12"),
+    at_table("Table 21"),
+  ]
+  covers = (files(tables, 1, :a4) + files(tables[..2], 2, :a4)).filter(
+    file => file.name.ends_with("sheet-1-front.svg")
+  )
+  windows = covers.map(file => "{Printout { svg: file.contents }.cuts()[1]}")
+  expect windows.size == 10 and Set.of(windows).size == 10
+}
+
+test "the back of each sheet also gives its table and card" {
+  backs = files([at_table("Top table", 9)], 1, :a4).filter(file => file.name.ends_with("back.svg"))
+  expect backs.size == 8
+  for i, back in backs {
+    title = "Top table – Card {i / 4 + 1}. Sheet {i % 4 + 1} of 4"
+    expect Printout { svg: back.contents }.words().map(words => copy words.label)
+      == ["{title}, back. Cut from the other side."]
+  }
+}
+
+fn refusal_of(table_name: Str) -> wedding.Refusal? {
+  _ = files([at_table(table_name)], 1, :a4) catch refusal { return refusal }
+  none
+}
+
+test "a table's name that's too wide for a keel is refused" {
+  name = "W".repeat(12)
+  expect refusal_of(name) == :no_berg("the table's name \"{name}\"")
+}
+
+test "a table's name that fits a keel, but is too tall for a heading, is refused" {
+  name = "A{"\u{301}".repeat(6)}"
+  expect refusal_of(name) == :too_long("the table's name \"{name}\"")
+}
