@@ -2,28 +2,29 @@
 import cli
 import io
 import system
+import ./guest_list
 import ./kit
 import ./sheets { Paper }
-import ./wedding { Wedding }
+import ./wedding { Refusal, Wedding }
 
 // Draws a folding wedding card in which a towed iceberg dwindles to one ice cube, and all the lost
 // ice becomes place cards.
 data Options {
   first: Text,         // one partner's name
   second: Text,        // the other's
-  guests: Guests,      // who gets a place card
+  guests: List<Text>,  // who gets a place card
+  list: cli.File?,     // or a CSV file of guests, with the headings Name and Table
   message: Text,       // what the last panel says
   out: cli.File,       // the folder to save the sheets in
   seed: Int = 1,       // shapes the ice and picks the well-wishers
   paper: Paper = :a4,  // the size of your paper
-}
-
-type Guests = List<Text> where it.size > 0
+} where guests.is_empty() != (list is none), "give either -g or --list, but not both"
 
 Options is cli.Cli {
   first as "PARTNER",
   second as "OTHER_PARTNER",
   guests as "-g --guest NAME",
+  list as "--list FILE",
   message as "-m --message",
   out as "-o --out FOLDER",
   seed as "-s --seed",
@@ -31,8 +32,19 @@ Options is cli.Cli {
 }
 
 fn draw(options: Options) -> List<kit.File> {
+  tables = if options.list is some(file) { guest_list.read(io.read(file.path())) } else { [] }
   occasion = Wedding(options.first, options.second, options.guests, options.message)
-  kit.files([occasion], options.seed, options.paper)
+  occasions: List<Wedding> = if options.list is none {
+    [occasion]
+  } else {
+    tables.map(one => Wedding { ..occasion, guests: one.guests, table_name: one.name })
+  }
+
+  kit.files(occasions, options.seed, options.paper)
+}
+
+fn refuse(code: u8, message: Str) -> u8 {
+  io.report(code, "iceberg: {system.unquoted_line(message)}")
 }
 
 // Waits until no other run is saving in the folder, if its disk has locks.
@@ -52,8 +64,12 @@ fn save(folder: Path, files: [kit.File]) {
 
 fn main() -> u8 {
   options = cli.read<Options>("iceberg") catch e { return cli.report(e) }
-  files = draw(options) catch refusal {
-    return io.report(1, "iceberg: {system.unquoted_line(refusal.message())}")
+  files = draw(options) catch e {
+    return match e {
+      io.Error(unread) => io.report(2, "iceberg: {unread}")
+      guest_list.Problem(problem) => refuse(1, problem.message())
+      Refusal(refusal) => refuse(1, refusal.message())
+    }
   }
 
   save(options.out.path(), files) catch e { return io.report(3, "iceberg: {e}") }
