@@ -139,3 +139,9 @@ pub fn read(contents: [u8]) -> List<Table> {
   if guests.is_empty() { fail Problem.no_guests }
   tables_of(guests)
 }
+
+// Finds a table by its name, typed in any way that a cell of the list could have it.
+pub fn find(tables: [Table], typed: Str) -> Table? {
+  name = name_of_table(typed) catch _ { return none }
+  tables.first_where(found => found.name == name)
+}

@@ -124,3 +124,10 @@ test "any text is read or refused" (text: Text) {
   tables = read("Name,Table\n{text}") catch _ { return }
   expect tables.all(found => file_stem(found.name) != "" and not found.guests.is_empty())
 }
+
+test "a table is found by its name or its digits, but not by another spelling" {
+  tables = read("Name,Table\nAda,Top table\nJo,3")
+  expect find(tables, each("3", "Table 3", " \u{200e}3")) == tables[1]
+  expect find(tables, "Top  table") == tables[0]
+  expect find(tables, each("top table", "top-table", "Top", "03", "", "\u{7}")) is none
+}

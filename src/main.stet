@@ -14,25 +14,38 @@ data Options {
   second: Text,        // the other's
   guests: List<Text>,  // who gets a place card
   list: cli.File?,     // or a CSV file of guests, with the headings Name and Table
+  only: Text?,         // save just this table of the list
   message: Text,       // what the last panel says
   out: cli.File,       // the folder to save the sheets in
   seed: Int = 1,       // shapes the ice and picks the well-wishers
   paper: Paper = :a4,  // the size of your paper
-} where guests.is_empty() != (list is none), "give either -g or --list, but not both"
+}
+  where guests.is_empty() != (list is none), "give either -g or --list, but not both",
+    only is none or list is not none, "--only needs --list"
 
 Options is cli.Cli {
   first as "PARTNER",
   second as "OTHER_PARTNER",
   guests as "-g --guest NAME",
   list as "--list FILE",
+  only as "--only TABLE",
   message as "-m --message",
   out as "-o --out FOLDER",
   seed as "-s --seed",
   paper as "--paper"
 }
 
+data UnknownTable { typed: Text }
+
+// The whole list is checked, even if only one table is wanted.
+fn tables_in(file: cli.File, only: Text?) -> List<guest_list.Table> {
+  tables = guest_list.read(io.read(file.path()))
+  typed = only else return tables
+  [guest_list.find(tables, typed) else fail UnknownTable { typed }]
+}
+
 fn draw(options: Options) -> List<kit.File> {
-  tables = if options.list is some(file) { guest_list.read(io.read(file.path())) } else { [] }
+  tables = if options.list is some(file) { tables_in(file, options.only) } else { [] }
   occasion = Wedding(options.first, options.second, options.guests, options.message)
   occasions: List<Wedding> = if options.list is none {
     [occasion]
@@ -67,6 +80,7 @@ fn main() -> u8 {
   files = draw(options) catch e {
     return match e {
       io.Error(unread) => io.report(2, "iceberg: {unread}")
+      UnknownTable(unknown) => refuse(2, "the list has no table \"{unknown.typed}\"")
       guest_list.Problem(problem) => refuse(1, problem.message())
       Refusal(refusal) => refuse(1, refusal.message())
     }

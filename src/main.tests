@@ -540,3 +540,44 @@ test "changing, adding, removing or moving a table changes no other table's file
     }
   })
 }
+
+test "--only saves one table's files as the whole run would, and prints just those" with scenarios {
+  list = "Name,Table\nAda,Top table\n{"Jo,3\n".repeat(9)}Peggy,1\n"
+  with_tool(() => {
+    expect run_list(list, "-s 5 -o whole").exit_code == 0
+    result = run_list(list, "-s 5 -o one --only '{each("3", "Table 3")}'")
+    expect result == listing([("table-3-card-1", 4), ("table-3-card-2", 4)])
+    names = result.stdout.lines()
+    for name in names[..20] { expect read_file("one/{name}") == read_file("whole/{name}") }
+    expect read_file("one/top-table-card-1-sheet-1-front.svg") is none
+
+    // In the whole run's folder, it leaves the other tables' sheets but doesn't print them.
+    other = read_file("whole/table-1-card-1-sheet-1-front.svg") else panic("it was saved")
+    expect run_list(list, "-s 5 -o whole --only 3") == result
+    expect read_file("whole/table-1-card-1-sheet-1-front.svg") == other
+    page = read_file("whole/print.html") else panic("it was saved")
+    expect sheets_on(page) == names[..16].map(name => copy name)
+  })
+}
+
+test "with --only, other tables needn't have room, but their rows are checked" with scenarios {
+  wide = "W".repeat(60)
+  list = "Name,Table\n{wide},Top table\nJo,3\nKwame,Table 3\n"
+  with_tool(() => {
+    expect run_list("{list}Al,top table\n", "-o cards --only 3").stderr.contains("row 5")
+    expect run_list(list, "-o cards --only 'Top table'").exit_code == 1
+    expect read_file("cards/print.html") is none
+    expect run_list("{list}{each("", "Al,{wide}\n")}", "-o cards --only 3")
+      == listing([("table-3-card-1", 4)])
+  })
+}
+
+test "--only needs a list that has its table" with scenarios {
+  with_tool(() => {
+    expect run_list("Name,Table\nJo,1\nAl,2\n", "-o cards --only Narwhal")
+      == CommandResult { exit_code: 2, stderr: "iceberg: the list has no table \"Narwhal\"\n" }
+    alone = run_command("Ada Bo -g Jo -m Hi -o cards --only 1")
+    expect alone.exit_code == 2 and alone.stderr.contains("--only needs --list")
+    expect read_file("cards/print.html") is none
+  })
+}
