@@ -62,8 +62,21 @@ fn cards_for(occasion: Wedding, seed: Int, paper: Paper) -> Cards {
 // There's one occasion for each table, or just one if the wedding has no tables. The print page
 // comes last, so that it's saved after the sheets that it shows.
 pub fn files(occasions: [Wedding], seed: Int, paper: Paper) -> List<File> {
+  // A table has the files that it would have alone, whatever other tables there are.
+  claim if succeeds {
+    every occasion in occasions {
+      every file in cards_for(occasion, seed, paper).to_print { result.has(file) }
+        and every file in cards_for(occasion, seed, paper).previews { result.has(file) }
+    }
+  }
+
   var to_print = List<File>(), previews = List<File>()
-  for occasion in occasions {
+  for at, occasion in occasions {
+    invariant every done in occasions[..at] {
+      every file in cards_for(done, seed, paper).to_print { to_print.has(file) }
+        and every file in cards_for(done, seed, paper).previews { previews.has(file) }
+    }
+
     cards = cards_for(occasion, seed, paper)
     to_print.append(take cards.to_print)
     previews.append(take cards.previews)

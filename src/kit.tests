@@ -42,3 +42,9 @@ test "a table's name that fits a keel, but is too tall for a heading, is refused
   name = "A{"\u{301}".repeat(6)}"
   expect refusal_of(name) == :too_long("the table's name \"{name}\"")
 }
+
+test "a table whose name looks like another's files doesn't replace them" {
+  tables = ["A", "A card 1", "A card 1 sheet 1", "Card 1", "Print"].map(name => at_table(name))
+  names = files(tables, 1, :a4).map(file => copy file.name)
+  expect names.size == 51 and Set.of(names).size == 51
+}
