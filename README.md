@@ -26,8 +26,36 @@ thread and two buttons.
 Thai, Lao, Khmer and Burmese wrap only at spaces, so a long sentence without any is refused. Type a
 space where a line may break.
 
-It exits with 1 if a name or the message can't be written, 2 for a wrong option, and 3 if it can't
-save. If a save stops partway, `print.html` says so and shows no sheets, until you save again.
+It exits with 1 if a name or the message can't be written or the list has a mistake, 2 for a wrong
+option or a list that can't be read, and 3 if it can't save. If a save stops partway, `print.html`
+says so and shows no sheets, until you save again.
+
+## Cards for each table
+
+Save your spreadsheet as UTF-8 CSV, with the headings Name and Table in row 1. Other columns are
+ignored, and a table that's just a number, such as 3, is named "Table 3".
+
+    Name,Table,Diet
+    Marisol,Top table,
+    Tobias,Top table,
+    "Kwame, Jr.",3,no nuts
+    Zoë,Friends from school,
+    Peggy,3,
+
+Then give it in place of `-g`:
+
+    tmp/iceberg Marisol Tobias --list guests.csv -m "With love" --seed 7 --out tmp/cards
+
+Each table gets its own cards, with files such as `top-table-card-1-sheet-1-front.svg`. Every berg
+has its table's name on its keel. Leftover bergs are blank, so put yourselves in the list. If a row
+has a mistake, it says which, and saves nothing.
+
+If a table changes, mend the list and run the same command with `--only`:
+
+    tmp/iceberg Marisol Tobias --list guests.csv -m "With love" --seed 7 --out tmp/cards --only 3
+
+That saves just that table's files, and `print.html` shows just those. The other tables' cards are
+still right. If a guest moves, reprint both tables.
 
 ## How sure it is
 
@@ -42,10 +70,14 @@ tested. So is that a text is accepted when it has room.
   the couple's names, or comes within 3 mm of the thread hole.
 - Guests are shared over as few cards as possible, in order, and no card has two more than another.
   Nobody is lost or repeated.
-- A card has six bergs for up to six guests, and otherwise eight. The couple get the largest if any
-  are left over, the guests come next with the longer names first, and the rest are blank. If every
-  name has room there, each berg is given that name to write. Otherwise the couple keep their bergs,
-  and each guest still gets one. Measuring a name's length is only tested.
+- A card has six bergs for up to six guests, and otherwise eight. With `-g`, the couple get the
+  largest if any are left over. The guests come next with the longer names first, and the rest are
+  blank. If every name has room there, each berg is given that name to write. Otherwise the couple
+  keep their bergs, and each guest still gets one. Measuring a name's length is only tested.
+- Each table of a list gets just its own guests, in row order, and nobody is lost or repeated. Every
+  berg of its cards is given its name to write. Reading the rows is only tested.
+- A run makes every file that each of its tables would have alone, whatever the other tables are.
+  That no two tables share a file name is only tested.
 - The search for a seating only gives up if there's none in which every name has room. Whether one
   name has room on one berg, and which guest a refusal names, are only tested.
 - The search for ice ends. It can only fail if 200 shapes in a row are unsound.
@@ -58,9 +90,9 @@ each is proved to mean what it says here. That they let good cards through is on
   off the space for the glass.
 - However far a berg is folded, its center of mass is at least 1.5 mm inside a triangle between three
   corners of its foot.
-- The space taken by the couple's names, the message and each berg's name is at least 1 mm from every
-  cut and crease of its panel. A berg's name is on its peak, and the others aren't on a piece that's
-  cut out.
+- The space taken by the couple's names, the message, and the guest's and table's names on each berg
+  is at least 1 mm from every cut and crease of its panel. A guest's name is on the peak, a table's
+  is on the keel, and the others aren't on a piece that's cut out.
 
 These proofs take a window to be the wedges between its center and its sides, and weigh a berg by
 those wedges. Tests compare both with other methods. Texts are also fitted 1.2 mm inside their
@@ -73,6 +105,10 @@ spaces, by a check that's only tested.
   blue is there even if the backs print a few millimetres off.
 - On generated weddings, the ink on each berg, on the cover and on the last panel spells the right
   name or message. No cut or crease comes within 1 mm of any words, and no two texts overlap.
+- A table's name is spelled out below the other words on each keel, and is in each sheet's heading.
+  "Friends from school" fits on generated ice, and on the narrowest keels that a seed can give.
+- A list is read as spreadsheets save it, and its first bad row is refused by its number.
+- Every card has its own ice, and `--only` saves the same bytes as the whole run.
 - Each character is written once and in its order, also when a text wraps. A line's ink stays in
   its space, and off the next line.
 - Lines break between words. A few words are accepted wherever each has room on its own line.
