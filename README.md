@@ -68,8 +68,8 @@ tested. So is that a text is accepted when it has room.
   does any other spot that's placed through the same function, as the windows' corners are.
 - Whatever shows through a window shows through the one before it. No window reaches the space for
   the couple's names, or comes within 3 mm of the thread hole.
-- Guests are shared over as few cards as possible, in order, and no card has two more than another.
-  Nobody is lost or repeated.
+- The guests of one table, or those of `-g`, are shared over as few cards as possible, in order, and
+  none of those cards has two more than another. Nobody is lost or repeated.
 - A card has six bergs for up to six guests, and otherwise eight. With `-g`, the couple get the
   largest if any are left over. The guests come next with the longer names first, and the rest are
   blank. If every name has room there, each berg is given that name to write. Otherwise the couple
