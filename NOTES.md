@@ -19,6 +19,8 @@ None.
 13. Changing, adding, removing or moving one table never changes another table's files.
 14. Every guest in my list gets exactly one berg, on a card of their own table, with that table's name on it.
 15. No cut or crease crosses a table's name.
+16. The number on a page is the one that I type in the print dialog to print that page again.
+17. No page number ends up on the finished card or on a berg.
 
 ## Other rules
 - The last panel has no window, since the glass is drawn on it.
@@ -42,6 +44,8 @@ None.
 - A letter moves along if its accent would touch the one before, as in "Vĩnh". An accent under a letter with a tail hangs below the tail.
 - Whether a text fits is judged as it's written: felt-tip by the width of its letters, and the font by the room it's given.
 - Saving replaces files of the same names, and removes nothing. Sheets from an earlier, larger run may remain, but print.html has only the new ones.
+- Page numbers are in print.html alone, which lays them over the sheets. In the sheets' own files they'd break rule 13, since one table's size moves the next one's numbers. So an SVG that's printed by itself has no number.
+- A page's number is in felt-tip at the headings' usual size, level with the key, in the bottom right corner of fronts and backs alike. It's at least 1 mm from every cut, fold and other words, and 7 mm from the paper's edge. It may shrink only past "Page 9998 of 9998".
 - A save replaces print.html first, with a page that has no sheets and says that the save didn't finish, and saves the real page last. If it can't replace print.html, it changes no sheet.
 - Two saves in one folder take turns, by a lock on the folder. On a disk without locks it saves anyway, so run one at a time there.
 
