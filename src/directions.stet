@@ -1,5 +1,6 @@
-// What's printed around the card: each sheet's heading and key, and how to put it all together.
+// What's printed around the card: headings, keys, page numbers, and how to put it all together.
 import random
+import ./alphabet
 import ./geometry { Rect, point }
 import ./lettering
 import ./pen { Pen }
@@ -15,12 +16,14 @@ table meaning(kind: Guide) -> Str {
 // The directions are the same for every seed.
 fn steady_pen() -> Pen { Pen { rng: random.new(0) } }
 
+const heading_size = 3.2
+
 // `strip` is where the sheet's two panels are. The heading goes above it, and the key below.
 // It's none if the text has no room.
 pub fn heading(text: Str, strip: Rect) -> Picture? {
   var pen = steady_pen()
   space = Rect { ..strip, top: strip.top - 11.5, bottom: strip.top - 2.0 }
-  lettering.write(edit pen, try lettering.fit(text, space.outline(), 3.2), :navy)
+  lettering.write(edit pen, try lettering.fit(text, space.outline(), heading_size), :navy)
   pen.picture
 }
 
@@ -34,6 +37,15 @@ pub fn key(strip: Rect) -> Picture {
     x = right + 14.0
   }
 
+  pen.picture
+}
+
+// It keeps to the right of `corner`, which has room for more pages than a computer could hold.
+pub fn page_number(number: Int, count: Int, corner: Rect) -> Picture {
+  var pen = steady_pen()
+  text = "Page {number} of {count}"
+  width = lettering.width(text) * heading_size / alphabet.baseline + 3.0 * lettering.margin
+  say(edit pen, text, Rect { ..corner, left: max(corner.left, corner.right - width) }, heading_size)
   pen.picture
 }
 

@@ -87,6 +87,22 @@ fn heading(design: Card, text: Str, strip: Rect) -> Picture {
     else fail Refusal.too_long("the table's name \"{design.table_names[0].text}\"")
 }
 
+// Where a page's number goes, from the top left corner of the paper. It's level with the key, and
+// the same on both sides, since the strip is as high on the back as on the front.
+fn number_corner(paper: Paper) -> Rect {
+  cut = (paper.height + concertina.frame(0).height()) / 2.0
+  Rect { left: paper.width - 64.0, top: cut + 3.0, right: paper.width - 7.0, bottom: cut + 11.0 }
+}
+
+// A page with nothing but its number, to lay over either side of any sheet.
+pub fn page_number(number: Int, count: Int, paper: Paper) -> Page {
+  Page {
+    name: "page-{number}",
+    view: Rect { left: 0.0, top: 0.0, right: paper.width, bottom: paper.height },
+    picture: directions.page_number(number, count, number_corner(paper)),
+  }
+}
+
 // The front and back of each sheet, in the order that they're printed. `label` tells one card's
 // sheets from another's.
 pub fn pages(design: Card, art: [PanelArt], paper: Paper, label: Str = "") -> List<Page> {

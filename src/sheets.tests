@@ -473,3 +473,57 @@ test "no glue tab shows through a window" (seed: Int, guests: GuestCount) {
     if layer.window is some(window) { expect window.all(spot => spot.x > tab_width + 1.0) }
   }
 }
+
+// Expects the number to be readable in its corner of the paper.
+fn printed_number(number: Int, count: Int, paper: Paper) -> Words {
+  [words] = Printout { svg: svg.document(page_number(number, count, paper)) }.words()
+    else panic("the number is all that there is")
+  expect reading.spells(words, "Page {number} of {count}") and words.in_font.is_empty()
+  page = Rect { left: 0.0, top: 0.0, right: paper.width, bottom: paper.height }
+  expect words.is_inside(page.outline(), 7.0)
+  expect words.room().right > paper.width - 12.0 and words.room().top > paper.height - 20.0
+  words
+}
+
+// The nib is in proportion to the letters.
+fn Words.nib(self) -> F64 { @ink[0].1 }
+
+type PageCount = Int where 1 <= it <= 9998
+
+test "a page's number is as large as a heading" (one: PageCount, other: PageCount, paper: Paper) {
+  heading = directions.heading("Sheet 1 of 4", pair_frame(0)) else panic("there's room")
+  page = Page { name: "", view: view(0, paper), picture: heading }
+  usual = Printout { svg: svg.document(page) }.words()[0].nib()
+
+  // The widest digit is 4.
+  for (number, count) in [(min(one, other), max(one, other)), (4444, 4444), (9998, 9998)] {
+    expect printed_number(number, count, paper).nib() == usual
+  }
+}
+
+test "a page's number is on the waste, clear of every cut, fold and other ink, on either side" (
+  seed: Int,
+  guests: GuestCount,
+  paper: Paper,
+) {
+  all = printed(seed, guests, paper)
+
+  // The last has to shrink. Its sheets would take hundreds of terabytes of memory.
+  numbers = [1, 4444, 4_444_444_444].map(count => printed_number(count, count, paper))
+  for at, side in all {
+    // This has the whole card in it, bergs and all. A back is cut and folded from its front.
+    var kept =
+      geometry.bounds(["cut", "mountain", "valley"].flat_map(kind => all[at / 2 * 2].guides(kind)))
+    if at % 2 == 1 {
+      kept = Rect { ..kept, left: paper.width - kept.right, right: paper.width - kept.left }
+    }
+
+    // The first paint is the white of the paper.
+    inked = side.paint()[1..].map(paint => paint.room()) + side.words().map(words => words.room())
+    for number in numbers {
+      room = number.room().grown(1.0)
+      expect not room.overlaps(kept) and not inked.any(other => room.overlaps(other))
+      expect side.guides("key").all(sample => number.is_clear_of(sample, 1.0))
+    }
+  }
+}
