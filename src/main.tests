@@ -373,18 +373,17 @@ fn run_list(list: [u8], options: Str = "-o cards") -> CommandResult {
 
 // What's listed for cards whose files begin like this, and that have this many sheets.
 fn listing(cards: [(Str, Int)]) -> CommandResult {
-  var stdout = ""
+  var sheets = "", previews = ""
   for (card, count) in cards {
+    prefix = if card == "" { "" } else { "{card}-" }
     for sheet in 1..=count {
-      stdout.add("{card}-sheet-{sheet}-front.svg\n{card}-sheet-{sheet}-back.svg\n")
+      sheets.add("{prefix}sheet-{sheet}-front.svg\n{prefix}sheet-{sheet}-back.svg\n")
     }
+
+    previews.add("{prefix}preview-shut.svg\n{prefix}preview-open.svg\n")
   }
 
-  for (card, _) in cards {
-    stdout.add("{card}-preview-shut.svg\n{card}-preview-open.svg\n")
-  }
-
-  CommandResult { exit_code: 0, stdout: "{stdout}print.html\n" }
+  CommandResult { exit_code: 0, stdout: "{sheets}{previews}print.html\n" }
 }
 
 // The texts on the peaks of a card's bergs, in any order. Each keel has to spell the table's name.
@@ -579,5 +578,88 @@ test "--only needs a list that has its table" with scenarios {
     alone = run_command("Ada Bo -g Jo -m Hi -o cards --only 1")
     expect alone.exit_code == 2 and alone.stderr.contains("--only needs --list")
     expect read_file("cards/print.html") is none
+  })
+}
+
+// Expects print.html to have the sheets that were listed, each under its own number and nothing
+// else. Returns their names.
+fn expect_numbered(result: CommandResult, count: Int) -> List<Text> {
+  page = read_file("cards/print.html") else panic("it was saved")
+  sides = page.split_text("<div>").list()[1..]
+  names = result.stdout.lines().filter(name => name.contains("sheet-")).map(name => copy name)
+  expect result.exit_code == 0 and sides.size == count and names.size == count
+  for at, side in sides {
+    expect sheets_on(side) == [names[at]]
+    expect names[at].ends_with(if (at + 1) % 2 == 1 { "front.svg" } else { "back.svg" })
+    overlay = Printout { svg: copy side }
+    [number] = overlay.words() else panic("a page has one number")
+    expect reading.spells(number, "Page {at + 1} of {count}") and overlay.paint().size == 1
+
+    // They're the same size, so the number is where it was drawn on the paper.
+    sheet = read_file("cards/{names[at]}") else panic("it was listed")
+    expect side.contains(sheet.cut_text("viewBox").0)
+  }
+
+  for name in result.stdout.lines().filter(name => name != "print.html") {
+    expect read_file("cards/{name}")?.contains(`aria-label="Page`) == false
+  }
+
+  names
+}
+
+const thirteen: List<Text> = [
+  "Jo", "Al", "Zoë", "Kwame", "Peggy", "José", "Émile", "Gwyn", "Priyanka", "Łukasz", "Siobhán",
+  "Nia", "Omar",
+]
+
+fn run_guests(guests: [Text], options: Str = "") -> CommandResult {
+  run_command("Ada Bo {invited(guests.map(guest => guest[..]))} -m 'With love' -o cards {options}")
+}
+
+test "one card's pages are numbered, on either paper" with scenarios {
+  (guests, options, count): (Size, Str, Size) = each((1, "", 8), (7, "--paper letter", 10))
+  with_tool(() => {
+    result = run_guests(thirteen[..guests], options)
+    expect result == listing([("", count / 2)])
+    _ = expect_numbered(result, count)
+  })
+}
+
+test "page numbers run on into the next card, and don't count an earlier run's sheets"
+    with scenarios {
+  with_tool(() => {
+    large = run_guests(thirteen, "-s 7")
+    expect large == listing([("card-1", 5), ("card-2", 4)])
+    expect expect_numbered(large, 18).find("card-2-sheet-1-front.svg") == 11 - 1
+
+    small = run_guests(thirteen[..2], "-s 7")
+    expect small == listing([("", 4)])
+    _ = expect_numbered(small, 8)
+  })
+}
+
+test "page numbers run on into a table's second card" with scenarios {
+  with_tool(() => {
+    result = run_list("Name,Table\n{thirteen[..9].join(",3\n")},3\n")
+    expect result == listing([("table-3-card-1", 4), ("table-3-card-2", 4)])
+    expect expect_numbered(result, 16).find("table-3-card-2-sheet-1-front.svg") == 9 - 1
+  })
+}
+
+test "page numbers run on into the next table, but --only counts just its own" with scenarios {
+  list = "Name,Table\nAda,Top table\nJo,3\nPeggy,1\n"
+  with_tool(() => {
+    _ = expect_numbered(run_list(list), 24)
+    _ = expect_numbered(run_list(list, "-o cards --only 3"), 8)
+  })
+}
+
+test "eighty guests print as a hundred numbered pages" with scenarios {
+  set_time_limit(120s)
+  cards = List.filled_by(10, i => "card-{i + 1}")
+  with_tool(() => {
+    result = run_guests(List.filled_by(80, i => "Guest {i + 1}"), "--paper letter")
+    expect result == listing(cards.map(card => (card[..], 5)))
+    _ = expect_numbered(result, 100)
   })
 }

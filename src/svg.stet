@@ -1,7 +1,7 @@
 // Writes pages as SVG, at their true size.
 import markup
 import ./geometry { Point, Rect }
-import ./picture { Color, Guide, Mark, Page, Placement, Stroke, rgb }
+import ./picture { Color, Guide, Mark, Page, Picture, Placement, Stroke, rgb }
 import ./reading_order { Flow }
 
 fn number(value: F64) -> Text { "{(value * 100.0).round() / 100.0 + 0.0}" }
@@ -72,20 +72,26 @@ fn element(mark: Mark, edit clips: Int) -> Html {
   }
 }
 
-pub fn document(page: Page) -> Text {
+fn drawing(page: Page, background: Picture) -> Html {
   view = page.view
   width = number(view.width())
   height = number(view.height())
   var clips = 0
-  paper = element(:fill(view.outline(), rgb(0xffffff)), edit clips)
+  paper = background.map(mark => element(mark, edit clips))
   contents = page.picture.map(mark => element(mark, edit clips))
-  html: Html = """
+  """
     <svg xmlns="http://www.w3.org/2000/svg" width="{width}mm" height="{height}mm" viewBox="{number(view.left)} {number(view.top)} {width} {height}" fill="none" stroke-linecap="round" stroke-linejoin="round">
     {paper}{contents}</svg>
 
     """
-  html.xml()
 }
+
+pub fn document(page: Page) -> Text {
+  drawing(page, [:fill(page.view.outline(), rgb(0xffffff))]).xml()
+}
+
+// It goes in a web page, and has no paper of its own, so what's under it shows through.
+pub fn overlay(page: Page) -> Html { drawing(page, []) }
 
 expect [1.0, -0.001, 2.345678, -12.5].map(value => number(value)) == ["1", "0", "2.35", "-12.5"]
 expect hex(rgb(0x0a00ff)) == "#0a00ff"
