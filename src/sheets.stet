@@ -90,6 +90,14 @@ fn heading(design: Card, text: Str, strip: Rect) -> Picture {
 // Where a page's number goes, from the top left corner of the paper. It's level with the key, and
 // the same on both sides, since the strip is as high on the back as on the front.
 fn number_corner(paper: Paper) -> Rect {
+  // It's at least 1 mm below every panel, on whichever sheet, and 7 mm inside the paper's edges.
+  claim every panel: Panel {
+    view(panel, paper).top + result.top >= concertina.frame(panel).bottom + 1.0
+  }
+
+  claim 7.0 <= result.left < result.right <= paper.width - 7.0
+  claim 7.0 <= result.top < result.bottom <= paper.height - 7.0
+
   cut = (paper.height + concertina.frame(0).height()) / 2.0
   Rect { left: paper.width - 64.0, top: cut + 3.0, right: paper.width - 7.0, bottom: cut + 11.0 }
 }
