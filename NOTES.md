@@ -46,6 +46,7 @@ None.
 - Saving replaces files of the same names, and removes nothing. Sheets from an earlier, larger run may remain, but print.html has only the new ones.
 - Page numbers are in print.html alone, which lays them over the sheets. In the sheets' own files they'd break rule 13, since one table's size moves the next one's numbers. So an SVG that's printed by itself has no number.
 - A page's number is in felt-tip at the headings' usual size, level with the key, in the bottom right corner of fronts and backs alike. It's at least 1 mm from every cut, fold and other words, and 7 mm from the paper's edge. It may shrink only past "Page 9998 of 9998".
+- If a sheet's file is lost, its page is still printed, so the later numbers stay right.
 - A save replaces print.html first, with a page that has no sheets and says that the save didn't finish, and saves the real page last. If it can't replace print.html, it changes no sheet.
 - Two saves in one folder take turns, by a lock on the folder. On a disk without locks it saves anyway, so run one at a time there.
 

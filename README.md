@@ -14,7 +14,7 @@ Another `--seed` gives other ice and moves the well-wishers about. The paper is 
 
 | File | What it is |
 |-|-|
-| `print.html` | All the sheets in order. Open it in a browser to print |
+| `print.html` | All the sheets in order, with page numbers. Open it in a browser to print |
 | `sheet-N-front.svg`, `sheet-N-back.svg` | The four or five sheets, at their true size |
 | `preview-shut.svg`, `preview-open.svg` | How the finished card and the place cards look |
 
@@ -22,6 +22,11 @@ Print on thin card at 100%, on both sides, flipping on the short edge. If your p
 side, color the backs blue around the windows by hand. Solid pink lines are cuts, and broken black
 ones are folds. The last sheet has the instructions. You'll need a craft knife, glue, a needle,
 thread and two buttons.
+
+Each page of `print.html` says "Page N of M" in its bottom right corner, on the paper that you throw
+away. That's the number to type in the print dialog. Fronts are odd and backs are even. If the
+printer jams, start again from an odd page, so that each back stays behind its front: if page 12 is
+spoiled, start from 11. The SVG files have no numbers of their own.
 
 Thai, Lao, Khmer and Burmese wrap only at spaces, so a long sentence without any is refused. Type a
 space where a line may break.
@@ -54,8 +59,8 @@ If a table changes, mend the list and run the same command with `--only`:
 
     tmp/iceberg Marisol Tobias --list guests.csv -m "With love" --seed 7 --out tmp/cards --only 3
 
-That saves just that table's files, and `print.html` shows just those. The other tables' cards are
-still right. If a guest moves, reprint both tables.
+That saves just that table's files, and `print.html` shows just those, numbered from 1. The other
+tables' cards are still right. If a guest moves, reprint both tables.
 
 ## How sure it is
 
@@ -78,6 +83,8 @@ tested. So is that a text is accepted when it has room.
   berg of its cards is given its name to write. Reading the rows is only tested.
 - A run makes every file that each of its tables would have alone, whatever the other tables are.
   That no two tables share a file name is only tested.
+- The space for a page's number is at least 1 mm below every panel, and 7 mm inside the paper's
+  edges. That the number is printed in that space, and is the right one, is only tested.
 - The search for a seating only gives up if there's none in which every name has room. Whether one
   name has room on one berg, and which guest a refusal names, are only tested.
 - The search for ice ends. It can only fail if 200 shapes in a row are unsound.
@@ -121,6 +128,10 @@ spaces, by a check that's only tested.
 - No letter is written on top of the one before, and no accent is lost in its own letter.
 - `print.html` shows one run's whole set of sheets or none, through a failing disk, a kill, a power
   cut or two saves at once. The last needs a disk that has locks.
+- Each page's number spells its place in `print.html`, and is as large as a heading up to "Page 9998
+  of 9998". On fronts and backs, it's 1 mm or more from the card and from all other ink.
+- Chromium prints one side to a page, each with its own number in its place, even if a sheet's file
+  is lost. That test is skipped where there's no Chromium, and no other browser has been tried.
 - Cuts and folds have different dashes, and the same seed draws the same card.
 
 The tests read ink by the felt-tip's own alphabet, and hold each of its letters, digits, marks and
