@@ -69,27 +69,29 @@ the guests from one step to the next, drawing the design in felt-tip and writing
 tested. So is that a text is accepted when it has room.
 
 **Proved**
-- The place chosen for each panel's thread hole lands on the same spot when the strip is folded. So
-  does any other spot that's placed through the same function, as the windows' corners are.
+- When the card is folded shut, every panel's thread hole lands on the same spot. The windows are
+  placed on their panels in the same way.
 - Whatever shows through a window shows through the one before it. No window reaches the space for
   the couple's names, or comes within 3 mm of the thread hole.
 - The guests of one table, or those of `-g`, are shared over as few cards as possible, in order, and
   none of those cards has two more than another. Nobody is lost or repeated.
 - A card has six bergs for up to six guests, and otherwise eight. With `-g`, the couple get the
   largest if any are left over. The guests come next with the longer names first, and the rest are
-  blank. If every name has room there, each berg is given that name to write. Otherwise the couple
-  keep their bergs, and each guest still gets one. Measuring a name's length is only tested.
+  blank. Measuring a name's length is only tested.
+- Guests change bergs only if a name has no room on its own berg. The couple keep theirs, and each
+  guest still gets one, or else the card is refused.
+- The search for a seating only gives up if there's none in which every name has room, with the
+  couple on their own bergs and nobody moved to another card. Whether one name has room on one berg,
+  and which guest a refusal names, are only tested.
 - Each table of a list gets just its own guests, in row order, and nobody is lost or repeated. Every
-  berg of its cards is given its name to write. Reading the rows is only tested.
-- A run makes every file that each of its tables would have alone, whatever the other tables are.
-  That no two tables share a file name is only tested.
+  berg of its cards has the table's name. Reading the rows is only tested.
+- A table's sheets and previews are the same whatever the other tables are, though its page numbers
+  in `print.html` may change. That no two tables share a file name is only tested.
 - The space for a page's number is at least 1 mm below every panel, and 7 mm inside the paper's
   edges. That the number is printed in that space, and is the right one, is only tested.
-- The search for a seating only gives up if there's none in which every name has room. Whether one
-  name has room on one berg, and which guest a refusal names, are only tested.
-- The search for ice ends. It can only fail if 200 shapes in a row are unsound.
-- The choice between felt-tip and font never gives the font a Latin letter that the felt-tip knows,
-  whatever else is on the line. Telling which letters those are, and drawing them, is only tested.
+- The search for ice ends. It can only fail if 200 shapes in a row fail the checks below.
+- A Latin letter that the felt-tip knows is never left to your computer's font, whatever else is on
+  the line. Telling which letters those are, and drawing them, is only tested.
 
 **Checked on every run, by checks that are proved.** No card can be made without passing them, and
 each is proved to mean what it says here. That they let good cards through is only tested.
@@ -106,7 +108,7 @@ those wedges. Tests compare both with other methods. Texts are also fitted 1.2 m
 spaces, by a check that's only tested.
 
 **Only tested,** mostly by reading the SVG back and folding it on generated seeds
-- More than half of all shapes of ice are sound.
+- More than half of all shapes of ice pass those checks.
 - The printed windows nest, the printed holes line up, and the printed bergs balance.
 - Through the printed windows you see blue and the whole glass, with its cube and two straws. The
   blue is there even if the backs print a few millimetres off.
