@@ -1,5 +1,5 @@
 import random
-import ./reading
+import ./reading { backward }
 import ./samples
 import ./wedding { Wedding }
 
@@ -315,9 +315,6 @@ fn seen_from_left(text: Str, wide: F64 = 900.0) -> List<Text> {
   fitted = fit(text, box(wide, 900.0), 5.0) else panic("there's room")
   reading.from_left(reading.printed(fitted, 1), text)
 }
-
-// An editor would turn Hebrew and Arabic round, so what's seen is built from this.
-fn backward(word: Str) -> Text { word.char_list().reversed().map(c => "{c}").join("") }
 
 test "a Hebrew message ends at the left" {
   expect seen_from_left("מזל טוב!") == ["!" + backward("מזלטוב")]

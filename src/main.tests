@@ -4,7 +4,7 @@ import server/scenarios { CommandResult, read_file, run_command }
 import ./geometry
 import ./print_page
 import ./printout { Printout }
-import ./reading
+import ./reading { backward }
 
 fn with_tool(scene: fn()) {
   scenarios.run(main, autostart: false, files: [("taken", "")], scene)
@@ -661,5 +661,41 @@ test "eighty guests print as a hundred numbered pages" with scenarios {
     result = run_guests(List.filled_by(80, i => "Guest {i + 1}"), "--paper letter")
     expect result == listing(cards.map(card => (card[..], 5)))
     _ = expect_numbered(result, 100)
+  })
+}
+
+// What you see of a text on a saved sheet: each of its lines from left to right, without spaces.
+fn seen_on(sheet: Str, text: Str) -> List<Text> {
+  saved = Printout { svg: read_file("cards/{sheet}-front.svg") else panic("it was saved") }
+  words = saved.words().first_where(words => words.label.starts_with(text)) else panic("no {text}")
+  reading.from_left(words, words.label)
+}
+
+test "a web address keeps its number in a Hebrew message" with scenarios {
+  message = "כל התמונות מהחתונה: example.com/2027"
+  with_tool(() => {
+    expect run_command("Ada Bo -g Jo -m '{message}' -o cards") == listing([("", 4)])
+    expect seen_on("sheet-4", message).last() == "example.com/2027"
+  })
+}
+
+test "brackets close round Hebrew in an English line, also when it wraps" with scenarios {
+  message = "As we say at home, with all our love: מזל טוב (לחתן ולכלה היקרים) and cheers"
+  with_tool(() => {
+    expect run_command("'David (דוד)' שרה -g Jo -m '{message}' -o cards") == listing([("", 4)])
+    expect seen_on("sheet-1", "David (דוד) & שרה") == ["David({backward("דוד")})&{backward("שרה")}"]
+    expect seen_on("sheet-4", message).last() == "({backward("ולכלההיקרים")}andcheers"
+  })
+}
+
+test "an Arabic date reads from the right, and so does a table's name in a heading" with scenarios {
+  message = "On ١٢ يونيو ٢٠٢٧"
+  with_tool(() => {
+    scenarios.write_file("guests.csv", "Name,Table\nJo,طاولة 3\n")
+    expect run_command("Ada Bo --list guests.csv -m '{message}' -o cards")
+      == listing([("طاولة-3-card-1", 4)])
+    last = "طاولة-3-card-1-sheet-4"
+    expect seen_on(last, message).join("") == "On٢٠٢٧{backward("يونيو")}١٢"
+    expect seen_on(last, "طاولة 3 – Card 1")[0].starts_with("3{backward("طاولة")}–Card1")
   })
 }

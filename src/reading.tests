@@ -264,6 +264,9 @@ pub fn from_left(words: Words, typed: Str) -> List<Text> {
   })
 }
 
+// An editor would turn Hebrew and Arabic round, so what's seen is built from this.
+pub fn backward(word: Str) -> Text { word.char_list().reversed().map(c => "{c}").join("") }
+
 // Writes on a page of its own, and reads that page's SVG.
 pub fn printed(fitted: Lettering, seed: Int) -> Words {
   var pen = Pen { rng: random.new(seed) }
