@@ -1,4 +1,7 @@
+import ./geometry { Rect }
+import ./lettering
 import ./printout { Printout }
+import ./reading
 
 fn at_table(name: Str, guests: Size = 1) -> Wedding {
   Wedding { ..Wedding("Ada", "Bo", List.filled(guests, "Jo"), "Hi"), table_name: copy name }
@@ -47,4 +50,29 @@ test "a table whose name looks like another's files doesn't replace them" {
   tables = ["A", "A card 1", "A card 1 sheet 1", "Card 1", "Print"].map(name => at_table(name))
   names = files(tables, 1, :a4).map(file => copy file.name)
   expect names.size == 51 and Set.of(names).size == 51
+}
+
+table Part      | text: Str {
+  hebrew        | "טוב"
+  arabic        | "علي"
+  latin         | "Bo"
+  number        | "3"
+  arabic_number | "٣"
+  mark          | "!"
+  opening       | "("
+  closing       | ")"
+}
+
+type Parts = List<Part> where it.size <= 3
+
+test "a table's name reads in each heading as it does by itself" (first: Part, rest: Parts) {
+  name = ([first] + rest).map(part => part.text).join(" ")
+  space = Rect { left: 0.0, top: 0.0, right: 100.0, bottom: 10.0 }.outline()
+  alone = lettering.fit(name, space, 3.0) else panic("there's room")
+  [seen] = reading.from_left(reading.printed(alone, 1), name) else panic("it's one line")
+  for file in files([at_table(name)], 1, :a4).filter(file => file.name.contains("sheet")) {
+    heading = Printout { svg: file.contents }.words().min_by(words => words.room().top)
+      else panic("there are no words")
+    expect reading.from_left(heading, heading.label)[0].starts_with("{seen}–Card1.Sheet")
+  }
 }

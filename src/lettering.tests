@@ -356,6 +356,7 @@ table Aside   | typed: Str    | seen: Str {
   latin       | " Ada"        | "Ada"
   latin_aside | " (Ada)!"     | "!(Ada)"
   cyrillic    | " Иван"       | "Иван"
+  address     | " a.com/2027" | "a.com/2027"
 }
 
 type Asides = List<Aside> where 1 <= it.size <= 6
@@ -381,7 +382,7 @@ test "it reads the same in an English sentence, which goes on from left to right
   asides: Asides,
   is_arabic: Bool,
 ) {
-  quoted = asides.filter(aside => aside is not :latin | :latin_aside | :cyrillic)
+  quoted = asides.filter(aside => aside is not :latin | :latin_aside | :cyrillic | :address)
   (typed, seen) = sentence(quoted + [each(Aside.nothing, :bracketed, :arabic_time)], is_arabic)
   expect seen_from_left("We say {typed}, 3 times!") == ["Wesay{seen},3times!"]
 }
@@ -389,4 +390,24 @@ test "it reads the same in an English sentence, which goes on from left to right
 test "an English sentence may start in Hebrew, and a Hebrew one may have English in it" {
   expect seen_from_left("מזל טוב to you both!") == [backward("מזלטוב") + "toyouboth!"]
   expect seen_from_left("מזל טוב Ada & Bo!") == ["!Ada&Bo" + backward("מזלטוב")]
+}
+
+test "digits that follow a Hebrew or Arabic part stay with the English" (is_arabic: Bool) {
+  (typed, seen) = sentence([each(Aside.nothing, :bracketed, :quoted, :arabic_time)], is_arabic)
+  digits = each(" 3", ", 12 34", " $20", " 050-123-4567", ": 1 + 1")
+  ending = each("", "!", " times", " (or so)")
+  expect seen_from_left("We all of us say {typed}{digits}{ending}")
+    == ["Weallofussay{seen}{digits}{ending}".replace(" ", "")]
+}
+
+test "digits stay with the English after a Hebrew word in brackets, but not in brackets of its own" {
+  expect seen_from_left("We say (טוב) 3 (4) times") == ["Wesay({backward("טוב")})3(4)times"]
+  expect seen_from_left("We say טוב (3) times") == ["Wesay(3){backward("טוב")}times"]
+}
+
+test "a number stays whole after a Hebrew or Arabic word, in any digits" (is_arabic: Bool) {
+  (typed, seen) = sentence([:nothing], is_arabic)
+  number = each("050-123-4567", "٠٥٠-١٢٣", "۰۵۰-۱۲۳", "२०-२७", "50%", "$٥٠", "२०%")
+  expect seen_from_left("{typed} {number}") == ["{number}{seen}"]
+  expect seen_from_left("We all say {typed} {number} {typed}")[0].contains(number)
 }
