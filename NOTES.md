@@ -12,7 +12,7 @@ None.
 6. I can tell a cut from a fold, even on a black and white print.
 7. The same names and seed give me the same card again, and another seed gives me other ice.
 8. A letter that the felt-tip knows is always in felt-tip, whatever else is on its line.
-9. Every character that I typed is written once, in its order, and none on top of another.
+9. Every character that I typed is written once, whole and in its order, and none on top of another.
 10. A guest's name is refused as too long only if no seating of that card's guests fits.
 11. Invisible marks of direction never change my card.
 12. print.html never shows sheets from two different runs. On a disk without locks, that's if I save one at a time.
@@ -39,8 +39,9 @@ None.
 - If a guest's name is blank or unprintable, the refusal gives the number of the first such guest, as in "guest 2", counting over the whole wedding.
 - The felt-tip writes Latin letters with most accents, digits and common punctuation, wherever they stand. Anything else, such as Cyrillic, Chinese, emoji or a letter with an accent that it doesn't know, is set in its place in a font on the computer that shows or prints the sheet, so look at it before you print.
 - Whatever lies between two non-Latin letters on one written line stays in the font with them, unless it has a Latin letter in it. So "محمد علي" stays joined, and "דוד & שרה" reads from right to left. The two letters needn't be of the same script, and a symbol such as µ or ℹ isn't a letter of any.
-- A typed line reads from right to left if its first letter and at least half of its letters do, as in Hebrew or Arabic. Its marks and emoji then follow its words, also when it wraps. Numbers and Latin words in it still go from left to right.
-- In any other line, only the Hebrew or Arabic part reads from right to left, with an Arabic number or a closing bracket that belongs to it.
+- A number's marks are . , : / - and the Arabic separators, between two digits. Its unit is %, ٪, #, ° or a currency, next to a digit. It may still wrap after a hyphen. Single guillemets pair too.
+- Digits in a bracket that the Hebrew or Arabic part opens, or between its words, belong to that part.
+- As in a browser, flags, µ and digits such as Hindi's go from the left like Latin letters, so they split a Hebrew phrase in an English line. Arabic numbers that stand side by side follow each other leftward, in any line.
 - A letter moves along if its accent would touch the one before, as in "Vĩnh". An accent under a letter with a tail hangs below the tail.
 - Whether a text fits is judged as it's written: felt-tip by the width of its letters, and the font by the room it's given.
 - Saving replaces files of the same names, and removes nothing. Sheets from an earlier, larger run may remain, but print.html has only the new ones.

@@ -31,6 +31,16 @@ spoiled, start from 11. The SVG files have no numbers of their own.
 Thai, Lao, Khmer and Burmese wrap only at spaces, so a long sentence without any is refused. Type a
 space where a line may break.
 
+A typed line reads from right to left if its first letter and at least half of its letters do, as in
+Hebrew or Arabic. Its characters then stand and face as a browser shows that line, by Unicode's
+bidirectional algorithm, also when it wraps. There are three exceptions:
+- A number in any digits stays whole, with its marks and unit, as in "050-123-4567".
+- Guillemets pair like brackets.
+- In a left-to-right line, digits 0 to 9 that follow the Hebrew or Arabic part stay with the English.
+
+If that joins two parts of your message wrongly, separate them with a line break. A table's name
+reads in a sheet's heading as it does on its keels.
+
 It exits with 1 if a name or the message can't be written or the list has a mistake, 2 for a wrong
 option or a list that can't be read, and 3 if it can't save. If a save stops partway, `print.html`
 says so and shows no sheets, until you save again.
@@ -124,7 +134,8 @@ spaces, by a check that's only tested.
 - Invisible characters don't change a Latin text, and every kind of line break is kept.
 - Marks of direction change no text, in any script. A blank or unprintable name is refused with its
   guest's number.
-- Hebrew and Arabic sentences read from right to left, with their marks, numbers and brackets.
+- Lines that mix directions stand and face as they do in Chromium, but for the three exceptions, also
+  when they wrap. A table's name reads in a heading as it does by itself.
 - Digits and marks that the felt-tip knows are in felt-tip too, except between letters of a
   non-Latin script, which stay whole. No felt-tip letter touches a character in the font.
 - No letter is written on top of the one before, and no accent is lost in its own letter.
@@ -133,10 +144,11 @@ spaces, by a check that's only tested.
 - Each page's number spells its place in `print.html`, and is as large as a heading up to "Page 9998
   of 9998". On fronts and backs, it's 1 mm or more from the card and from all other ink.
 - Chromium prints one side to a page, each with its own number in its place, even if a sheet's file
-  is lost. That test is skipped where there's no Chromium, and no other browser has been tried.
+  is lost.
 - Cuts and folds have different dashes, and the same seed draws the same card.
 
 The tests read ink by the felt-tip's own alphabet, and hold each of its letters, digits, marks and
 accents to [a record of their shapes](src/golden/alphabet.html) that has been checked by eye. The
-record tells ă from ǎ, though the tests that read wobbly ink can't. They don't see what your
-computer's font draws. No card has been made from real paper yet.
+record tells ă from ǎ, though the tests that read wobbly ink can't. Only the tests in Chromium see
+what a font draws. They're skipped where there's no Chromium, and no other browser has been tried. No
+card has been made from real paper yet.

@@ -4,10 +4,11 @@
 // of a capital in millimetres.
 import unicode
 import ./alphabet
+import ./bidi { Depth, Flow }
 import ./geometry { Point, Rect, point }
 import ./pen { Ink, Pen, wobble }
 import ./picture { Mark }
-import ./reading_order { Depth, Flow }
+import ./reading_order
 
 pub const smallest_size = 2.2
 
@@ -80,23 +81,54 @@ fn set_in_font(graphemes: [Str]) -> List<Bool> {
 type Shape = letter(List<List<Point>>) | run(Text) | space
 data Piece { shape: Shape, depth: Depth }
 
+// A typed line or a part of one, with the flow of that whole line and each character's depth in it.
+data Phrase { text: Text, depths: List<Depth>, flow: Flow }
+
+fn phrase_of(line: Str) -> Phrase {
+  flow = reading_order.flow_of(line)
+  Phrase { text: line, depths: reading_order.depths(unicode.graphemes(line).list(), flow), flow }
+}
+
+// A space at either end isn't part of the run.
+fn add_run(edit pieces: List<Piece>, graphemes: [Str], depth: Depth) {
+  start = if graphemes.first() == " " { 1 } else { 0 }
+  end = if graphemes[start..].last() == " " { graphemes.size - 1 } else { graphemes.size }
+  if start > 0 { pieces.push(Piece { shape: :space, depth }) }
+  if start < end {
+    pieces.push(Piece { shape: :run(graphemes[start..end].join("")), depth })
+  }
+
+  if end < graphemes.size { pieces.push(Piece { shape: :space, depth }) }
+}
+
 // They're in the order that they were typed.
-fn pieces_of(text: Str, flow: Flow) -> List<Piece> {
-  graphemes = unicode.graphemes(text).list()
+fn pieces_of(phrase: Phrase) -> List<Piece> {
+  graphemes = unicode.graphemes(phrase.text).list()
   in_font = set_in_font(graphemes)
-  depths = reading_order.depths(graphemes, flow)
-  var pieces = List<Piece>(), run = ""
-  for at, grapheme in graphemes {
-    depth = depths[at]
-    goes_on = in_font.get(at + 1) == true and depths[at + 1] == depth
-    if in_font[at] and (grapheme != " " or (goes_on and run != "")) {
-      run.add(grapheme)
-      if goes_on and (graphemes[at + 1] != " " or depths.get(at + 2) == depth) { continue }
-      pieces.push(Piece { shape: :run(replace(edit run, "")), depth })
-    } else if alphabet.strokes(reading_order.facing(grapheme, depth)) is some(strokes) {
-      pieces.push(Piece { shape: :letter(strokes), depth })
+  depths = phrase.depths
+  run_depths = reading_order.run_depths(graphemes, in_font, depths, phrase.flow)
+  var pieces = List<Piece>()
+  for stretch in List
+      .filled_by(graphemes.size, at => at)
+      .chunks_by(at => (in_font[at], run_depths[at])) {
+    (start, end, depth) = (stretch[0], stretch[0] + stretch.size, run_depths[stretch[0]])
+    if not in_font[start] {
+      for grapheme in graphemes[start..end] {
+        strokes = alphabet.strokes(reading_order.facing(grapheme, depth))
+        pieces.push(Piece { shape: strokes.map(paths => Shape.letter(paths)) else :space, depth })
+      }
+    } else if reading_order.is_shown_right(
+      graphemes[start..end],
+      depths[start..end],
+      bidi.flow_at(depth),
+    ) {
+      add_run(edit pieces, graphemes[start..end], depth)
     } else {
-      pieces.push(Piece { shape: :space, depth })
+      for part in stretch.chunks_by(
+        at => (depths[at], reading_order.turns_neighbors(graphemes[at]))
+      ) {
+        add_run(edit pieces, graphemes[part[0]..part[0] + part.size], depths[part[0]])
+      }
     }
   }
 
@@ -114,7 +146,7 @@ fn would_touch(first: [List<Point>], second: [List<Point>], apart: F64) -> Bool 
 // Where each piece starts along the line.
 fn lefts_of(pieces: [Piece]) -> List<F64> {
   var lefts = List.filled(pieces.size, 0.0), x = 0.0, previous: Int? = none
-  for at in reading_order.from_left(pieces.map(piece => piece.depth)) {
+  for at in bidi.from_left(pieces.map(piece => piece.depth)) {
     // An accent can be wider than its letter, as in ĩ, which then has to keep off what's before it.
     if pieces[at].shape is :letter(strokes) and previous is some(before) {
       overhang = -geometry.bounds(strokes).left
@@ -140,15 +172,15 @@ fn lefts_of(pieces: [Piece]) -> List<F64> {
   lefts
 }
 
-fn set_line(text: Str, flow: Flow) -> Line {
-  pieces = pieces_of(text, flow)
+fn set_line(phrase: Phrase) -> Line {
+  pieces = pieces_of(phrase)
   var letters = List<List<List<Point>>>(), runs = List<Typeset>()
   for at, left in lefts_of(pieces) {
     match pieces[at].shape {
       :letter(strokes) => letters.push(geometry.moved(strokes, point(left, 0.0)))
       :run(run) => {
         box = Rect { left, top: -4.0, right: left + run_width(run), bottom: 14.0 }
-        runs.push(Typeset { text: run, box, flow: reading_order.flow_at(pieces[at].depth) })
+        runs.push(Typeset { text: run, box, flow: bidi.flow_at(pieces[at].depth) })
       }
       :space => {}
     }
@@ -161,10 +193,10 @@ fn set_line(text: Str, flow: Flow) -> Line {
 }
 
 // How wide the text is on one line, in the alphabet's units.
-pub fn width(text: Str) -> F64 { set_line(text, reading_order.flow_of(text)).ink.width() }
+pub fn width(text: Str) -> F64 { set_line(phrase_of(text)).ink.width() }
 
-// A piece of text that isn't broken across lines. `flow` is that of the line that it was typed on.
-data Word { text: Text, width: F64, starts_line: Bool, flow: Flow }
+// A piece of text that isn't broken across lines.
+data Word { phrase: Phrase, width: F64, starts_line: Bool }
 
 // Such a mark keeps to the word before it.
 fn is_closing(grapheme: Str) -> Bool {
@@ -189,38 +221,60 @@ fn can_break(before: Str, rest: [Str]) -> Bool {
   (before == "-" or needs_no_space(before)) and rest[0] != " " and not is_closing(rest[0])
 }
 
-fn split_line(text: Str) -> List<Word> {
+fn split_line(text: Str, lead: Str) -> List<Word> {
   spaced = unicode.words(text).join(" ")
   graphemes = unicode.graphemes(spaced).list()
-  var words = List<Text>()
+  flow = reading_order.flow_of(text)
+  var depths = phrase_of(lead).depths
+  depths.append(reading_order.depths(graphemes[depths.size..], flow))
+  var phrases = List<Phrase>()
   for at, grapheme in graphemes {
-    if at == 0 or can_break(graphemes[at - 1], graphemes[at..]) { words.push("") }
-    words[words.size - 1].add(grapheme)
+    if at == 0 or can_break(graphemes[at - 1], graphemes[at..]) {
+      phrases.push(Phrase { text: "", depths: [], flow })
+    }
+
+    edit phrase = phrases[phrases.size - 1]
+    phrase.text.add(grapheme)
+    phrase.depths.push(depths[at])
   }
 
-  flow = reading_order.flow_of(text)
-  List.filled_by(words.size, i => Word {
-    text: words[i],
-    width: width(words[i]),
+  List.filled_by(phrases.size, i => Word {
+    phrase: phrases[i],
+    width: width(phrases[i].text),
     starts_line: i == 0,
-    flow,
   })
 }
 
-fn split_words(text: Str) -> List<Word> { text.lines().flat_map(line => split_line(line)) }
+fn split_words(text: Str, lead: Str = "") -> List<Word> {
+  var words = List<Word>()
+  for at, line in text.lines() {
+    words.append(split_line(line, if at == 0 { lead } else { "" }))
+  }
 
-fn wrap(words: [Word], limit: F64) -> List<(Text, Flow)> {
-  var lines = List<(Text, Flow)>(), used = 0.0
-  for word in words {
-    if word.starts_line or used + word.width > limit {
-      lines.push(("", word.flow))
+  words
+}
+
+// The words of one written line, without the space after the last.
+fn joined(words: [Word]) -> Phrase {
+  text = words.map(word => word.phrase.text[..]).join("")
+  var depths = words.flat_map(word => word.phrase.depths)
+  depths.truncate(unicode.grapheme_count(text.trim()))
+  Phrase { text: text.trim(), depths, flow: words[0].phrase.flow }
+}
+
+fn wrap(words: [Word], limit: F64) -> List<[Word]> {
+  var lines = List<[Word]>(), start = 0, used = 0.0
+  for at, word in words {
+    if at > 0 and (word.starts_line or used + word.width > limit) {
+      lines.push(words[start..at])
+      start = at
       used = 0.0
     }
 
-    lines[lines.size - 1].0.add(word.text)
     used += word.width + word_gap
   }
 
+  if not words.is_empty() { lines.push(words[start..]) }
   lines
 }
 
@@ -233,7 +287,7 @@ fn balanced(words: [Word], count: Int) -> List<Line> {
     if wrap(words, middle).size <= count { wide = middle } else { narrow = middle }
   }
 
-  var lines = wrap(words, wide).map(((line, flow)) => set_line(line.trim(), flow))
+  var lines = wrap(words, wide).map(line => set_line(joined(line)))
 
   // Lines are evenly spaced, whether or not their letters have tails.
   for i in 1..lines.size {
@@ -295,13 +349,21 @@ fn place(text: Str, lines: [Line], size: F64, room: Rect, rest: Rest) -> Letteri
   Lettering { text, size, lines: placed }
 }
 
-// Returns none if the text would be too small to read.
-pub fn fit(text: Str, area: [Point], largest: F64, rest: Rest = :middle) -> Lettering? {
+// Returns none if the text would be too small to read. `lead` is a name that the text begins with,
+// which reads as it would by itself.
+pub fn fit(
+  text: Str,
+  area: [Point],
+  largest: F64,
+  rest: Rest = :middle,
+  lead: Str = "",
+) -> Lettering? {
+  require text.starts_with(lead)
   claim if result is some(fitted) { fitted.is_inside(area) }
   claim if result is some(fitted) { fitted.text == text and fitted.size >= 2.2 }
 
   room = geometry.bounds([copy area])
-  words = split_words(text)
+  words = split_words(text, lead)
   most_lines = (room.height() / smallest_size).to_int_clamped(1, max(words.size, 1))
 
   // This saves laying out a whole book, only to find that it doesn't fit.

@@ -7,7 +7,7 @@ fn box(wide: F64, high: F64) -> List<Point> {
   Rect { left: 0.0, top: 0.0, right: wide, bottom: high }.outline()
 }
 
-fn pieces(text: Str) -> List<Text> { split_words(text).map(word => word.text) }
+fn pieces(text: Str) -> List<Text> { split_words(text).map(word => word.phrase.text) }
 
 test "lines break at spaces and hyphens, and between Chinese characters" {
   expect pieces(" Anne-Marie  O'Neil & Bo") == ["Anne-", "Marie ", "O'Neil ", "& ", "Bo"]
@@ -36,19 +36,20 @@ test "a newline always starts a line" {
 }
 
 test "unknown letters are typeset as one run, between the ones that are drawn" {
-  line = set_line("Dr Иван Петров!", :from_left)
+  line = set_line(phrase_of("Dr Иван Петров!"))
   expect line.runs.map(run => copy run.text) == ["Иван Петров"] and line.letters.size == 3
 }
 
-fn font_runs(text: Str) -> List<Text> {
-  set_line(text, reading_order.flow_of(text)).runs.map(run => copy run.text)
-}
+fn font_runs(text: Str) -> List<Text> { set_line(phrase_of(text)).runs.map(run => copy run.text) }
 
 test font_runs {
   "محمد ٢٠٢٧"        => ["محمد", "٢٠٢٧"]
   "Иван (1), 李 2"   => ["Иван (1), 李"]
   "ルビー & ケン"    => ["ルビー & ケン"]
   "Иван 1 ư 2 Ольга" => ["Иван", "ư", "Ольга"]
+  "טוב 🇮🇱"           => ["טוב 🇮🇱"]
+  "★١٢ ٣٤"           => ["★١٢ ٣٤"]
+  "Ж ١٢-٣٤ Ж"        => ["Ж", "١٢", "-", "٣٤", "Ж"]
   "★ 1 Иван 2 ★"     => ["★", "Иван", "★"]
 }
 
@@ -101,7 +102,7 @@ fn is_amid_other_script(keys: [Key], at: Int) -> Bool {
 }
 
 // Whether this has to be in the same run as what's before it. A run only goes one way, so it can
-// end where Hebrew meets a number or another script.
+// end where Hebrew meets a number, another script or ℹ, which a browser takes for Latin.
 fn is_tied(keys: [Key], at: Int) -> Bool {
   if at == 0 or not (is_amid_other_script(keys, at - 1) and is_amid_other_script(keys, at)) {
     return false
@@ -109,8 +110,16 @@ fn is_tied(keys: [Key], at: Int) -> Bool {
 
   from = keys[..at].find_last_where(key => key.script == :other) else panic("it's amid letters")
   to = at + (keys[at..].find_where(key => key.script == :other) else panic("it's amid letters"))
+
+  // What's between two Arabic numbers goes from the right, like Hebrew.
+  if keys[from..=to].has(:arabic_digit) and keys.count(key => key == :arabic_digit) > 1 {
+    return false
+  }
+
   not keys[from..=to].has(:hebrew)
-    or not keys[from..=to].any(key => key is :digit | :arabic_digit | :cyrillic | :chinese)
+    or not keys[from..=to].any(
+      key => key is :digit | :arabic_digit | :cyrillic | :chinese | :letter_emoji
+    )
 }
 
 // Writes one line, and finds each of its characters in the ink. Returns the room that each letter
@@ -163,13 +172,16 @@ test "each character is written once, in order, and in felt-tip if it can be" (
 ) {
   var found = read_back(keys, seed)
 
-  // The tests of sentences, below, have the order of a line with Hebrew in it.
-  if keys.has(:hebrew) { found.sort_by(room => room.left) }
+  // The tests of sentences, below, have the order of a line with Hebrew or Arabic numbers in it.
+  if keys.has(:hebrew) or keys.count(key => key == :arabic_digit) > 1 {
+    found.sort_by(room => room.left)
+  }
+
   for i in 1..found.size { expect found[i - 1].right < found[i].left }
 }
 
 test "a wide accent keeps off the character in the font before it" {
-  line = set_line("«ĩ", :from_left)
+  line = set_line(phrase_of("«ĩ"))
   expect geometry.bounds(line.letters[0]).left - nib / 2.0 - nib * wobble > line.runs[0].box.right
 }
 
@@ -177,7 +189,7 @@ test "no letter's ink reaches the font on either side of it" {
   for code in 33..0x2800 {
     letter = "{Char.of(u32(code)) else panic("it's below the surrogates")}"
     if is_unknown(letter) { continue }
-    line = set_line("«{letter}»", :from_left)
+    line = set_line(phrase_of("«{letter}»"))
     ink = geometry.bounds(line.letters[0]).grown(nib / 2.0 + nib * wobble)
     expect line.runs[0].box.right < ink.left and ink.right < line.runs[1].box.left
   }
@@ -185,7 +197,7 @@ test "no letter's ink reaches the font on either side of it" {
 
 // Between the middles of their strokes, which are 1.55 wide.
 fn gap_between(pair: Str) -> F64 {
-  [one, other] = set_line(pair, :from_left).letters else panic("{pair} is two letters")
+  [one, other] = set_line(phrase_of(pair)).letters else panic("{pair} is two letters")
   gaps = one.flat_map(path => path.map(spot => reading.distance_to(other, spot)))
     + other.flat_map(path => path.map(spot => reading.distance_to(one, spot)))
   gaps.min() else panic("they have ink")
@@ -217,7 +229,7 @@ test "no letter is on top of the one before it" {
   seconds = known_letters(0x2800)
   for first in known_letters(127) + ["ĩ", "Ï", "ő", "ą", "ł", "Ú"] {
     for second in seconds {
-      [one, other] = set_line(first + second, :from_left).letters else panic("they're two letters")
+      [one, other] = set_line(phrase_of(first + second)).letters else panic("they're two letters")
       if geometry.bounds(other).left - geometry.bounds(one).right > 2.2 { continue }
       expect gap_between(first + second) > 2.2
     }
@@ -382,7 +394,8 @@ test "it reads the same in an English sentence, which goes on from left to right
   asides: Asides,
   is_arabic: Bool,
 ) {
-  quoted = asides.filter(aside => aside is not :latin | :latin_aside | :cyrillic | :address)
+  quoted =
+    asides.filter(aside => aside is not :latin | :latin_aside | :cyrillic | :address | :hindi_year)
   (typed, seen) = sentence(quoted + [each(Aside.nothing, :bracketed, :arabic_time)], is_arabic)
   expect seen_from_left("We say {typed}, 3 times!") == ["Wesay{seen},3times!"]
 }
@@ -410,4 +423,9 @@ test "a number stays whole after a Hebrew or Arabic word, in any digits" (is_ara
   number = each("050-123-4567", "٠٥٠-١٢٣", "۰۵۰-۱۲۳", "२०-२७", "50%", "$٥٠", "२०%")
   expect seen_from_left("{typed} {number}") == ["{number}{seen}"]
   expect seen_from_left("We all say {typed} {number} {typed}")[0].contains(number)
+}
+
+test "Hindi digits go from the left like letters, and Arabic numbers follow each other leftward" {
+  expect seen_from_left("We say טוב २७ שם too") == ["Wesay{backward("טוב")}२७{backward("שם")}too"]
+  expect seen_from_left("Seats ١٢ & ٣٤!") == ["Seats٣٤&١٢!"]
 }

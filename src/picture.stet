@@ -1,6 +1,6 @@
 // What a page is made of. Lengths are in millimetres.
+import ./bidi { Flow }
 import ./geometry { Point, Rect, point }
-import ./reading_order { Flow }
 
 pub data Color { red: u8, green: u8, blue: u8 }
 

@@ -147,7 +147,8 @@ pub fn lines_of(words: Words, text: Str) -> List<Rect>? {
     2.0 * strokes[0].1 / nib
   }
 
-  is_mixed = text.chars.any(is_hebrew_or_arabic)
+  // What's between two Arabic numbers goes from the right too.
+  is_mixed = text.chars.any(is_hebrew_or_arabic) or text.char_list().count(c => c is '٠'..='٩') > 1
   var lines = List<List<Written>>(), baseline = 0.0, at = 0, used_strokes = 0, used_boxes = 0
   while unicode.graphemes(text[at..]).first() is some(grapheme) {
     typed = text[..at]

@@ -1,29 +1,16 @@
 // Which way the characters of a line go, when some of them are Hebrew, Arabic or the like. The
 // felt-tip places each of its marks itself, so this can't be left to the viewer.
 import unicode
-
-pub type Flow = from_left | from_right
-
-// What goes against the flow around it is one deeper. Even depths go from the left.
-pub type Depth = Int where 0 <= it <= 2
-
-pub fn flow_at(depth: Depth) -> Flow {
-  if depth % 2 == 0 { :from_left } else { :from_right }
-}
+import ./bidi { Depth, Flow }
+import ./bidi_class { Class }
 
 fn is_arabic_digit(c: Char) -> Bool { c is '٠'..='٩' | '۰'..='۹' }
-
-// Unicode keeps these blocks for the scripts that go from the right, and for their punctuation.
-fn is_from_right(c: Char) -> Bool {
-  Int(c) is 0x590..=0x8ff | 0xfb1d..=0xfdff | 0xfe70..=0xfefc | 0x10800..=0x10fff
-    | 0x1e800..=0x1efff
-}
 
 // Digits, symbols and shared punctuation have no flow of their own.
 fn own_flow(grapheme: Str) -> Flow? {
   first = try grapheme.chars.first()
   if is_arabic_digit(first) { return none }
-  if is_from_right(first) { return :from_right }
+  if bidi_class.is_from_right(first) { return :from_right }
   if unicode.is_letter(first) and unicode.script(first) != :common { :from_left } else { none }
 }
 
@@ -55,60 +42,118 @@ fn is_in_number(graphemes: [Str], at: Int) -> Bool {
   }
 }
 
-// Marks each stretch that goes against the line. It runs from one contrary letter to the last of
-// them, and on to any Arabic number that follows, or to a bracket that it has to close.
-fn against(graphemes: [Str], line: Flow) -> List<Bool> {
-  var is_against = List.filled(graphemes.size, false), reached: Int? = none, open_brackets = 0
-  for at, grapheme in graphemes {
-    flow = own_flow(grapheme)
-    if flow == line {
-      reached = none
-      open_brackets = 0
-      continue
+// All of a number takes one class, so that nothing can part it.
+fn keep_numbers_whole(edit classes: [Class], graphemes: [Str]) {
+  var start = 0
+  for end in 0..=graphemes.size {
+    if end < graphemes.size and is_in_number(graphemes, end) { continue }
+    if [Class.arabic_digit, :left, :digit].first_where(class => classes[start..end].has(class))
+        is some(class) {
+      for at in start..end { classes[at] = class }
     }
 
-    if flow is none and reached is none { continue }
-    closes = open_brackets > 0 and grapheme is ")" | "]" | "»"
-    if closes { open_brackets -= 1 }
-    if grapheme is "(" | "[" | "«" { open_brackets += 1 }
-    if flow is not none or closes or grapheme.chars.any(is_arabic_digit) {
-      for between in (reached else at)..=at { is_against[between] = true }
-      reached = at
-    }
+    start = end + 1
   }
-
-  is_against
 }
 
+// Whether it can only belong to a Hebrew or Arabic part, unlike the digits 0 to 9.
+fn is_never_english(c: Char) -> Bool {
+  bidi_class.of(c) is :right | :arabic_letter | :digit | :arabic_digit and c is not '0'..='9'
+}
+
+// How long the Hebrew or Arabic part is, of a stretch in which nothing goes from the left. It ends
+// with its last letter or closing bracket, or a number of its own.
+fn part_size(classes: [Class], chars: [Char]) -> Int {
+  last_own = chars.find_last_where(is_never_english) else return 0
+  var end = max(last_own, classes.find_last_where(class => class == :right) else 0) + 1
+  while end < classes.size and bidi.is_number(classes[end - 1]) and bidi.is_number(classes[end]) {
+    end += 1
+  }
+
+  end
+}
+
+fn keep_later_digits_with_english(edit classes: [Class], chars: [Char]) {
+  var start = 0
+  for end in 0..=classes.size {
+    if end < classes.size and classes[end] != :left { continue }
+    for at in start + part_size(classes[start..end], chars[start..end])..end {
+      if classes[at] != :neutral { classes[at] = :left }
+    }
+
+    start = end + 1
+  }
+}
+
+table as_bracket(c: Char) -> Char {
+  '«'  => '⟪'
+  '»'  => '⟫'
+  '‹'  => '⟨'
+  '›'  => '⟩'
+  else => c
+}
+
+fn bases_of(graphemes: [Str]) -> List<Char> {
+  graphemes.map(grapheme => grapheme.chars.first() else panic("a grapheme isn't empty"))
+}
+
+// The depths of a whole typed line, which its characters keep wherever it wraps. They're a
+// browser's, but for numbers, guillemets, and digits that follow Hebrew or Arabic in an English
+// line.
 pub fn depths(graphemes: [Str], line: Flow) -> List<Depth> {
   claim result.size == graphemes.size
 
-  is_against = against(graphemes, line)
-  List.filled_by(graphemes.size, at => {
-    if line == :from_left and not is_against[at] { return 0 }
-    if is_in_number(graphemes, at) or (line == :from_right and is_against[at]) { 2 } else { 1 }
-  })
+  chars = bases_of(graphemes)
+  var classes = bidi.with_numbers(chars, line)
+  keep_numbers_whole(edit classes, graphemes)
+  bidi.join_digits_to_words(edit classes, line)
+  bidi.settle_brackets(edit classes, chars.map(c => as_bracket(c)), line)
+  if line == :from_left { keep_later_digits_with_english(edit classes, chars) }
+  bidi.depths_of(classes, line)
 }
 
-// The positions of things at these depths, as they stand on the page from left to right.
-pub fn from_left(all: [Depth]) -> List<Int> {
-  var order = List.filled_by(all.size, at => at)
-  for depth in [2, 1] {
-    order = order
-      .chunks_by(at => all[at] >= depth)
-      .flat_map(stretch => if all[stretch[0]] >= depth { stretch.reversed() } else { copy stretch })
+// The viewer orders a run of the font for itself. A stretch that has no letters, such as a flag or
+// some Arabic numbers, can often stay in the run around it, and this gives it that run's depth.
+pub fn run_depths(graphemes: [Str], in_font: [Bool], all: [Depth], line: Flow) -> List<Depth> {
+  claim result.size == all.size
+
+  shallowest = if line == :from_left { 0 } else { 1 }
+  var runs = copy all
+  for outer in reverse shallowest..2 {
+    for stretch in List.filled_by(all.size, at => at).chunks_by(at => all[at] > outer) {
+      is_bare = stretch.all(at => {
+        all[at] > outer
+          and own_flow(graphemes[at]) is none
+          and (outer == 0 or not is_digit(graphemes[at]))
+      })
+
+      is_unturned = outer == 0 and stretch.all(at => all[at] == 2)
+      if is_bare and (is_unturned or stretch.all(at => in_font[at])) {
+        for at in stretch { runs[at] = outer }
+      }
+    }
   }
 
-  order
+  runs
+}
+
+// Whether a viewer that's given just this run shows it at these depths, or as good as.
+pub fn is_shown_right(run: [Str], wanted: [Depth], flow: Flow) -> Bool {
+  shown = bidi.depths(bases_of(run), flow)
+  bidi.from_left(shown) == bidi.from_left(wanted)
+    and shown.map(depth => bidi.flow_at(depth)) == wanted.map(depth => bidi.flow_at(depth))
+}
+
+// In a run of one depth, the viewer only goes wrong between two of these.
+pub fn turns_neighbors(grapheme: Str) -> Bool {
+  grapheme.chars.any(c => bidi_class.of(c) == :arabic_digit)
 }
 
 // A bracket opens toward what it holds. The font turns its own.
-pub fn facing(grapheme: Str, depth: Depth) -> Str {
-  match (grapheme, flow_at(depth)) {
-    ("(", :from_right) => ")"
-    (")", :from_right) => "("
+pub fn facing(grapheme: Str, depth: Depth) -> Text {
+  match (grapheme[0], bidi.flow_at(depth)) {
+    ('(', :from_right) => ")" + grapheme[1..]
+    (')', :from_right) => "(" + grapheme[1..]
     else => grapheme
   }
 }
-
-expect from_left([0, 1, 1, 2, 2, 1, 0]) == [0, 5, 3, 4, 2, 1, 6]

@@ -83,8 +83,8 @@ fn turned_over(area: Rect) -> Rect { Rect { ..area, left: -area.right, right: -a
 
 // The program's own words always fit, but a table's name with a stack of accents can be too tall.
 fn heading(design: Card, text: Str, strip: Rect) -> Picture {
-  directions.heading(text, strip)
-    else fail Refusal.too_long("the table's name \"{design.table_names[0].text}\"")
+  name = design.table_names.first()?.text else ""
+  directions.heading(text, strip, name) else fail Refusal.too_long("the table's name \"{name}\"")
 }
 
 // Where a page's number goes, from the top left corner of the paper. It's level with the key, and

@@ -1,8 +1,8 @@
 // Writes pages as SVG, at their true size.
 import markup
+import ./bidi { Flow }
 import ./geometry { Point, Rect }
 import ./picture { Color, Guide, Mark, Page, Picture, Placement, Stroke, rgb }
-import ./reading_order { Flow }
 
 fn number(value: F64) -> Text { "{(value * 100.0).round() / 100.0 + 0.0}" }
 

@@ -39,7 +39,7 @@ def some_line(rng, most_parts):
 
         # The browser is no judge of digits that may stay with the English, or of two numbers that
         # touch. The tests in src/ have those.
-        loose_digits = re.search(r"[0-9]", re.sub(r"[0-9][0-9.%-]* ?[א-ي]|[a-z] ?\$?[0-9.-]+", "", line))
+        loose_digits = re.search(r"[0-9]", re.sub(r"[0-9][0-9.%-]* ?[א-תء-ي]|[a-z] ?\$?[0-9.-]+", "", line))
         touching = re.search("N[-+.,:/،]?[N²]|²[-+.,:/،]?N", re.sub(NUMBER, "N", line))
         mixed = any(len({ord(c) - int(c) for c in number if c.isdigit()}) > 1
                     for number in re.findall(NUMBER, line))
