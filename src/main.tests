@@ -699,3 +699,30 @@ test "an Arabic date reads from the right, and so does a table's name in a headi
     expect seen_on(last, "طاولة 3 – Card 1")[0].starts_with("3{backward("طاولة")}–Card1")
   })
 }
+
+const four_tables = "Name,Table\nAda,Top table\nJo,3\nBo,Top table\nKwame,Café\nPeggy,1\nAl,3\n"
+
+test "--only given again saves each of its tables once, in the list's order" with scenarios {
+  with_tool(() => {
+    result = run_list(four_tables, "-o cards --only 1 --only 3 --only 'Table 3'")
+    expect result == listing([("table-3-card-1", 4), ("table-1-card-1", 4)])
+    _ = expect_numbered(result, 16)
+  })
+}
+
+test "an unknown table among several is refused" with scenarios {
+  with_tool(() => {
+    expect run_list(four_tables, "-o cards --only 3 --only Narwhal --only 1")
+      == CommandResult { exit_code: 2, stderr: "iceberg: the list has no table \"Narwhal\"\n" }
+    expect read_file("cards/print.html") is none
+  })
+}
+
+test "a second list is refused" with scenarios {
+  with_tool(() => {
+    scenarios.write_file("friends.csv", "Name,Table\nAl,2\n")
+    result = run_list("Name,Table\nJo,1\n", "--list friends.csv -o cards")
+    expect result.exit_code == 2 and result.stdout == "" and result.stderr.contains("--list")
+    expect read_file("cards/print.html") is none
+  })
+}
