@@ -726,3 +726,59 @@ test "a second list is refused" with scenarios {
     expect read_file("cards/print.html") is none
   })
 }
+
+// A table as it may be asked for, and what its files begin with if the list has it.
+table Asked | typed: Str  | stem: Str? {
+  top       | "Top table" | "top-table"
+  three     | "3"         | "table-3"
+  in_full   | "Table 3"   | "table-3"
+  cafe      | "Café"      | "café"
+  one       | "1"         | "table-1"
+  narwhal   | "Narwhal"   | none
+  walrus    | "Walrus"    | none
+}
+
+type Asking = List<Asked> where 1 <= it.size <= 5
+
+test "every table that's asked for is saved as in the whole run, or else nothing is" (asked: Asking)
+    with scenarios {
+  set_time_limit(120s)
+  with_tool(() => {
+    result = run_list(four_tables, "-o cards {asked.map(one => "--only '{one.typed}'").join(" ")}")
+    if asked.first_where(one => one.stem is none) is some(unknown) {
+      problem = "iceberg: the list has no table \"{unknown.typed}\"\n"
+      expect result == CommandResult { exit_code: 2, stderr: problem }
+      expect read_file("cards/print.html") is none
+      return
+    }
+
+    cards = ["top-table", "table-3", "café", "table-1"]
+      .filter(stem => asked.any(one => one.stem == stem))
+      .map(stem => "{stem}-card-1")
+    expect result == listing(cards.map(card => (card[..], 4)))
+    _ = expect_numbered(result, 8 * cards.size)
+    expect run_list(four_tables, "-o whole").exit_code == 0
+    for name in result.stdout.lines().filter(name => name != "print.html") {
+      expect read_file("cards/{name}") == read_file("whole/{name}")
+    }
+  })
+}
+
+test "an option with one value is refused by name if it's given twice" with scenarios {
+  (option, again): (Str, Str) = each(
+    ("--list", "--list guests.csv"),
+    ("--message", "--message Hi"),
+    ("-m", "-m Hi"),
+    ("--out", "--out other"),
+    ("-o", "-o other"),
+    ("--seed", "--seed 2"),
+    ("-s", "-s 1"),
+    ("--paper", "--paper=letter"),
+  )
+  with_tool(() => {
+    result = run_list(four_tables, "-o cards -s 1 --paper a4 {again}")
+    expect result.exit_code == 2 and result.stdout == ""
+    expect result.stderr.contains("{option} was given twice")
+    expect read_file("cards/print.html") is none and read_file("other/print.html") is none
+  })
+}
