@@ -21,6 +21,7 @@ None.
 15. No cut or crease crosses a table's name.
 16. The number on a page is the one that I type in the print dialog to print that page again.
 17. No page number ends up on the finished card or on a berg.
+18. No table that I ask for is left out without a refusal.
 
 ## Other rules
 - The last panel has no window, since the glass is drawn on it.
@@ -61,4 +62,5 @@ None.
 - Two tables count as having the same file names if a Mac would take them for the same, as when one has é and the other has e with a separate accent.
 - Row 1 is the headings even if it's blank. A later row of blank cells is skipped however many it has, but it still counts in the rows' numbers.
 - Rows may also end in a lone CR, as on old Macs, if row 1 does. Otherwise a lone CR is a space.
-- A list is refused for the first of these: it can't be read, it isn't UTF-8, a row is bad, it has no guests, `--only` names no table of it, or a text can't be written.
+- A list is refused for the first of these: it can't be read, it isn't UTF-8, a row is bad, it has no guests, an `--only` names no table of it, or a text can't be written. Of several unknown tables, the refusal names the one given first.
+- An option with one value is refused if it's given twice, even with the same value.

@@ -42,8 +42,8 @@ If that joins two parts of your message wrongly, separate them with a line break
 reads in a sheet's heading as it does on its keels.
 
 It exits with 1 if a name or the message can't be written or the list has a mistake, 2 for a wrong
-option or a list that can't be read, and 3 if it can't save. If a save stops partway, `print.html`
-says so and shows no sheets, until you save again.
+option or a list that can't be read, and 3 if it can't save. Only `-g` and `--only` may be given
+twice. If a save stops partway, `print.html` says so and shows no sheets, until you save again.
 
 ## Cards for each table
 
@@ -70,7 +70,8 @@ If a table changes, mend the list and run the same command with `--only`:
     tmp/iceberg Marisol Tobias --list guests.csv -m "With love" --seed 7 --out tmp/cards --only 3
 
 That saves just that table's files, and `print.html` shows just those, numbered from 1. The other
-tables' cards are still right. If a guest moves, reprint both tables.
+tables' cards are still right. If a guest moves, reprint both tables, as in `--only 3 --only 5`.
+They're saved in the list's order. If the list lacks one, it says which, and saves nothing.
 
 ## How sure it is
 
@@ -97,6 +98,8 @@ tested. So is that a text is accepted when it has room.
   berg of its cards has the table's name. Reading the rows is only tested.
 - A table's sheets and previews are the same whatever the other tables are, though its page numbers
   in `print.html` may change. That no two tables share a file name is only tested.
+- Every table that `--only` names is chosen, unless one isn't in the list, and then all are refused.
+  Matching a name to its table, and saving each once and in order, are only tested.
 - The space for a page's number is at least 1 mm below every panel, and 7 mm inside the paper's
   edges. That the number is printed in that space, and is the right one, is only tested.
 - The search for ice ends. It can only fail if 200 shapes in a row fail the checks below.

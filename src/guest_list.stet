@@ -145,3 +145,21 @@ pub fn find(tables: [Table], typed: Str) -> Table? {
   name = name_of_table(typed) catch _ { return none }
   tables.first_where(found => found.name == name)
 }
+
+pub data UnknownTable { typed: Text }
+
+// The tables that were asked for, once each and in the list's order.
+pub fn choose(tables: [Table], asked: [Text]) -> List<Table> {
+  // None is left out without a refusal, and only one that the list lacks is refused.
+  claim succeeds == every typed in asked { find(tables, typed) is not none }
+  claim if succeeds {
+    every typed in asked { find(tables, typed) is some(found) and result.has(found) }
+  }
+
+  if asked.first_where(typed => find(tables, typed) is none) is some(typed) {
+    fail UnknownTable { typed }
+  }
+
+  wanted = asked.map(typed => find(tables, typed))
+  tables.filter(one => wanted.has(one))
+}

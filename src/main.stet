@@ -14,14 +14,14 @@ data Options {
   second: Text,        // the other's
   guests: List<Text>,  // who gets a place card
   list: cli.File?,     // or a CSV file of guests, with the headings Name and Table
-  only: Text?,         // save just this table of the list
+  only: List<Text>,    // save just this table of the list
   message: Text,       // what the last panel says
   out: cli.File,       // the folder to save the sheets in
   seed: Int = 1,       // shapes the ice and picks the well-wishers
   paper: Paper = :a4,  // the size of your paper
 }
   where guests.is_empty() != (list is none), "give either -g or --list, but not both",
-    only is none or list is not none, "--only needs --list"
+    only.is_empty() or list is not none, "--only needs --list"
 
 Options is cli.Cli {
   first as "PARTNER",
@@ -35,13 +35,10 @@ Options is cli.Cli {
   paper as "--paper"
 }
 
-data UnknownTable { typed: Text }
-
-// The whole list is checked, even if only one table is wanted.
-fn tables_in(file: cli.File, only: Text?) -> List<guest_list.Table> {
+// The whole list is checked, even if only some tables are wanted.
+fn tables_in(file: cli.File, only: [Text]) -> List<guest_list.Table> {
   tables = guest_list.read(io.read(file.path()))
-  typed = only else return tables
-  [guest_list.find(tables, typed) else fail UnknownTable { typed }]
+  if only.is_empty() { tables } else { guest_list.choose(tables, only) }
 }
 
 fn draw(options: Options) -> List<kit.File> {
@@ -76,11 +73,11 @@ fn save(folder: Path, files: [kit.File]) {
 }
 
 fn main() -> u8 {
-  options = cli.read<Options>("iceberg") catch e { return cli.report(e) }
+  options = cli.read<Options>("iceberg", reject_repeats: true) catch e { return cli.report(e) }
   files = draw(options) catch e {
     return match e {
       io.Error(unread) => io.report(2, "iceberg: {unread}")
-      UnknownTable(unknown) => refuse(2, "the list has no table \"{unknown.typed}\"")
+      guest_list.UnknownTable(unknown) => refuse(2, "the list has no table \"{unknown.typed}\"")
       guest_list.Problem(problem) => refuse(1, problem.message())
       Refusal(refusal) => refuse(1, refusal.message())
     }

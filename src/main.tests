@@ -768,11 +768,11 @@ test "an option with one value is refused by name if it's given twice" with scen
   (option, again): (Str, Str) = each(
     ("--list", "--list guests.csv"),
     ("--message", "--message Hi"),
-    ("-m", "-m Hi"),
+    ("--message", "-m Hi"),
     ("--out", "--out other"),
-    ("-o", "-o other"),
+    ("--out", "-o other"),
     ("--seed", "--seed 2"),
-    ("-s", "-s 1"),
+    ("--seed", "-s 1"),
     ("--paper", "--paper=letter"),
   )
   with_tool(() => {
