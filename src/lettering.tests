@@ -429,3 +429,7 @@ test "Hindi digits go from the left like letters, and Arabic numbers follow each
   expect seen_from_left("We say טוב २७ שם too") == ["Wesay{backward("טוב")}२७{backward("שם")}too"]
   expect seen_from_left("Seats ١٢ & ٣٤!") == ["Seats٣٤&١٢!"]
 }
+
+test "vowel marks keep off the lines above and below" (seed: Int) {
+  expect expect_reads_back("خَيْرٍ gj\nاللَّهُ Ễ\nأَحْمَد\nשָׁם Ẳ", box(90.0, 90.0), :middle, seed) == 4
+}

@@ -3,6 +3,7 @@
 # run's frame would cut off. The tests in src/ keep those frames off each other and off the cuts.
 import html
 import os
+import random
 import re
 import subprocess
 import sys
@@ -55,3 +56,36 @@ def expect_whole(drawings):
 
 
 expect_whole(browser.written(["أَحْمَد"], "بَارَكَ اللَّهُ لَكُمَا وَجَمَعَ بَيْنَكُمَا فِي خَيْرٍ", 1))
+
+
+def span(first, last):
+    return [chr(code) for code in range(first, last + 1)]
+
+
+# Each script's letters and the marks that go on them, as far as DejaVu Sans has them.
+VOWELS = span(0x64B, 0x652)
+ARABIC = span(0x621, 0x63A) + span(0x640, 0x64A) + [*"پچژکگی"]
+SCRIPTS = [
+    (ARABIC, VOWELS + ["\u0651" + vowel for vowel in VOWELS[:6]]),
+    (ARABIC + span(0x679, 0x6BF) + [*"ۆۇۈێې"], VOWELS + [*"\u0615\u0653\u0654\u0655\u0657\u065a\u0670"]),
+    (span(0x5D0, 0x5EA), span(0x5B0, 0x5BD) + ["\u05bf", "\u05c1", "\u05c2"]),
+    (span(0x410, 0x44F) + [*"іїЁΆιἵηᾆρ"], span(0x300, 0x34E) + span(0x483, 0x489)),
+    ([*"ươƠẨẲỂỔẩỷɛɔŋ"], span(0x300, 0x30C) + span(0x323, 0x331)),
+    ([*"ກງຊປຢຽ"], [*"\u0eb1\u0eb4\u0eb5\u0eb8\u0eb9\u0ec8\u0ec9\u0eca\u0ecc"]),
+]
+
+
+def some_word(rng):
+    letters, marks = rng.choice(SCRIPTS[:3] + SCRIPTS)
+    return "".join(
+        rng.choice(letters) + "".join(rng.choices(marks, k=rng.choice([0, 1, 1, 1, 2, 3])))
+        for _ in range(rng.randint(1, 4)))
+
+
+# A Latin letter between two words makes each a run of its own.
+rng = random.Random(1)
+drawings = []
+for seed in range(int(sys.argv[1]) if sys.argv[1:] else 60):
+    message = " i ".join(some_word(rng) for _ in range(16))
+    drawings += browser.written([some_word(rng) for _ in range(4)], message, seed)
+expect_whole(drawings)
