@@ -1,7 +1,7 @@
 # Notes
 
 ## Open questions
-None.
+- Should Hebrew, Greek, Cyrillic and Latin in the font get more room at their sides? A mark on a run's first or last letter can be shaved there, as the shin's dot of שָׁלוֹם is where Hebrew is drawn in DejaVu Sans. It's left, since it isn't an Arabic mark, and mending it would change many cards' files.
 
 ## Rules that must always hold
 1. When I shut the card, each window lies inside the one before, and I see one blue berg with the whole glass in the middle.
@@ -43,6 +43,7 @@ None.
 - A number's marks are . , : / - and the Arabic separators, between two digits. Its unit is %, ٪, #, ° or a currency, next to a digit. It may still wrap after a hyphen. Single guillemets pair too.
 - Digits in a bracket that the Hebrew or Arabic part opens, or between its words, belong to that part.
 - As in a browser, flags, µ and digits such as Hindi's go from the left like Latin letters, so they split a Hebrew phrase in an English line. Arabic numbers that stand side by side follow each other leftward, in any line.
+- A line grows taller or wider only for marks that may need it, judging each Arabic letter by its largest form. So a text with such marks may be a little smaller, or too long where it would fit without them.
 - A letter moves along if its accent would touch the one before, as in "Vĩnh". An accent under a letter with a tail hangs below the tail.
 - Whether a text fits is judged as it's written: felt-tip by the width of its letters, and the font by the room it's given.
 - Saving replaces files of the same names, and removes nothing. Sheets from an earlier, larger run may remain, but print.html has only the new ones.

@@ -41,6 +41,10 @@ bidirectional algorithm, also when it wraps. There are three exceptions:
 If that joins two parts of your message wrongly, separate them with a line break. A table's name
 reads in a sheet's heading as it does on its keels.
 
+What the felt-tip can't write is set in your computer's font. Arabic vowel marks and stacked accents
+are given the room that they need in DejaVu Sans. Another font may still cut a mark off or stretch
+it, so look before you print.
+
 It exits with 1 if a name or the message can't be written or the list has a mistake, 2 for a wrong
 option or a list that can't be read, and 3 if it can't save. Only `-g` and `--only` may be given
 twice. If a save stops partway, `print.html` says so and shows no sheets, until you save again.
@@ -142,6 +146,8 @@ spaces, by a check that's only tested.
 - Digits and marks that the felt-tip knows are in felt-tip too, except between letters of a
   non-Latin script, which stay whole. No felt-tip letter touches a character in the font.
 - No letter is written on top of the one before, and no accent is lost in its own letter.
+- In Chromium with DejaVu Sans, Arabic vowel marks show whole, and no mark is cut off above or below.
+  The room that they're given keeps off other lines.
 - `print.html` shows one run's whole set of sheets or none, through a failing disk, a kill, a power
   cut or two saves at once. The last needs a disk that has locks.
 - Each page's number spells its place in `print.html`, and is as large as a heading up to "Page 9998

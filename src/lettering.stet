@@ -5,6 +5,7 @@
 import unicode
 import ./alphabet
 import ./bidi { Depth, Flow }
+import ./font
 import ./geometry { Point, Rect, point }
 import ./pen { Ink, Pen, wobble }
 import ./picture { Mark }
@@ -26,8 +27,9 @@ const spread = nib / 2.0 + nib * wobble + bounce
 // Strokes that are this far apart have paper between them, unless the hand shakes its worst.
 const least_gap = 2.25
 
-// Text that the felt-tip can't write is set in the viewer's own font, squeezed into `box`.
-data Typeset { text: Text, box: Rect, flow: Flow }
+// Text that the felt-tip can't write is set in the viewer's own font, squeezed into `box`. Its
+// marks may reach as far as `frame`.
+data Typeset { text: Text, box: Rect, frame: Rect, flow: Flow }
 
 // `ink` has everything in it, however the hand shakes.
 data Line { letters: List<List<List<Point>>>, runs: List<Typeset>, ink: Rect }
@@ -89,6 +91,15 @@ fn phrase_of(line: Str) -> Phrase {
   Phrase { text: line, depths: reading_order.depths(unicode.graphemes(line).list(), flow), flow }
 }
 
+fn run_width(run: Str) -> F64 { 6.8 * F64(max(unicode.display_width(run), 1)) }
+
+fn run_box(run: Str, left: F64) -> Rect {
+  Rect { left, top: -4.0, right: left + run_width(run), bottom: 14.0 }
+}
+
+// How much room its marks need on each side of a run.
+fn side_room(run: Str) -> F64 { -font.frame(run, run_box(run, 0.0)).left }
+
 // A space at either end isn't part of the run.
 fn add_run(edit pieces: List<Piece>, graphemes: [Str], depth: Depth) {
   start = if graphemes.first() == " " { 1 } else { 0 }
@@ -135,8 +146,6 @@ fn pieces_of(phrase: Phrase) -> List<Piece> {
   pieces
 }
 
-fn run_width(run: Str) -> F64 { 6.8 * F64(max(unicode.display_width(run), 1)) }
-
 // Whether two letters could run together, if the second starts `apart` to the right of the first.
 fn would_touch(first: [List<Point>], second: [List<Point>], apart: F64) -> Bool {
   placed = geometry.moved(second, point(apart, 0.0))
@@ -164,7 +173,7 @@ fn lefts_of(pieces: [Piece]) -> List<F64> {
     previous = at
     x += match pieces[at].shape {
       :letter(strokes) => geometry.bounds(strokes).right + letter_gap
-      :run(run) => run_width(run) + letter_gap
+      :run(run) => run_width(run) + 2.0 * side_room(run) + letter_gap
       :space => word_gap
     }
   }
@@ -179,8 +188,9 @@ fn set_line(phrase: Phrase) -> Line {
     match pieces[at].shape {
       :letter(strokes) => letters.push(geometry.moved(strokes, point(left, 0.0)))
       :run(run) => {
-        box = Rect { left, top: -4.0, right: left + run_width(run), bottom: 14.0 }
-        runs.push(Typeset { text: run, box, flow: bidi.flow_at(pieces[at].depth) })
+        box = run_box(run, left + side_room(run))
+        flow = bidi.flow_at(pieces[at].depth)
+        runs.push(Typeset { text: run, box, frame: font.frame(run, box), flow })
       }
       :space => {}
     }
@@ -188,7 +198,7 @@ fn set_line(phrase: Phrase) -> Line {
 
   var extent = letters.flat_map(strokes => strokes)
   extent.push([point(0.0, 0.0), point(0.0, alphabet.baseline)])
-  for typeset in runs { extent.push(typeset.box.outline()) }
+  for typeset in runs { extent.push(typeset.frame.outline()) }
   Line { letters, runs, ink: geometry.bounds(extent).grown(spread) }
 }
 
@@ -400,7 +410,8 @@ pub fn write(edit pen: Pen, lettering: Lettering, ink: Ink) {
     if not paths.is_empty() { pen.lines(paths, ink.color(), nib * scale, opacity: 1.0) }
     for run in placed.line.runs {
       box = placed.on_page(lettering.size, run.box)
-      pen.picture.push(:typeset(run.text, box, ink.color(), run.flow))
+      frame = placed.on_page(lettering.size, run.frame)
+      pen.picture.push(:typeset(run.text, box, frame, ink.color(), run.flow))
     }
   }
 

@@ -64,7 +64,8 @@ test "every letter is written, and all the ink stays inside" (text: Text, seed: 
     if mark is :stroke(ink) {
       expect ink.paths.all(path => geometry.encloses(area, path, margin + ink.width / 2.0))
     } else {
-      expect mark is :typeset(_, frame, _, _) and geometry.encloses(area, frame.outline(), margin)
+      expect mark is :typeset(_, _, frame, _, _)
+        and geometry.encloses(area, frame.outline(), margin)
     }
   }
 }
@@ -132,7 +133,7 @@ fn read_back(keys: [Key], seed: Int) -> List<Rect> {
   var paths = List<List<Point>>(), runs = List<(Text, Rect)>()
   for mark in marks {
     if mark is :stroke(ink) { paths.extend(ink.paths) }
-    if mark is :typeset(text, frame, _, _) { runs.push((text, frame)) }
+    if mark is :typeset(text, _, frame, _, _) { runs.push((text, frame)) }
   }
 
   var found = List<Rect>(), rest_of_run = ""

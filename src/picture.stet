@@ -41,7 +41,7 @@ pub fn Placement.apply(self, spot: Point) -> Point {
 pub type Mark =
   | stroke(Stroke)
   | fill(outline: List<Point>, color: Color)
-  | typeset(text: Text, box: Rect, color: Color, flow: Flow)
+  | typeset(text: Text, box: Rect, frame: Rect, color: Color, flow: Flow)
   | words(text: Text, marks: List<Mark>)
   | guide(kind: Guide, points: List<Point>)
   | sample(kind: Guide, points: List<Point>)  // a guide in the key, which is only to look at

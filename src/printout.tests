@@ -74,6 +74,9 @@ fn is_blue(color: Str) -> Bool {
   red < 150 and red <= green and green + 25 < blue
 }
 
+// A run of the font: its size, and how far its baseline is below the top of its box.
+pub data Setting { font_size: F64, drop: F64 }
+
 // `ink` has the middle of each stroke and the edge of each typeset box, with how far ink spreads.
 // `in_font` has the text of each box, and `from_right` says if the viewer is told to start it at
 // the right. The label is only what they say they are, and ./reading checks what the ink spells.
@@ -82,6 +85,7 @@ pub data Words {
   ink: List<(List<Point>, F64)>,
   in_font: List<Text>,
   from_right: List<Bool>,
+  settings: List<Setting>,
 }
 
 fn unescaped(xml: Str) -> Text {
@@ -123,6 +127,10 @@ pub fn Printout.words(self) -> List<Words> {
       from_right: lines
         .filter(line => line.contains("</text>"))
         .map(line => line.contains(` direction="rtl"`)),
+      settings: lines.filter_map(line => line.cut_text("<text").1).map(text => Setting {
+        font_size: number(attribute(text, "font-size")),
+        drop: number(attribute(text, "y")),
+      }),
     }
   })
 }

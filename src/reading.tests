@@ -8,7 +8,7 @@ import ./geometry { Point, Rect, point }
 import ./lettering { Lettering }
 import ./pen { Pen }
 import ./picture { Page }
-import ./printout { Printout, Words }
+import ./printout { Printout, Setting, Words }
 import ./svg
 
 const nib = 1.55
@@ -81,12 +81,14 @@ fn turned_in(strokes: [(List<Point>, F64)], grapheme: Str) -> Found? {
   letter_in(strokes, try alphabet.strokes(grapheme.chars.map(c => "{mirrored(c)}").join("")))
 }
 
-// The font's box runs from 14 above the baseline to 4 below.
-fn run_in(box: Rect, scale: F64) -> Found {
+// The font is 12.6 units high, and stands 0.32 above the felt-tip's baseline.
+fn scale_of(setting: Setting) -> F64 { setting.font_size / 12.6 }
+
+fn run_in(box: Rect, setting: Setting, scale: F64) -> Found {
   Found {
     left: box.left / scale,
     right: box.right / scale,
-    baseline: box.bottom / scale - 4.0,
+    baseline: (box.top + setting.drop) / scale + 0.32,
     on_page: box,
   }
 }
@@ -142,7 +144,7 @@ pub fn lines_of(words: Words, text: Str) -> List<Rect>? {
   boxes =
     words.ink.filter(((_, spread)) => spread == 0.0).map(((path, _)) => geometry.bounds([path]))
   scale = if strokes.is_empty() {
-    (try boxes.first()).height() / 18.0
+    scale_of(try words.settings.first())
   } else {
     2.0 * strokes[0].1 / nib
   }
@@ -160,7 +162,7 @@ pub fn lines_of(words: Words, text: Str) -> List<Rect>? {
     found = if words.in_font.get(used_boxes) is some(run) and text[at..].starts_with(run) {
       at += run.size
       used_boxes += 1
-      run_in(boxes[used_boxes - 1], scale)
+      run_in(boxes[used_boxes - 1], words.settings[used_boxes - 1], scale)
     } else {
       ideal = try alphabet.strokes(grapheme)
       drawn = strokes[used_strokes..]
@@ -236,7 +238,8 @@ pub fn from_left(words: Words, typed: Str) -> List<Text> {
   boxes =
     words.ink.filter(((_, spread)) => spread == 0.0).map(((path, _)) => geometry.bounds([path]))
   var seen = List.filled_by(boxes.size, i => {
-    (run_in(boxes[i], boxes[0].height() / 18.0), as_shown(words.in_font[i], words.from_right[i]))
+    found = run_in(boxes[i], words.settings[i], scale_of(words.settings[0]))
+    (found, as_shown(words.in_font[i], words.from_right[i]))
   })
 
   shapes = "{typed}()".char_list()

@@ -1,6 +1,7 @@
 // Writes pages as SVG, at their true size.
 import markup
 import ./bidi { Flow }
+import ./font
 import ./geometry { Point, Rect }
 import ./picture { Color, Guide, Mark, Page, Picture, Placement, Stroke, rgb }
 
@@ -32,12 +33,13 @@ fn stroke(ink: Stroke) -> Html {
     """
 }
 
-// Whatever font the viewer has, the text is stretched to the box and can't spill out of it.
-fn typeset(text: Str, box: Rect, color: Color, flow: Flow) -> Html {
+// Whatever font the viewer has, the text is stretched to the box and can't spill out of the frame.
+fn typeset(text: Str, box: Rect, frame: Rect, color: Color, flow: Flow) -> Html {
   (width, height) = (box.width(), box.height())
+  (x, y) = (box.left - frame.left + width / 2.0, box.top - frame.top + height * font.baseline)
   direction = if flow == :from_right { "rtl" } else { "ltr" }
   """
-    <svg x="{number(box.left)}" y="{number(box.top)}" width="{number(width)}" height="{number(height)}"><text x="{number(width / 2.0)}" y="{number(height * 0.76)}" text-anchor="middle" direction="{direction}" textLength="{number(width * 0.96)}" lengthAdjust="spacingAndGlyphs" font-family="sans-serif" font-weight="bold" font-size="{number(height * 0.7)}" fill="{hex(color)}">{text}</text></svg>
+    <svg x="{number(frame.left)}" y="{number(frame.top)}" width="{number(frame.width())}" height="{number(frame.height())}"><text x="{number(x)}" y="{number(y)}" text-anchor="middle" direction="{direction}" textLength="{number(width * font.length)}" lengthAdjust="spacingAndGlyphs" font-family="sans-serif" font-weight="bold" font-size="{number(height * font.size)}" fill="{hex(color)}">{text}</text></svg>
 
     """
 }
@@ -61,7 +63,7 @@ fn element(mark: Mark, edit clips: Int) -> Html {
   match mark {
     :stroke(ink) => stroke(ink)
     :fill(outline, color) => "<path d=\"{path_data(outline)}Z\" fill=\"{hex(color)}\"/>\n"
-    :typeset(text, box, color, flow) => typeset(text, box, color, flow)
+    :typeset(text, box, frame, color, flow) => typeset(text, box, frame, color, flow)
     :words(text, marks) => {
       contents = marks.map(inner => element(inner, edit clips))
       "<g role=\"img\" aria-label=\"{text}\">\n{contents}</g>\n"

@@ -18,7 +18,8 @@ if "DejaVu Sans" not in subprocess.check_output(["fc-match", "sans-serif:bold"],
     sys.exit()
 
 # A capital is 10 units high. Ink may touch the frame, which blurs it by 0.15 of a unit. The tail of
-# a letter such as ر may also be shaved at the side, so there only the marks' own ink counts.
+# a letter such as ر may also be shaved at the side, so there only the marks' own ink counts, and
+# only in the scripts that Chromium takes from DejaVu Sans whatever its usual font is.
 IS_CUT = """async ([width, height, unit, text, without_marks]) => {
   const [zoom, border] = [8 / unit, 160];
   const [right, bottom] = [border + width * zoom, border + height * zoom];
@@ -49,13 +50,13 @@ def expect_whole(drawings):
     runs = re.findall(r'<svg .*? width="(.*?)" height="(.*?)">(<text .*?font-size="(.*?)".*?>(.*?)</text>)',
                       "".join(drawings))
     cases = [(float(width), float(height), float(size) / 12.6, text,
-              "".join(c for c in text if unicodedata.category(c) not in ("Mn", "Me")))
+              "".join(c for c in text if unicodedata.category(c) != "Mn" or not "\u0600" < c < "\u0f00"))
              for width, height, text, size, _ in runs]
     cut = [html.unescape(run[4]) for run, is_cut in zip(runs, browser.evaluate(IS_CUT, cases)) if is_cut]
     assert runs and not cut, f"{len(cut)} of {len(runs)} runs are cut off: {cut[:20]!a}"
 
 
-expect_whole(browser.written(["أَحْمَد"], "بَارَكَ اللَّهُ لَكُمَا وَجَمَعَ بَيْنَكُمَا فِي خَيْرٍ", 1))
+expect_whole(browser.written(["أَحْمَد", "أهلاً", "آية", "ــَ", "لَكٍ", "چـٓ"], "بَارَكَ اللَّهُ لَكُمَا وَجَمَعَ بَيْنَكُمَا فِي خَيْرٍ", 1))
 
 
 def span(first, last):
