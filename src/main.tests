@@ -782,3 +782,17 @@ test "an option with one value is refused by name if it's given twice" with scen
     expect read_file("cards/print.html") is none and read_file("other/print.html") is none
   })
 }
+
+test "middle dots are in felt-tip in Catalan names" with scenarios {
+  blessing = "بَارَكَ اللَّهُ لَكُمَا وَجَمَعَ بَيْنَكُمَا فِي خَيْرٍ"
+  expect_in_font("Gal·la Marcel·lí -g أَحْمَد -m '{blessing}'", [
+    ("Gal·la & Marcel·lí", []),
+    ("Gal·la", []),
+    ("Marcel·lí", []),
+    ("أَحْمَد", ["أَحْمَد"]),
+  ])
+}
+
+test "middle dots are in felt-tip in a date" with scenarios {
+  expect_in_font("Ada Bo -g Jo -m 12·06·2027", [("12·06·2027", [])])
+}
