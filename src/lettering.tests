@@ -81,6 +81,7 @@ table Key       | text: Str      | is_known: Bool | script: Script {
   digit         | "7"            | true           | :neither
   ampersand     | "&"            | true           | :neither
   heart         | "♥"            | true           | :neither
+  middle_dot    | "·"            | true           | :neither
   space         | " "            | false          | :neither
   horned        | "ư"            | false          | :latin
   symbol        | "«"            | false          | :neither
@@ -433,4 +434,17 @@ test "Hindi digits go from the left like letters, and Arabic numbers follow each
 
 test "vowel marks keep off the lines above and below" (seed: Int) {
   expect expect_reads_back("خَيْرٍ gj\nاللَّهُ Ễ\nأَحْمَد\nשָׁם Ẳ", box(90.0, 90.0), :middle, seed) == 4
+}
+
+test "every kind of middle dot is round and at mid height, unless it's between non-Latin letters" (
+  seed: Int,
+) {
+  dot = each("\u{b7}", "\u{2027}", "\u{2219}", "\u{22c5}")
+  expect font_runs("Иван{dot}Ж") == ["Иван{dot}Ж"] and font_runs("Иван{dot}") == ["Иван"]
+  fitted = fit("H{dot}", box(90.0, 40.0), alphabet.baseline) else panic("there's room")
+  inked =
+    reading.printed(fitted, seed).ink.map(((path, half)) => geometry.bounds([path]).grown(half))
+  [stem, _, _, mark] = inked else panic("an H has three strokes, and a dot has one")
+  expect mark.width() < 2.2 and mark.height() < 2.2 and (mark.width() - mark.height()).abs() < 0.4
+  expect (mark.center().y - stem.center().y).abs() < 2.0
 }
