@@ -2,6 +2,7 @@
 
 ## Open questions
 - Should Hebrew, Greek, Cyrillic and Latin in the font get more room at their sides? A mark on a run's first or last letter can be shaved there, as the shin's dot of שָׁלוֹם is where Hebrew is drawn in DejaVu Sans. It's left, since it isn't an Arabic mark, and mending it would change many cards' files.
+- Should a middle dot between two digits be part of their number? In "שלום 12·06 עולם" it isn't, so the date reads from the right, as in a browser. The dot stays in the font, as the ticket says, and by itself there it's stretched like a short hyphen.
 
 ## Rules that must always hold
 1. When I shut the card, each window lies inside the one before, and I see one blue berg with the whole glass in the middle.
@@ -39,6 +40,7 @@
 - Marks of direction (U+061C, U+200E, U+200F, U+202A to U+202E, U+2066 to U+2069) are always left out, even if one asks for another order. A text with nothing else in it is blank.
 - If a guest's name is blank or unprintable, the refusal gives the number of the first such guest, as in "guest 2", counting over the whole wedding.
 - The felt-tip writes Latin letters with most accents, digits and common punctuation, wherever they stand. Anything else, such as Cyrillic, Chinese, emoji or a letter with an accent that it doesn't know, is set in its place in a font on the computer that shows or prints the sheet, so look at it before you print.
+- The felt-tip writes · (U+00B7), U+2027, U+2219 and U+22C5 as a round dot at mid height. So it does the Greek U+0387, which Unicode counts as the same character as ·.
 - Whatever lies between two non-Latin letters on one written line stays in the font with them, unless it has a Latin letter in it. So "محمد علي" stays joined, and "דוד & שרה" reads from right to left. The two letters needn't be of the same script, and a symbol such as µ or ℹ isn't a letter of any.
 - A number's marks are . , : / - and the Arabic separators, between two digits. Its unit is %, ٪, #, ° or a currency, next to a digit. It may still wrap after a hyphen. Single guillemets pair too.
 - Digits in a bracket that the Hebrew or Arabic part opens, or between its words, belong to that part.

@@ -145,6 +145,7 @@ spaces, by a check that's only tested.
   when they wrap. A table's name reads in a heading as it does by itself.
 - Digits and marks that the felt-tip knows are in felt-tip too, except between letters of a
   non-Latin script, which stay whole. No felt-tip letter touches a character in the font.
+- A middle dot is round, and at mid height.
 - No letter is written on top of the one before, and no accent is lost in its own letter.
 - In Chromium with DejaVu Sans, Arabic vowel marks show whole, and no mark is cut off above or below.
   The room that they're given keeps off other lines.

@@ -81,6 +81,8 @@ table letter(c: Char) -> Str? {
   '9'                => "~ 5.2,3.8 2.4,5.6 0,2.8 2.6,0 5.3,3 4.3,7.6 1.4,10"
   '&'                => "~ 7.2,10 3.2,5.6 1.3,2.2 3,0 4.7,1.9 2.6,4.7 0,7.6 2.6,10 5.2,8.5 6.9,5.4"
   '.'                => "0,9.7 0.2,9.9"
+  '·' or '‧'         => "0,5.2 0.2,5.4"
+  '∙' or '⋅'         => "0,5.2 0.2,5.4"
   ','                => "0.8,9.4 0,11.6"
   ':'                => "0,4.4 0.2,4.6; 0,9.7 0.2,9.9"
   ';'                => "0.7,4.4 0.9,4.6; 0.8,9.4 0,11.6"

@@ -35,16 +35,17 @@ fn is_alike(drawn: [List<Point>], recorded: [List<Point>]) -> Bool {
 
 test "each character in the record is drawn as it is there" {
   shapes = record()
-  expect shapes.size == 114
+  expect shapes.size == 118
   expect shapes.keys().filter(text => not is_alike(strokes(text) else [], shapes[text])) == []
 }
 
 // So no swap of two shapes can pass the test above.
-test "only quotes, dashes and hearts share a shape" {
+test "only middle dots, quotes, dashes and hearts share a shape" {
   shapes = record()
   twins = shapes.keys()
     .map(text => shapes.keys().filter(other => is_alike(shapes[text], shapes[other])).join(""))
-  expect Set.of(twins.filter(alike => not shapes.has(alike))).keys() == ["'’‘", "\"“”", "–—", "♥❤"]
+  expect Set.of(twins.filter(alike => not shapes.has(alike))).keys()
+    == ["·‧∙⋅", "'’‘", "\"“”", "–—", "♥❤"]
 }
 
 // Whether it's drawn as the record's letter and then the record's accents, wherever those stand.

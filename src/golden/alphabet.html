@@ -83,6 +83,10 @@ it in a browser.</p>
 <h2>Marks</h2>
 <figure><figcaption><b>&</b></figcaption><svg viewBox="-4 -9 18 26"><path d="M7.2,10 7,9.8 6.46,9.25 5.7,8.46 4.83,7.52 3.96,6.54 3.2,5.6 2.76,5.05 2.33,4.53 1.94,4.01 1.62,3.47 1.4,2.87 1.3,2.2 1.34,1.69 1.5,1.19 1.75,0.75 2.1,0.38 2.52,0.12 3,0 3.46,0.05 3.88,0.25 4.23,0.57 4.5,0.97 4.67,1.43 4.7,1.9 4.56,2.49 4.29,2.98 3.92,3.41 3.49,3.82 3.03,4.24 2.6,4.7 2.09,5.2 1.52,5.63 0.96,6.03 0.47,6.45 0.13,6.96 0,7.6 0.1,8.22 0.39,8.75 0.82,9.21 1.35,9.57 1.96,9.84 2.6,10 3.12,10.01 3.59,9.88 4.03,9.63 4.43,9.29 4.82,8.91 5.2,8.5 5.64,7.94 6.04,7.27 6.38,6.59 6.66,5.99 6.84,5.56 6.9,5.4"/></svg></figure>
 <figure><figcaption><b>.</b></figcaption><svg viewBox="-4 -9 18 26"><path d="M0,9.7 0.2,9.9"/></svg></figure>
+<figure><figcaption><b>·</b></figcaption><svg viewBox="-4 -9 18 26"><path d="M0,5.2 0.2,5.4"/></svg></figure>
+<figure><figcaption><b>‧</b></figcaption><svg viewBox="-4 -9 18 26"><path d="M0,5.2 0.2,5.4"/></svg></figure>
+<figure><figcaption><b>∙</b></figcaption><svg viewBox="-4 -9 18 26"><path d="M0,5.2 0.2,5.4"/></svg></figure>
+<figure><figcaption><b>⋅</b></figcaption><svg viewBox="-4 -9 18 26"><path d="M0,5.2 0.2,5.4"/></svg></figure>
 <figure><figcaption><b>,</b></figcaption><svg viewBox="-4 -9 18 26"><path d="M0.8,9.4 0,11.6"/></svg></figure>
 <figure><figcaption><b>:</b></figcaption><svg viewBox="-4 -9 18 26"><path d="M0,4.4 0.2,4.6 M0,9.7 0.2,9.9"/></svg></figure>
 <figure><figcaption><b>;</b></figcaption><svg viewBox="-4 -9 18 26"><path d="M0.7,4.4 0.9,4.6 M0.8,9.4 0,11.6"/></svg></figure>
