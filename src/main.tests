@@ -796,3 +796,13 @@ test "middle dots are in felt-tip in Catalan names" with scenarios {
 test "middle dots are in felt-tip in a date" with scenarios {
   expect_in_font("Ada Bo -g Jo -m 12·06·2027", [("12·06·2027", [])])
 }
+
+test "a name that only fits its berg in uneven lines is drawn" with scenarios {
+  guests = [
+    "Mr. and Mrs. John Paul Smith and their son Tom",
+    "Mr. and Mrs. Alan Mark Jones and their son Ben",
+    "Mr. and Mrs. Eric Sean Brown and their son Sam",
+    "Elizabeth Mary Montgomery Cholmondeley",
+  ]
+  expect_all_seated(guests, "--seed 214", files: 11)
+}
