@@ -7,7 +7,14 @@ fn awkward_name(edit rng: random.Rng) -> Text {
 }
 
 fn can_be_written(name: Str, shape: Ice, stage: Stage) -> Bool {
-  lettering.fit(name, on_panel(stage, shape.peak_at(stage)), 11.0, :floor) is not none
+  peak = on_panel(stage, shape.peak_at(stage))
+  breakings(name).any(lines => lettering.fit(lines, peak, 11.0, :floor) is not none)
+}
+
+// Every way to type the text with line breaks in place of some of its spaces.
+fn breakings(text: Str) -> List<Text> {
+  (first, some(rest)) = text.cut(' ') else return [copy text]
+  breakings(rest).flat_map(tail => ["{first} {tail}", "{first}\n{tail}"].list())
 }
 
 // Given the bergs that have room for each guest, this is how many guests have to go without. By
@@ -62,4 +69,44 @@ test "guests are refused only if no seating fits, and move only if they must" (s
 test "those guests are sometimes left in order, sometimes moved and sometimes refused" {
   outcomes = List.filled_by(40, seed => expect_seated_if_possible(seed, 4 + seed % 5))
   for outcome in Outcome.all { expect outcomes.count(seen => seen == outcome) >= 3 }
+}
+
+const name_parts: List<Text> = [
+  "Jo", "de", "Dr.", "Mary", "Ễva", "Quigley", "Elizabeth", "Montgomery", "Cholmondeley", "Ольга",
+  "1%2%3%4%5%",
+]
+
+// Some words, and a space for them on the ice that the seed gives: a peak, a keel or a plain box.
+fn text_and_space(seed: Int, rest: lettering.Rest) -> (Text, List<Point>) {
+  var rng = random.new(seed)
+  (shape, stage) = (ice.calve(edit rng, 8), rng.between(5, 7))
+  text =
+    List.filled_by(rng.between(3, 7), _ => copy name_parts[rng.below(name_parts.size)]).join(" ")
+  space = match rest {
+    :floor => on_panel(stage, shape.peak_at(stage))
+    :ceiling => room_below_alibi(shape, stage)
+    :middle => within(0, Rect {
+      left: 0.0,
+      top: 0.0,
+      right: 24.0 + 16.0 * rng.float(),
+      bottom: 9.0 + 9.0 * rng.float(),
+    })
+  }
+
+  (text, space)
+}
+
+test "a text is refused only if no way of breaking its lines fits" (
+  seed: Int,
+  rest: lettering.Rest,
+) {
+  (text, roomy) = text_and_space(seed, rest)
+
+  // It's shrunk until the text only just has no room.
+  var space = roomy.map(corner => corner.times(2.0))
+  while lettering.fit(text, space, 2.2, rest) is not none {
+    space = space.map(corner => corner.times(0.98))
+  }
+
+  expect breakings(text).filter(lines => lettering.fit(lines, space, 2.2, rest) is not none) == []
 }
