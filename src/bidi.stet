@@ -103,13 +103,21 @@ pub fn settle_brackets(edit classes: [Class], chars: [Char], line: Flow) {
 
 // N1 to I2: what's still neutral goes against the line if its neighbors on both sides do.
 pub fn depths_of(classes: [Class], line: Flow) -> List<Depth> {
+  claim result.size == classes.size
+
+  var pulls_after = List.filled(classes.size, line), after = line
+  for at, class in reverse classes {
+    after = pull_of(class) else after
+    pulls_after[at] = after
+  }
+
   var all = List<Depth>(), before = line
-  for stretch in classes.chunks_by(class => class) {
-    after = classes.get(all.size + stretch.size).map(class => pull_of(class) else line) else line
-    before = pull_of(stretch[0]) else if before == after { after } else { line }
-    all.grow_by(stretch.size, match before {
+  for at, class in classes {
+    before = pull_of(class) else before
+    flow = if before == pulls_after[at] { before } else { line }
+    all.push(match flow {
       :from_left => if line == :from_left { 0 } else { 2 }
-      :from_right => if is_number(stretch[0]) { 2 } else { 1 }
+      :from_right => if is_number(class) { 2 } else { 1 }
     })
   }
 

@@ -113,8 +113,8 @@ fn is_tied(keys: [Key], at: Int) -> Bool {
   from = keys[..at].find_last_where(key => key.script == :other) else panic("it's amid letters")
   to = at + (keys[at..].find_where(key => key.script == :other) else panic("it's amid letters"))
 
-  // What's between two Arabic numbers goes from the right, like Hebrew.
-  if keys[from..=to].has(:arabic_digit) and keys.count(key => key == :arabic_digit) > 1 {
+  // An Arabic number can turn what's beside it, in a Hebrew line or with another such number.
+  if keys[from..=to].has(:arabic_digit) and keys.count(key => key is :arabic_digit | :hebrew) > 1 {
     return false
   }
 
