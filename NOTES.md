@@ -14,7 +14,7 @@
 7. The same names and seed give me the same card again, and another seed gives me other ice.
 8. A letter that the felt-tip knows is always in felt-tip, whatever else is on its line.
 9. Every character that I typed is written once, whole and in its order, and none on top of another.
-10. A guest's name is refused as too long only if no seating of that card's guests fits.
+10. A guest's name is refused as too long only if no seating of that card's guests fits, however its lines are broken.
 11. Invisible marks of direction never change my card.
 12. print.html never shows sheets from two different runs. On a disk without locks, that's if I save one at a time.
 13. Changing, adding, removing or moving one table never changes another table's files.
@@ -30,7 +30,8 @@
 - Up to six guests get a card with six bergs, and seven or eight get one with eight and a longer sea.
 - With `-g`, if one berg is left over, the couple share it. If two are, they get one each. Any more have a blank line to write on.
 - The couple's bergs are the largest, and then longer names get larger bergs. Two guests may have the same name.
-- If that order leaves a name without room, that card's guests change bergs, and may take a blank one. Longer names still get the largest that they can. The couple keep theirs, nobody changes card, and the ice stays as it is.
+- If that order leaves a name without room for even lines, that card's guests change bergs, and may take a blank one. Longer names still get the largest that they can. The couple keep theirs, nobody changes card, and the ice stays as it is.
+- Any text has room if some allowed way of breaking its lines fits. Lines are as even as they can be, and uneven ones are a last resort: a name only gets them if no seating gives every name even lines, so it may move off a berg that has room for uneven ones.
 - If no seating fits, the refusal names the first guest, from the longest name down, who can't be seated with those before, and suggests a shorter name or another seed.
 - Nobody is turned away. More than eight guests given by `-g` are shared evenly, in the order given, over whole cards whose files begin `card-1-`, `card-2-` and so on. Each card has its own ice, and its own bergs for the couple if there's room.
 - At least one guest and a message are needed. The seed is 1 unless you give one.

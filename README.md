@@ -93,8 +93,8 @@ tested. So is that a text is accepted when it has room.
 - A card has six bergs for up to six guests, and otherwise eight. With `-g`, the couple get the
   largest if any are left over. The guests come next with the longer names first, and the rest are
   blank. Measuring a name's length is only tested.
-- Guests change bergs only if a name has no room on its own berg. The couple keep theirs, and each
-  guest still gets one, or else the card is refused.
+- Guests change bergs only if a name doesn't fit its own berg in lines of even length. The couple keep
+  theirs, and each guest still gets one, or else the card is refused.
 - The search for a seating only gives up if there's none in which every name has room, with the
   couple on their own bergs and nobody moved to another card. Whether one name has room on one berg,
   and which guest a refusal names, are only tested.
@@ -137,7 +137,8 @@ spaces, by a check that's only tested.
 - Every card has its own ice, and `--only` saves the same bytes as the whole run.
 - Each character is written once and in its order, also when a text wraps. A line's ink stays in
   its space, and off the next line.
-- Lines break between words. A few words are accepted wherever each has room on its own line.
+- Lines break between words. A text is refused only if no way of breaking its lines fits, with
+  capitals of 2.2 mm, on a peak, on a keel or in a box.
 - Invisible characters don't change a Latin text, and every kind of line break is kept.
 - Marks of direction change no text, in any script. A blank or unprintable name is refused with its
   guest's number.

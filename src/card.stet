@@ -51,6 +51,14 @@ fn has_room(name: Text?, shape: Ice, stage: Stage) -> Bool {
   fit_on_peak(text, shape, stage) is not none
 }
 
+// Uneven lines are a last resort, since they make a name tiny where another berg might not.
+fn has_even_room(name: Text?, shape: Ice, stage: Stage) -> Bool {
+  claim if result { has_room(name, shape, stage) }
+
+  text = name else return true
+  fit_on_peak(text, shape, stage) is some(fitted) and fitted.is_even
+}
+
 // `bergs` says where each seat goes. No two share a berg, and the couple keep theirs.
 spec fn is_seating(bergs: [Int], seats: [Seat]) -> Bool {
   bergs.size == seats.size and every at, stage in bergs {
@@ -89,14 +97,14 @@ fn bergs_for(seats: [Seat], occasion: Wedding, shape: Ice) -> List<Int> {
     }
   }
 
-  // Nobody moves if everyone has room where they are.
+  // Nobody moves if everyone has room for even lines where they are.
   claim if succeeds
-      and every stage, seat in seats { has_room(name_for(seat, occasion), shape, stage) } {
+      and every stage, seat in seats { has_even_room(name_for(seat, occasion), shape, stage) } {
     every at, stage in result { stage == at }
   }
 
   in_order = List.filled_by(seats.size, stage => stage)
-  if in_order.all(stage => has_room(name_for(seats[stage], occasion), shape, stage)) {
+  if in_order.all(stage => has_even_room(name_for(seats[stage], occasion), shape, stage)) {
     return in_order
   }
 
@@ -108,7 +116,13 @@ fn bergs_for(seats: [Seat], occasion: Wedding, shape: Ice) -> List<Int> {
     }
   }
 
-  if seating.share_out(choices) is some(bergs) { return bergs }
+  if seating.share_out(choices) is some(bergs) {
+    even = in_order.map(
+      at => choices[at].filter(stage => has_even_room(name_for(seats[at], occasion), shape, stage))
+    )
+    return seating.share_out(even) else bergs
+  }
+
   at = seating.first_left_out(choices)
   name = name_for(seats[at], occasion) else panic("there's a berg left for each spare seat")
   place = if occasion.table_name is some(table_name) { " at \"{table_name}\"" } else { "" }
@@ -183,8 +197,9 @@ pub fn design(edit rng: random.Rng, occasion: Wedding, seats: [Seat]) -> Card {
     }
   }
 
-  claim if succeeds
-      and every stage, seat in seats { has_room(name_for(seat, occasion), result.ice, stage) } {
+  claim if succeeds and every stage, seat in seats {
+    has_even_room(name_for(seat, occasion), result.ice, stage)
+  } {
     every stage, seat in seats { is_named_for(result.names[stage], seat, occasion.couple()) }
   }
 

@@ -57,7 +57,7 @@ fn expect_seated_if_possible(seed: Int, count: Int) -> Outcome {
   written = made.names.map(name => name.map(words => copy words.text))
   expect written.size == usual.size and written[..hosts] == usual[..hosts]
   expect written[hosts..].filter_map(name => name).sorted() == occasion.guests.sorted()
-  if not every i, bergs in room { bergs.has(hosts + i) } { return :moved }
+  if not every i, guest in guests { has_even_room(guest, shape, hosts + i) } { return :moved }
   expect written == usual
   :in_order
 }
@@ -96,10 +96,7 @@ fn text_and_space(seed: Int, rest: lettering.Rest) -> (Text, List<Point>) {
   (text, space)
 }
 
-test "a text is refused only if no way of breaking its lines fits" (
-  seed: Int,
-  rest: lettering.Rest,
-) {
+fn expect_refused_only_if_nothing_fits(seed: Int, rest: lettering.Rest) {
   (text, roomy) = text_and_space(seed, rest)
 
   // It's shrunk until the text only just has no room.
@@ -109,4 +106,26 @@ test "a text is refused only if no way of breaking its lines fits" (
   }
 
   expect breakings(text).filter(lines => lettering.fit(lines, space, 2.2, rest) is not none) == []
+}
+
+test "a text is refused only if no way of breaking its lines fits" (
+  seed: Int,
+  rest: lettering.Rest,
+) {
+  expect_refused_only_if_nothing_fits(seed, rest)
+}
+
+test "a last line fits where a shorter one wouldn't, since it needs no room for tails" {
+  expect_refused_only_if_nothing_fits(94178, :middle)
+}
+
+test "a name moves to a larger berg rather than take uneven lines on its own" {
+  name = "Elizabeth Mary Montgomery Cholmondeley"
+  guests: List<Text> = List.filled(3, "Mr and Mrs Al Li and Jo Li and Bo Li and Di Li") + [name]
+  occasion = Wedding("Ada", "Bo", guests, "Hi")
+  var rng = random.new(214)
+  made = design(edit rng, occasion, seating.seats(guests, occasion.partners))
+  expect seating.seats(guests, occasion.partners)[5] == :guest(name)
+  expect has_room(name, made.ice, 5) and made.names[5]?.text != name
+  expect made.names.all(words => words?.is_even == true)
 }

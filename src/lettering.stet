@@ -2,6 +2,8 @@
 //
 // A line is set in the alphabet's units, where a capital is 10 high. Sizes elsewhere are the height
 // of a capital in millimetres.
+part last_resort
+
 import unicode
 import ./alphabet
 import ./bidi { Depth, Flow }
@@ -91,11 +93,12 @@ fn phrase_of(line: Str) -> Phrase {
   Phrase { text: line, depths: reading_order.depths(unicode.graphemes(line).list(), flow), flow }
 }
 
-fn run_width(run: Str) -> F64 { 6.8 * F64(max(unicode.display_width(run), 1)) }
+// The room that the font has for a narrow character.
+const font_cell = Rect { left: 0.0, top: -4.0, right: 6.8, bottom: 14.0 }
 
-fn run_box(run: Str, left: F64) -> Rect {
-  Rect { left, top: -4.0, right: left + run_width(run), bottom: 14.0 }
-}
+fn run_width(run: Str) -> F64 { font_cell.right * F64(max(unicode.display_width(run), 1)) }
+
+fn run_box(run: Str, left: F64) -> Rect { Rect { ..font_cell, left, right: left + run_width(run) } }
 
 // How much room its marks need on each side of a run.
 fn side_room(run: Str) -> F64 { -font.frame(run, run_box(run, 0.0)).left }
@@ -272,6 +275,21 @@ fn joined(words: [Word]) -> Phrase {
   Phrase { text: text.trim(), depths, flow: words[0].phrase.flow }
 }
 
+// Lines are evenly spaced, whether or not their letters have tails.
+fn with_tail(ink: Rect, is_last: Bool) -> Rect {
+  if is_last {
+    ink
+  } else {
+    Rect { ..ink, bottom: max(ink.bottom, alphabet.tail + spread) }
+  }
+}
+
+fn line_of(words: [Word], is_last: Bool) -> Line {
+  var line = set_line(joined(words))
+  line.ink = with_tail(line.ink, is_last)
+  line
+}
+
 fn wrap(words: [Word], limit: F64) -> List<[Word]> {
   var lines = List<[Word]>(), start = 0, used = 0.0
   for at, word in words {
@@ -297,19 +315,19 @@ fn balanced(words: [Word], count: Int) -> List<Line> {
     if wrap(words, middle).size <= count { wide = middle } else { narrow = middle }
   }
 
-  var lines = wrap(words, wide).map(line => set_line(joined(line)))
-
-  // Lines are evenly spaced, whether or not their letters have tails.
-  for i in 1..lines.size {
-    lines[i - 1].ink.bottom = max(lines[i - 1].ink.bottom, alphabet.tail + spread)
-  }
-
-  lines
+  lines = wrap(words, wide)
+  List.filled_by(lines.size, at => line_of(lines[at], is_last: at == lines.size - 1))
 }
 
 data PlacedLine { line: Line, origin: Point }
 
-pub type Lettering { pub readonly text: Text, pub readonly size: F64, lines: List<PlacedLine> }
+// It isn't even if the text only fits with some lines much longer than others.
+pub type Lettering {
+  pub readonly text: Text,
+  pub readonly size: F64,
+  pub readonly is_even: Bool,
+  lines: List<PlacedLine>,
+}
 
 fn PlacedLine.on_page(self, size: F64, box: Rect) -> Rect {
   scale = size / alphabet.baseline
@@ -339,24 +357,61 @@ pub fn Lettering.is_inside(self, area: [Point]) -> Bool {
 // Whether the words float in the middle of their area, or keep to its top or bottom edge.
 pub type Rest = ceiling | middle | floor
 
-fn place(text: Str, lines: [Line], size: F64, room: Rect, rest: Rest) -> Lettering {
-  scale = size / alphabet.baseline
+fn height_of(lines: [Line], size: F64) -> F64 {
   var height = 0.0
-  for line in lines { height += line.ink.height() * scale }
-  var y = match rest {
+  for line in lines { height += line.ink.height() * (size / alphabet.baseline) }
+  height
+}
+
+// Where the top of some lines goes, if together they're `height` millimetres high.
+fn top_of(height: F64, size: F64, room: Rect, rest: Rest) -> F64 {
+  match rest {
     :ceiling => room.top + margin + size / 2.0
     :middle => room.center().y - height / 2.0
     :floor => room.bottom - margin - size / 8.0 - height
   }
+}
 
-  var placed = List<PlacedLine>()
+fn place(lines: [Line], size: F64, room: Rect, rest: Rest) -> List<PlacedLine> {
+  scale = size / alphabet.baseline
+  var placed = List<PlacedLine>(), y = top_of(height_of(lines, size), size, room, rest)
   for line in lines {
     origin = point(room.center().x - line.ink.center().x * scale, y - line.ink.top * scale)
     placed.push(PlacedLine { line, origin })
     y += line.ink.height() * scale
   }
 
-  Lettering { text, size, lines: placed }
+  placed
+}
+
+// The first of the layouts that fits, at the largest size at which any does.
+fn largest_fit(
+  text: Str,
+  layouts: [List<Line>],
+  is_even: Bool,
+  area: [Point],
+  largest: F64,
+  rest: Rest,
+) -> Lettering? {
+  claim if result is some(fitted) {
+    fitted.is_inside(area) and fitted.text == text and fitted.size >= 2.2
+  }
+
+  room = geometry.bounds([copy area])
+  var size = largest
+  while size >= smallest_size {
+    for lines in layouts {
+      if lines.any(line => line.ink.width() * size / alphabet.baseline > room.width()) { continue }
+      if height_of(lines, size) > room.height() { continue }
+      fitted = Lettering { text, size, is_even, lines: place(lines, size, room, rest) }
+      if fitted.is_inside(area) { return fitted }
+    }
+
+    if size == smallest_size { break }
+    size = max(size * 0.96, smallest_size)
+  }
+
+  none
 }
 
 // Returns none if the text would be too small to read. `lead` is a name that the text begins with,
@@ -372,29 +427,13 @@ pub fn fit(
   claim if result is some(fitted) { fitted.is_inside(area) }
   claim if result is some(fitted) { fitted.text == text and fitted.size >= 2.2 }
 
+  if overflows(text, area) { return none }
   room = geometry.bounds([copy area])
   words = split_words(text, lead)
   most_lines = (room.height() / smallest_size).to_int_clamped(1, max(words.size, 1))
-
-  // This saves laying out a whole book, only to find that it doesn't fit.
-  var length = 0.0
-  for word in words { length += word.width * smallest_size / alphabet.baseline }
-  if length > room.width() * F64(most_lines) { return none }
-
-  var size = largest
-  layouts = List.filled_by(most_lines, index => balanced(words, index + 1))
-  while size >= smallest_size {
-    for lines in layouts {
-      if lines.any(line => line.ink.width() * size / alphabet.baseline > room.width()) { continue }
-      fitted = place(text, lines, size, room, rest)
-      if fitted.is_inside(area) { return fitted }
-    }
-
-    if size == smallest_size { break }
-    size = max(size * 0.96, smallest_size)
-  }
-
-  none
+  even = List.filled_by(most_lines, index => balanced(words, index + 1))
+  if largest_fit(text, even, is_even: true, area, largest, rest) is some(fitted) { return fitted }
+  largest_fit(text, [try tightest(words, area, room, rest)], is_even: false, area, largest, rest)
 }
 
 pub fn write(edit pen: Pen, lettering: Lettering, ink: Ink) {

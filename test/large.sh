@@ -20,6 +20,9 @@ expect_too_long Ada Bo -g Jo -m "$book"
 expect_too_long Ada Bo -g "$book" -m Hi
 expect_too_long "$book" Bo -g Jo -m Hi
 
+# A name that's only a little too long for any berg, and has very many ways to break.
+expect_too_long Ada Bo -g "$(yes i | head -n 400)" -m Hi
+
 # One word that changes between felt-tip and font at every character.
 expect_too_long Ada Bo -g Jo -m "$(seq 1 60000 | sed 's/.*/#a/' | tr -d '\n')"
 
