@@ -81,7 +81,9 @@ test "a name that's too long for the second card saves nothing of the first" wit
 }
 
 fn sheets_on(page: Str) -> List<Text> {
-  page.split_text("src=\"./").list()[1..].map(rest => copy rest.cut('"').0)
+  page.split_text("src=\"./")
+    .list()[1..]
+    .map(rest => rest.cut('"').0.percent_decode() else panic("it's no URL"))
 }
 
 test "the print page has each front followed by its back, and no previews" with scenarios {
