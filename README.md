@@ -36,7 +36,8 @@ Hebrew or Arabic. Its characters then stand and face as a browser shows that lin
 bidirectional algorithm, also when it wraps. There are three exceptions:
 - A number in any digits stays whole, with its marks and unit, as in "050-123-4567".
 - Guillemets pair like brackets.
-- In a left-to-right line, digits 0 to 9 that follow the Hebrew or Arabic part stay with the English.
+- In a left-to-right line, digits 0 to 9 that follow the Hebrew or Arabic part stay with the
+  English.
 
 If that joins two parts of your message wrongly, separate them with a line break. A table's name
 reads in a sheet's heading as it does on its keels.
@@ -93,8 +94,8 @@ tested. So is that a text is accepted when it has room.
 - A card has six bergs for up to six guests, and otherwise eight. With `-g`, the couple get the
   largest if any are left over. The guests come next with the longer names first, and the rest are
   blank. Measuring a name's length is only tested.
-- Guests change bergs only if a name doesn't fit its own berg in lines of even length. The couple keep
-  theirs, and each guest still gets one, or else the card is refused.
+- Guests change bergs only if a name doesn't fit its own berg in lines of even length. The couple
+  keep theirs, and each guest still gets one, or else the card is refused.
 - The search for a seating only gives up if there's none in which every name has room, with the
   couple on their own bergs and nobody moved to another card. Whether one name has room on one berg,
   and which guest a refusal names, are only tested.
@@ -114,8 +115,8 @@ tested. So is that a text is accepted when it has room.
 each is proved to mean what it says here. That they let good cards through is only tested.
 - Every point of a window's cut is at least 1.5 mm from the one before, and the tiniest keeps 1 mm
   off the space for the glass.
-- However far a berg is folded, its center of mass is at least 1.5 mm inside a triangle between three
-  corners of its foot.
+- However far a berg is folded, its center of mass is at least 1.5 mm inside a triangle between
+  three corners of its foot.
 - The space taken by the couple's names, the message, and the guest's and table's names on each berg
   is at least 1 mm from every cut and crease of its panel. A guest's name is on the peak, a table's
   is on the keel, and the others aren't on a piece that's cut out.
@@ -142,14 +143,14 @@ spaces, by a check that's only tested.
 - Invisible characters don't change a Latin text, and every kind of line break is kept.
 - Marks of direction change no text, in any script. A blank or unprintable name is refused with its
   guest's number.
-- Lines that mix directions stand and face as they do in Chromium, but for the three exceptions, also
-  when they wrap. A table's name reads in a heading as it does by itself.
+- Lines that mix directions stand and face as they do in Chromium, but for the three exceptions,
+  also when they wrap. A table's name reads in a heading as it does by itself.
 - Digits and marks that the felt-tip knows are in felt-tip too, except between letters of a
   non-Latin script, which stay whole. No felt-tip letter touches a character in the font.
 - A middle dot is round, and at mid height.
 - No letter is written on top of the one before, and no accent is lost in its own letter.
-- In Chromium with DejaVu Sans, Arabic vowel marks show whole, and no mark is cut off above or below.
-  The room that they're given keeps off other lines.
+- In Chromium with DejaVu Sans, Arabic vowel marks show whole, and no mark is cut off above or
+  below. The room that they're given keeps off other lines.
 - `print.html` shows one run's whole set of sheets or none, through a failing disk, a kill, a power
   cut or two saves at once. The last needs a disk that has locks.
 - Each page's number spells its place in `print.html`, and is as large as a heading up to "Page 9998
@@ -161,5 +162,5 @@ spaces, by a check that's only tested.
 The tests read ink by the felt-tip's own alphabet, and hold each of its letters, digits, marks and
 accents to [a record of their shapes](src/golden/alphabet.html) that has been checked by eye. The
 record tells ă from ǎ, though the tests that read wobbly ink can't. Only the tests in Chromium see
-what a font draws. They're skipped where there's no Chromium, and no other browser has been tried. No
-card has been made from real paper yet.
+what a font draws. They're skipped where there's no Chromium, and no other browser has been tried.
+No card has been made from real paper yet.

@@ -34,7 +34,7 @@ def evaluate(function, cases):
           document.body.firstChild.textContent = JSON.stringify(results);
         }})();
         </script>""")
-    flags = "--headless --no-sandbox --user-data-dir=profile --virtual-time-budget=600000 --dump-dom"
-    page = subprocess.run(
-        ["chromium", *flags.split(), "page.html"], check=True, capture_output=True, timeout=300)
+    flags = "--headless --no-sandbox --user-data-dir=profile --virtual-time-budget=600000"
+    command = ["chromium", *flags.split(), "--dump-dom", "page.html"]
+    page = subprocess.run(command, check=True, capture_output=True, timeout=300)
     return json.loads(html.unescape(re.search("<pre>(.*)</pre>", page.stdout.decode())[1]))

@@ -1,7 +1,6 @@
 #!/usr/bin/env python3
 # Has Chromium draw what the built program, $PROGRAM, sets in the font, and looks for ink that the
 # run's frame would cut off. The tests in src/ keep those frames off each other and off the cuts.
-import html
 import os
 import random
 import re
@@ -46,17 +45,25 @@ IS_CUT = """async ([width, height, unit, text, without_marks]) => {
 }"""
 
 
+RUN = r'<svg .*? width="(.*?)" height="(.*?)">(<text .*?font-size="(.*?)".*?>(.*?)</text>)'
+
+
+def is_arabic_or_lao_mark(c):
+    return unicodedata.category(c) == "Mn" and "\u0600" < c < "\u0f00"
+
+
 def expect_whole(drawings):
-    runs = re.findall(r'<svg .*? width="(.*?)" height="(.*?)">(<text .*?font-size="(.*?)".*?>(.*?)</text>)',
-                      "".join(drawings))
+    runs = re.findall(RUN, "".join(drawings))
     cases = [(float(width), float(height), float(size) / 12.6, text,
-              "".join(c for c in text if unicodedata.category(c) != "Mn" or not "\u0600" < c < "\u0f00"))
+              "".join(c for c in text if not is_arabic_or_lao_mark(c)))
              for width, height, text, size, _ in runs]
-    cut = [html.unescape(run[4]) for run, is_cut in zip(runs, browser.evaluate(IS_CUT, cases)) if is_cut]
+    cut = [run[4] for run, is_cut in zip(runs, browser.evaluate(IS_CUT, cases)) if is_cut]
     assert runs and not cut, f"{len(cut)} of {len(runs)} runs are cut off: {cut[:20]!a}"
 
 
-expect_whole(browser.written(["أَحْمَد", "أهلاً", "آية", "ــَ", "لَكٍ", "چـٓ"], "بَارَكَ اللَّهُ لَكُمَا وَجَمَعَ بَيْنَكُمَا فِي خَيْرٍ", 1))
+names = ["أَحْمَد", "أهلاً", "آية", "ــَ", "لَكٍ", "چـٓ"]
+blessing = "بَارَكَ اللَّهُ لَكُمَا وَجَمَعَ بَيْنَكُمَا فِي خَيْرٍ"
+expect_whole(browser.written(names, blessing, 1))
 
 
 def span(first, last):
@@ -68,7 +75,8 @@ VOWELS = span(0x64B, 0x652)
 ARABIC = span(0x621, 0x63A) + span(0x640, 0x64A) + [*"پچژکگی"]
 SCRIPTS = [
     (ARABIC, VOWELS + ["\u0651" + vowel for vowel in VOWELS[:6]]),
-    (ARABIC + span(0x679, 0x6BF) + [*"ۆۇۈێې"], VOWELS + [*"\u0615\u0653\u0654\u0655\u0657\u065a\u0670"]),
+    (ARABIC + span(0x679, 0x6BF) + [*"ۆۇۈێې"],
+     VOWELS + [*"\u0615\u0653\u0654\u0655\u0657\u065a\u0670"]),
     (span(0x5D0, 0x5EA), span(0x5B0, 0x5BD) + ["\u05bf", "\u05c1", "\u05c2"]),
     (span(0x410, 0x44F) + [*"іїЁΆιἵηᾆρ"], span(0x300, 0x34E) + span(0x483, 0x489)),
     ([*"ươƠẨẲỂỔẩỷɛɔŋ"], span(0x300, 0x30C) + span(0x323, 0x331)),

@@ -1,6 +1,7 @@
 #!/usr/bin/env python3
 # Has the built program, $PROGRAM, write jumbles of scripts, numbers and marks. Each character has
 # to stand and face as it does when Chromium is given the typed line, wherever the card wraps it.
+import html
 import random
 import re
 import sys
@@ -21,9 +22,9 @@ NUMBER = r"[%$٪]?\d+(?:[-.,:/]\d+)*[%$٪]?"
 
 
 def direction(line):
-    classes = [unicodedata.bidirectional(c) for c in line if c.isalpha() and c != "µ" or c in "،؟٪"]
-    from_right = [kind != "L" for kind in classes]
-    return "rtl" if from_right[:1] == [True] and 2 * sum(from_right) >= len(classes) else "ltr"
+    letters = [c for c in line if (c.isalpha() and c != "µ") or c in "،؟٪"]
+    from_right = [unicodedata.bidirectional(c) != "L" for c in letters]
+    return "rtl" if from_right[:1] == [True] and 2 * sum(from_right) >= len(letters) else "ltr"
 
 
 def some_line(rng, most_parts):
@@ -39,7 +40,8 @@ def some_line(rng, most_parts):
 
         # The browser is no judge of digits that may stay with the English, or of two numbers that
         # touch. The tests in src/ have those.
-        loose_digits = re.search(r"[0-9]", re.sub(r"[0-9][0-9.%-]* ?[א-תء-ي]|[a-z] ?\$?[0-9.-]+", "", line))
+        held = r"[0-9][0-9.%-]* ?[\u05d0-\u05ea\u0621-\u064a]|[a-z] ?\$?[0-9.-]+"
+        loose_digits = re.search("[0-9]", re.sub(held, "", line))
         touching = re.search("N[-+.,:/،]?[N²]|²[-+.,:/،]?N", re.sub(NUMBER, "N", line))
         mixed = any(len({ord(c) - int(c) for c in number if c.isdigit()}) > 1
                     for number in re.findall(NUMBER, line))
@@ -116,7 +118,7 @@ for seed in range(int(sys.argv[1]) if sys.argv[1:] else 100):
     texts += [*names, message]
     drawings += browser.written(names, message, seed)
 
-typed = [f'<text direction="{direction(text)}">{for_browser(text).replace("&", "&amp;").replace("<", "&lt;")}</text>'
+typed = [f'<text direction="{direction(text)}">{html.escape(for_browser(text))}</text>'
          for text in texts]
 places = browser.evaluate(PLACES, drawings + typed)
 wrong, wrapped = [], 0
