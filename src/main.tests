@@ -363,7 +363,11 @@ test "names with letters that are easily mixed up are on their bergs" with scena
 test "a long Thai message needs a space where a line may break" with scenarios {
   wish = "ขอให้มีความสุขมากๆ"
   with_tool(() => {
-    expect run_command("Ada Bo -g Jo -m {wish.repeat(6)} -o card").exit_code == 1
+    expect run_command("Ada Bo -g Jo -m {wish.repeat(6)} -o card") == CommandResult {
+      exit_code: 1,
+      stderr: "iceberg: the message is too long to be readable on the card\n",
+    }
+
     expect run_command("Ada Bo -g Jo -m '{"{wish} ".repeat(6)}' -o card").exit_code == 0
   })
 }
@@ -807,4 +811,52 @@ test "a name that only fits its berg in uneven lines is drawn" with scenarios {
     "Elizabeth Mary Montgomery Cholmondeley",
   ]
   expect_all_seated(guests, "--seed 214", files: 11)
+}
+
+test "seventeen guests get three cards" with scenarios {
+  with_tool(() => {
+    expect run_guests(List.filled_by(17, i => "Guest {i + 1}"))
+      == listing([("card-1", 4), ("card-2", 4), ("card-3", 4)])
+  })
+}
+
+test "rows may end in a lone CR, and 03 is another table than 3" with scenarios {
+  with_tool(() => {
+    expect run_list("Name,Table\rJo,3\rAl,03\rZoë,Table 3\r")
+      == listing([("table-3-card-1", 4), ("table-03-card-1", 4)])
+  })
+}
+
+test "a table's name that's too tall for a heading is refused, and no seed would help"
+    with scenarios {
+  name = "A{"\u{301}".repeat(6)}"
+  problem = "the table's name \"{name}\" is too long to be readable on the card"
+  with_tool(() => {
+    expect run_list("Name,Table\nJo,{name}\n")
+      == CommandResult { exit_code: 1, stderr: "iceberg: {problem}\n" }
+  })
+}
+
+test "a list with semicolons lacks its headings" with scenarios {
+  with_tool(() => {
+    expect run_list("Name;Table\nJo;1\n")
+      == CommandResult { exit_code: 1, stderr: "iceberg: row 1: the heading \"Name\" is missing\n" }
+  })
+}
+
+test "the first fault is refused: the list's, a partner's, a guest's, and then the message's"
+    with scenarios {
+  (arguments, problem): (Str, Str) = each(
+    ("' ' Bo --list empty.csv", "the list has no guests"),
+    ("' ' Bo --list guests.csv", "a partner's name is blank"),
+    ("' ' Bo -g Ma\u{7}ry", "a partner's name is blank"),
+    ("Ada Bo -g Jo -g Ma\u{7}ry", "the name of guest 2 has a character that can't be printed"),
+    ("Ada Bo --list guests.csv", "the message is blank"),
+  )
+  with_tool(() => {
+    scenarios.write_file("empty.csv", "Name,Table\n")
+    scenarios.write_file("guests.csv", "Name,Table\nJo,1\n")
+    expect run_command("{arguments} -m ' ' -o cards")
+      == CommandResult { exit_code: 1, stderr: "iceberg: {problem}\n" }
+  })
 }
