@@ -6,6 +6,7 @@ import ./lettering
 import ./pen { Pen }
 import ./picture { Guide, Picture }
 import ./trimmings { say }
+import ./typesetting
 
 table meaning(kind: Guide) -> Str {
   :cut      => "cut"
@@ -33,7 +34,7 @@ pub fn key(strip: Rect) -> Picture {
   y = strip.bottom + 7.0
   for kind in Guide.all {
     pen.picture.push(:sample(kind, [point(x, y), point(x + 22.0, y)]))
-    right = x + 27.0 + 0.32 * lettering.width(meaning(kind))
+    right = x + 27.0 + 0.32 * typesetting.width(meaning(kind))
     say(edit pen, meaning(kind), Rect { left: x + 23.0, top: y - 4.5, right, bottom: y + 4.5 }, 3.2)
     x = right + 14.0
   }
@@ -45,7 +46,7 @@ pub fn key(strip: Rect) -> Picture {
 pub fn page_number(number: Int, count: Int, corner: Rect) -> Picture {
   var pen = steady_pen()
   text = "Page {number} of {count}"
-  width = lettering.width(text) * heading_size / alphabet.baseline + 3.0 * lettering.margin
+  width = typesetting.width(text) * heading_size / alphabet.baseline + 3.0 * lettering.margin
   say(edit pen, text, Rect { ..corner, left: max(corner.left, corner.right - width) }, heading_size)
   pen.picture
 }

@@ -1,55 +1,15 @@
 // Decides whether a text has room at all, when it's too long for even lines.
 part of lettering
 
-const no_room = Rect { left: 0.0, top: 0.0, right: 0.0, bottom: alphabet.baseline }
-
-// The least room that a character takes on any line, with the gap after it. A digit or a mark may
-// be in felt-tip or in the font, depending on the words around it.
-fn least_room(grapheme: Str) -> Rect {
-  if grapheme == " " { return Rect { ..no_room, right: word_gap } }
-  strokes = alphabet.strokes(grapheme) else {
-    right = font_cell.right * F64(unicode.display_width(grapheme.trim()))
-    return Rect { ..font.frame(grapheme, font_cell), left: 0.0, right }
-  }
-
-  drawn = geometry.bounds(strokes)
-  if kind_of(grapheme) == :latin_letter {
-    beside(no_room, Rect { ..drawn, right: drawn.right + letter_gap })
-  } else {
-    Rect { ..no_room, right: min(drawn.right + letter_gap, font_cell.right) }
-  }
-}
-
-fn beside(first: Rect, second: Rect) -> Rect {
-  Rect {
-    left: 0.0,
-    top: min(first.top, second.top),
-    right: first.right + second.right,
-    bottom: max(first.bottom, second.bottom),
-  }
-}
-
-// This is much quicker to add up than a line is to set.
-fn least_room_for(word: Word) -> Rect {
-  graphemes = unicode.graphemes(word.phrase.text).list()
-  var room = no_room
-  for grapheme in graphemes { room = beside(room, least_room(grapheme)) }
-
-  // After the font, a space is either in the run or beyond a gap.
-  if graphemes.last_items(2) is [last, " "] and is_unknown(last) { room.right += letter_gap }
-  room
-}
-
 // Whether the text would cover more than the whole area, even at the smallest size. This saves
 // laying out a whole book, only to find that it doesn't fit. The margins make up for each line's
 // last gap.
 fn overflows(text: Str, area: [Point]) -> Bool {
   var left = geometry.area(area).abs() * (alphabet.baseline / smallest_size).powi(2)
   for word in unicode.words(text) {
-    left -= word_gap * no_room.grown(spread).height()
+    left -= typesetting.least_area(" ")
     for grapheme in unicode.graphemes(word) {
-      room = least_room(grapheme)
-      left -= room.right * room.grown(spread).height()
+      left -= typesetting.least_area(grapheme)
       if left < 0.0 { return true }
     }
   }
@@ -76,19 +36,19 @@ data Stack { height: F64, inner: Int }
 // the same words, just the lowest is worth building on.
 fn tightest(words: [Word], area: [Point], room: Rect, rest: Rest) -> List<Line>? {
   count = words.size
-  least_rooms = words.map(word => least_room_for(word))
+  least_rooms = words.map(word => typesetting.least_room_for(word.phrase.text))
   var lowest = List<Stack?>.filled(count + 1, none)
   lowest[0] = Stack { height: 0.0, inner: 0 }
   for inner in 0..count {
     used = lowest[inner]?.height else continue
-    var least = no_room
+    var least = typesetting.no_room
     for held in inner + 1..=count {
       (start, end) = span(inner, held, count, rest)
       if words[start + 1..end].any(word => word.starts_line) { break }
 
       // A line is only set if it might fit, and might make a lower stack.
-      least = beside(least, least_rooms[if rest == :floor { start } else { end - 1 }])
-      least_ink = Rect { ..least, right: least.right - word_gap - letter_gap }.grown(spread)
+      least = typesetting.beside(least, least_rooms[if rest == :floor { start } else { end - 1 }])
+      least_ink = typesetting.least_ink(least)
       best = lowest[held]?.height else F64.infinity()
       if used + with_tail(least_ink, end == count).height() >= best { continue }
 

@@ -1,6 +1,6 @@
 // Decides whose name goes on which berg.
 import ./concertina { most_windows }
-import ./lettering
+import ./typesetting
 
 // A spare berg has a line to write a name on.
 pub type Seat = guest(Text) | partner(Text) | couple | spare
@@ -68,7 +68,7 @@ pub fn seats(party: [Text], partners: (Text, Text)?) -> List<Seat> {
   claim every smaller in 0..result.size {
     every larger in 0..smaller {
       if result[larger] is :guest(one) and result[smaller] is :guest(other) {
-        not (lettering.width(one) < lettering.width(other))
+        not (typesetting.width(one) < typesetting.width(other))
       }
     }
   }
@@ -80,7 +80,7 @@ pub fn seats(party: [Text], partners: (Text, Text)?) -> List<Seat> {
     (_, some(pair)) => [:partner(pair.0), :partner(pair.1)]
   }
 
-  guests = party.sorted_by(name => -lettering.width(name)).map(name => Seat.guest(name))
+  guests = party.sorted_by(name => -typesetting.width(name)).map(name => Seat.guest(name))
   hosts + guests + List.filled(bergs - hosts.size - party.size, Seat.spare)
 }
 

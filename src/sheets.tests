@@ -10,6 +10,7 @@ import ./reading
 import ./samples { GuestCount }
 import ./seating
 import ./svg
+import ./typesetting
 import ./wedding { Wedding }
 
 // A panel as it lies in the shut card, measured from the top left corner of the cover.
@@ -309,7 +310,7 @@ fn Peak.has_room_for(self, name: Str) -> Bool {
 fn expect_seated(sheets: [Printout], party: [Text], hosts: (Text, Text)?) {
   peaks = peaks_of(sheets)
   expect peaks.size == if party.size <= 6 { 6 } else { 8 }
-  var names = party.sorted_by(name => -lettering.width(name))
+  var names = party.sorted_by(name => -typesetting.width(name))
   if hosts is some(partners) {
     if peaks.size - party.size == 1 { names.insert(0, "{partners.0} & {partners.1}") }
     if peaks.size - party.size >= 2 { names = [partners.0, partners.1] + names }
