@@ -4,7 +4,7 @@ import ./berg_art
 import ./card { Card }
 import ./concertina { Panel }
 import ./finale
-import ./lettering
+import ./handwriting
 import ./pen { Pen }
 import ./picture { Picture }
 import ./scenery { Cast }
@@ -19,9 +19,9 @@ fn draw_panel(edit rng: random.Rng, design: Card, cast: Cast, panel: Panel) -> P
 
   // This goes over the scene, so that no doodle shows through the windows in front.
   berg_art.front_ring(edit front, design, panel)
-  if panel == 0 { lettering.write(edit front, design.title, :navy) }
+  if panel == 0 { handwriting.write(edit front, design.title, :navy) }
   if panel == design.ice.windows {
-    lettering.write(edit front, design.message, :navy)
+    handwriting.write(edit front, design.message, :navy)
     center = concertina.unfold(panel, concertina.berg_center).point()
     front.at(center.x, center.y, 1.0, finale.glass)
   }

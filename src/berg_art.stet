@@ -3,7 +3,7 @@ import ./card { Card }
 import ./concertina { Panel, berg_center }
 import ./geometry { Point, grown, point }
 import ./ice { Stage }
-import ./lettering
+import ./handwriting
 import ./pen { Ink, Pen, wobble }
 import ./picture { Color, rgb }
 
@@ -63,10 +63,10 @@ pub fn face(edit pen: Pen, design: Card, stage: Stage) {
 
   pen.lines([inner + [inner[0]]], Ink.blue.color(), 1.1)
   table_name = design.table_names.get(stage)
-  lettering.write(edit pen, card.alibi_on(design.ice, stage, table_name is not none), :navy)
-  if table_name is some(words) { lettering.write(edit pen, words, :navy) }
+  handwriting.write(edit pen, card.alibi_on(design.ice, stage, table_name is not none), :navy)
+  if table_name is some(words) { handwriting.write(edit pen, words, :navy) }
   if design.names[stage] is some(name) {
-    lettering.write(edit pen, name, :navy)
+    handwriting.write(edit pen, name, :navy)
   } else {
     rule = [point(center.x - 13.0, center.y - 3.5), point(center.x + 13.0, center.y - 3.5)]
     pen.lines([rule], Ink.blue.color(), 0.8)

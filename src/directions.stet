@@ -2,6 +2,7 @@
 import random
 import ./alphabet
 import ./geometry { Rect, point }
+import ./handwriting
 import ./lettering
 import ./pen { Pen }
 import ./picture { Guide, Picture }
@@ -25,7 +26,7 @@ pub fn heading(text: Str, strip: Rect, table_name: Str = "") -> Picture? {
   var pen = steady_pen()
   space = Rect { ..strip, top: strip.top - 11.5, bottom: strip.top - 2.0 }
   fitted = try lettering.fit(text, space.outline(), heading_size, lead: table_name)
-  lettering.write(edit pen, fitted, :navy)
+  handwriting.write(edit pen, fitted, :navy)
   pen.picture
 }
 

@@ -50,11 +50,11 @@ fn tightest(words: [Word], area: [Point], room: Rect, rest: Rest) -> List<Line>?
       least = typesetting.beside(least, least_rooms[if rest == :floor { start } else { end - 1 }])
       least_ink = typesetting.least_ink(least)
       best = lowest[held]?.height else F64.infinity()
-      if used + with_tail(least_ink, end == count).height() >= best { continue }
+      if used + line_breaks.with_tail(least_ink, end == count).height() >= best { continue }
 
       // This leaves out the room for tails, which a longer line won't need if it's the last.
       if not has_place(least_ink, used, area, room, rest) { break }
-      ink = line_of(words[start..end], end == count).ink
+      ink = line_breaks.line_of(words[start..end], end == count).ink
       if used + ink.height() < best and has_place(ink, used, area, room, rest) {
         lowest[held] = Stack { height: used + ink.height(), inner }
       }
@@ -65,7 +65,7 @@ fn tightest(words: [Word], area: [Point], room: Rect, rest: Rest) -> List<Line>?
   while held > 0 {
     inner = (try lowest[held]).inner
     (start, end) = span(inner, held, count, rest)
-    lines.push(line_of(words[start..end], end == count))
+    lines.push(line_breaks.line_of(words[start..end], end == count))
     held = inner
   }
 

@@ -1,19 +1,12 @@
 import random
-import ./pen { wobble }
+import ./handwriting
+import ./pen { Pen, wobble }
 import ./reading { backward }
 import ./samples
 import ./wedding { Wedding }
 
 fn box(wide: F64, high: F64) -> List<Point> {
   Rect { left: 0.0, top: 0.0, right: wide, bottom: high }.outline()
-}
-
-fn pieces(text: Str) -> List<Text> { split_words(text).map(word => word.phrase.text) }
-
-test "lines break at spaces and hyphens, and between Chinese characters" {
-  expect pieces(" Anne-Marie  O'Neil & Bo") == ["Anne-", "Marie ", "O'Neil ", "& ", "Bo"]
-  expect pieces("Bravo ! ¡Olé! #tag") == ["Bravo ! ", "¡Olé! ", "#tag"]
-  expect pieces("新婚，快乐") == ["新", "婚，", "快", "乐"]
 }
 
 test "a short text gets the largest size, a longer one wraps, and too much is refused" {
@@ -39,9 +32,10 @@ test "a newline always starts a line" {
 test "every letter is written, and all the ink stays inside" (text: Text, seed: Int) {
   area = [point(0.0, 40.0), point(45.0, 0.0), point(90.0, 40.0)]
   fitted = fit(text, area, 12.0, :floor) else return
-  expect pieces(text).join("") == text.lines().map(line => unicode.words(line).join(" ")).join("")
+  words = line_breaks.split_words(text).map(word => word.phrase.text)
+  expect words.join("") == text.lines().map(line => unicode.words(line).join(" ")).join("")
   var pen = Pen { rng: random.new(seed) }
-  write(edit pen, fitted, :navy)
+  handwriting.write(edit pen, fitted, :navy)
   [:words(_, marks)] = pen.picture else panic("the words are one mark")
   for mark in marks {
     if mark is :stroke(ink) {
@@ -112,7 +106,7 @@ fn is_tied(keys: [Key], at: Int) -> Bool {
 fn read_back(keys: [Key], seed: Int) -> List<Rect> {
   fitted = fit(typed(keys), box(900.0, 40.0), alphabet.baseline) else panic("there's room")
   var pen = Pen { rng: random.new(seed) }
-  write(edit pen, fitted, :navy)
+  handwriting.write(edit pen, fitted, :navy)
   [:words(_, marks)] = pen.picture else panic("the words are one mark")
   var paths = List<List<Point>>(), runs = List<(Text, Rect)>()
   for mark in marks {
@@ -131,7 +125,8 @@ fn read_back(keys: [Key], seed: Int) -> List<Rect> {
       expect rest_of_run == "" and paths.size >= ideal.size
       drawn = geometry.bounds(paths[..ideal.size])
       paths.remove_range(0, ideal.size)
-      expect (drawn.width() - geometry.bounds(ideal).width()).abs() <= 2.0 * nib * wobble
+      expect (drawn.width() - geometry.bounds(ideal).width()).abs()
+        <= 2.0 * typesetting.nib * wobble
       found.push(drawn)
     } else {
       if rest_of_run == "" {

@@ -5,6 +5,7 @@ import random
 import unicode
 import ./alphabet
 import ./geometry { Point, Rect, point }
+import ./handwriting
 import ./lettering { Lettering }
 import ./pen { Pen }
 import ./picture { Page }
@@ -274,7 +275,7 @@ pub fn backward(word: Str) -> Text { word.char_list().reversed().map(c => "{c}")
 // Writes on a page of its own, and reads that page's SVG.
 pub fn printed(fitted: Lettering, seed: Int) -> Words {
   var pen = Pen { rng: random.new(seed) }
-  lettering.write(edit pen, fitted, :navy)
+  handwriting.write(edit pen, fitted, :navy)
   view = Rect { left: 0.0, top: 0.0, right: 100.0, bottom: 100.0 }
   [words] = Printout { svg: svg.document(Page { name: "", view, picture: pen.picture }) }.words()
     else panic("the words are one mark")

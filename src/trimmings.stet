@@ -1,12 +1,13 @@
 // Small doodles that turn up all along the route.
 import ./geometry { Rect }
+import ./handwriting
 import ./lettering
 import ./pen { Ink, Pen }
 
 // Writes some of the program's own words, which are known to fit.
 pub fn say(edit pen: Pen, text: Str, space: Rect, size: F64, ink: Ink = :navy) {
   fitted = lettering.fit(text, pen.placed(space.outline()), size) else panic("{text} doesn't fit")
-  lettering.write(edit pen, fitted, ink)
+  handwriting.write(edit pen, fitted, ink)
 }
 
 // It goes round a thread hole.
