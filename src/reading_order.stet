@@ -112,40 +112,83 @@ pub fn depths(graphemes: [Str], line: Flow) -> List<Depth> {
   bidi.depths_of(classes, line)
 }
 
-// The viewer orders a run of the font for itself. A stretch that has no letters, such as a flag or
-// some Arabic numbers, can often stay in the run around it, and this gives it that run's depth.
-pub fn run_depths(graphemes: [Str], in_font: [Bool], all: [Depth], line: Flow) -> List<Depth> {
-  claim result.size == all.size
+// Some characters that stand together at one depth. They're all in felt-tip, or one run of the
+// font.
+pub data Stretch { start: Int, end: Int, depth: Depth }
+
+fn stretch_of(positions: [Int], depth: Depth) -> Stretch {
+  Stretch { start: positions[0], end: positions[0] + positions.size, depth }
+}
+
+// Divides a written line into stretches, in the order that they were typed.
+//
+// The viewer orders a run of the font for itself, and sees nothing outside it. A run is kept as
+// long as it can be, since the font joins and spaces only what's in one run. But it's split if the
+// viewer, given just that run, wouldn't show it as it stands in the whole line.
+pub fn stretches(graphemes: [Str], in_font: [Bool], wanted: [Depth], line: Flow) -> List<Stretch> {
+  joined = run_depths(graphemes, in_font, wanted, line)
+  var all = List<Stretch>()
+  for positions in List
+      .filled_by(graphemes.size, at => at)
+      .chunks_by(at => (in_font[at], joined[at])) {
+    whole = stretch_of(positions, joined[positions[0]])
+    if not in_font[whole.start] or is_shown_right(whole, graphemes, wanted) {
+      all.push(whole)
+      continue
+    }
+
+    for part in positions.chunks_by(at => (wanted[at], turns_neighbors(graphemes[at]))) {
+      all.push(stretch_of(part, wanted[part[0]]))
+    }
+  }
+
+  all
+}
+
+// The same depths, except that what can join the run around it has that run's depth.
+fn run_depths(graphemes: [Str], in_font: [Bool], wanted: [Depth], line: Flow) -> List<Depth> {
+  claim result.size == wanted.size
 
   shallowest = if line == :from_left { 0 } else { 1 }
-  var runs = copy all
+  var joined = copy wanted
   for outer in reverse shallowest..2 {
-    for stretch in List.filled_by(all.size, at => at).chunks_by(at => all[at] > outer) {
-      is_bare = stretch.all(at => {
-        all[at] > outer
-          and own_flow(graphemes[at]) is none
-          and (outer == 0 or not is_digit(graphemes[at]))
-      })
-
-      is_unturned = outer == 0 and stretch.all(at => all[at] == 2)
-      if is_bare and (is_unturned or stretch.all(at => in_font[at])) {
-        for at in stretch { runs[at] = outer }
+    for inner in List.filled_by(wanted.size, at => at).chunks_by(at => wanted[at] > outer) {
+      (start, end) = (inner[0], inner[0] + inner.size)
+      if wanted[start] > outer
+          and can_join(outer, graphemes[start..end], in_font[start..end], wanted[start..end]) {
+        for at in inner { joined[at] = outer }
       }
     }
   }
 
-  runs
+  joined
 }
 
-// Whether a viewer that's given just this run shows it at these depths, or as good as.
-pub fn is_shown_right(run: [Str], wanted: [Depth], flow: Flow) -> Bool {
-  shown = bidi.depths(bases_of(run), flow)
+// Whether these characters can join what's around them at the `outer` depth, though they're deeper.
+// A flag in a Hebrew phrase can, and so can some Arabic numbers in an English one.
+fn can_join(outer: Depth, graphemes: [Str], in_font: [Bool], wanted: [Depth]) -> Bool {
+  // A word never joins a run that goes the other way, nor a number one that goes from the right.
+  needs_own_run = graphemes.any(grapheme => {
+    own_flow(grapheme) is not none or (outer == 1 and is_digit(grapheme))
+  })
+
+  if needs_own_run { return false }
+
+  // What's two deeper is turned round twice, and so stands as it was typed. Anything else has to be
+  // turned, and the viewer can only do that if it's all in the font.
+  wanted.all(depth => depth == outer + 2) or not in_font.has(false)
+}
+
+// Whether a viewer that's given just this run shows it at the line's depths, or as good as.
+fn is_shown_right(run: Stretch, graphemes: [Str], line_depths: [Depth]) -> Bool {
+  wanted = line_depths[run.start..run.end]
+  shown = bidi.depths(bases_of(graphemes[run.start..run.end]), bidi.flow_at(run.depth))
   bidi.from_left(shown) == bidi.from_left(wanted)
     and shown.map(depth => bidi.flow_at(depth)) == wanted.map(depth => bidi.flow_at(depth))
 }
 
 // In a run of one depth, the viewer only goes wrong between two of these.
-pub fn turns_neighbors(grapheme: Str) -> Bool {
+fn turns_neighbors(grapheme: Str) -> Bool {
   grapheme.chars.any(c => bidi_class.of(c) == :arabic_digit)
 }
 

@@ -105,34 +105,23 @@ fn add_run(edit pieces: List<Piece>, graphemes: [Str], depth: Depth) {
   if end < graphemes.size { pieces.push(Piece { shape: :space, depth }) }
 }
 
+fn add_letters(edit pieces: List<Piece>, graphemes: [Str], depth: Depth) {
+  for grapheme in graphemes {
+    strokes = alphabet.strokes(reading_order.facing(grapheme, depth))
+    pieces.push(Piece { shape: strokes.map(paths => Shape.letter(paths)) else :space, depth })
+  }
+}
+
 // They're in the order that they were typed.
 fn pieces_of(phrase: Phrase) -> List<Piece> {
   graphemes = unicode.graphemes(phrase.text).list()
   in_font = set_in_font(graphemes)
-  depths = phrase.depths
-  run_depths = reading_order.run_depths(graphemes, in_font, depths, phrase.flow)
   var pieces = List<Piece>()
-  for stretch in List
-      .filled_by(graphemes.size, at => at)
-      .chunks_by(at => (in_font[at], run_depths[at])) {
-    (start, end, depth) = (stretch[0], stretch[0] + stretch.size, run_depths[stretch[0]])
-    if not in_font[start] {
-      for grapheme in graphemes[start..end] {
-        strokes = alphabet.strokes(reading_order.facing(grapheme, depth))
-        pieces.push(Piece { shape: strokes.map(paths => Shape.letter(paths)) else :space, depth })
-      }
-    } else if reading_order.is_shown_right(
-      graphemes[start..end],
-      depths[start..end],
-      bidi.flow_at(depth),
-    ) {
-      add_run(edit pieces, graphemes[start..end], depth)
+  for stretch in reading_order.stretches(graphemes, in_font, phrase.depths, phrase.flow) {
+    if in_font[stretch.start] {
+      add_run(edit pieces, graphemes[stretch.start..stretch.end], stretch.depth)
     } else {
-      for part in stretch.chunks_by(
-        at => (depths[at], reading_order.turns_neighbors(graphemes[at]))
-      ) {
-        add_run(edit pieces, graphemes[part[0]..part[0] + part.size], depths[part[0]])
-      }
+      add_letters(edit pieces, graphemes[stretch.start..stretch.end], stretch.depth)
     }
   }
 
