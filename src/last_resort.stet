@@ -1,32 +1,5 @@
-// Decides whether a text has room at all, when it's too long for even lines.
+// Looks for uneven lines that fit, for a text whose even lines don't.
 part of lettering
-
-// Whether the text would cover more than the whole area, even at the smallest size. This saves
-// laying out a whole book, only to find that it doesn't fit. The margins make up for each line's
-// last gap.
-fn overflows(text: Str, area: [Point]) -> Bool {
-  var left = geometry.area(area).abs() * (alphabet.baseline / smallest_size).powi(2)
-  for word in unicode.words(text) {
-    left -= typesetting.least_area(" ")
-    for grapheme in unicode.graphemes(word) {
-      left -= typesetting.least_area(grapheme)
-      if left < 0.0 { return true }
-    }
-  }
-
-  false
-}
-
-// Whether a line of the smallest size fits, with lines that are `used` high between it and the edge
-// that they rest on.
-fn has_place(ink: Rect, used: F64, area: [Point], room: Rect, rest: Rest) -> Bool {
-  scale = smallest_size / alphabet.baseline
-  top = top_of((used + ink.height()) * scale, smallest_size, room, rest)
-    + if rest == :floor { 0.0 } else { used * scale }
-  left = room.center().x - ink.width() * scale / 2.0
-  box = Rect { left, top, right: left + ink.width() * scale, bottom: top + ink.height() * scale }
-  geometry.encloses(area, box.outline(), margin)
-}
 
 // Some lines that rest on an edge. `inner` counts the words in all but the outermost.
 data Stack { height: F64, inner: Int }

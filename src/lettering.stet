@@ -66,6 +66,7 @@ fn top_of(height: F64, size: F64, room: Rect, rest: Rest) -> F64 {
   }
 }
 
+// `outermost_box` works out the same for one line. Change both together, as a test compares them.
 fn place(lines: [Line], size: F64, room: Rect, rest: Rest) -> List<PlacedLine> {
   scale = size / alphabet.baseline
   var placed = List<PlacedLine>(), y = top_of(height_of(lines, size), size, room, rest)
@@ -76,6 +77,22 @@ fn place(lines: [Line], size: F64, room: Rect, rest: Rest) -> List<PlacedLine> {
   }
 
   placed
+}
+
+// Where `place` puts a line's ink at the smallest size, if it's the furthest line from the edge
+// that they rest on, and the others are `used` high. Lines in the middle count from the top.
+fn outermost_box(ink: Rect, used: F64, room: Rect, rest: Rest) -> Rect {
+  scale = smallest_size / alphabet.baseline
+  top = top_of((used + ink.height()) * scale, smallest_size, room, rest)
+    + if rest == :floor { 0.0 } else { used * scale }
+  left = room.center().x - ink.width() * scale / 2.0
+  Rect { left, top, right: left + ink.width() * scale, bottom: top + ink.height() * scale }
+}
+
+// Whether that line would pass `Lettering.is_inside`. If this disagreed with `place`, the last
+// resort would refuse a text that has room.
+fn has_place(ink: Rect, used: F64, area: [Point], room: Rect, rest: Rest) -> Bool {
+  geometry.encloses(area, outermost_box(ink, used, room, rest).outline(), margin)
 }
 
 // The first of the layouts that fits, at the largest size at which any does.
@@ -106,6 +123,22 @@ fn largest_fit(
   }
 
   none
+}
+
+// Whether the text would cover more than the whole area, even at the smallest size. This saves
+// laying out a whole book, only to find that it doesn't fit. The margins make up for each line's
+// last gap.
+fn overflows(text: Str, area: [Point]) -> Bool {
+  var left = geometry.area(area).abs() * (alphabet.baseline / smallest_size).powi(2)
+  for word in unicode.words(text) {
+    left -= typesetting.least_area(" ")
+    for grapheme in unicode.graphemes(word) {
+      left -= typesetting.least_area(grapheme)
+      if left < 0.0 { return true }
+    }
+  }
+
+  false
 }
 
 // Returns none if the text would be too small to read. `lead` is a name that the text begins with,

@@ -25,6 +25,19 @@ test "a word is refused just when it would need capitals under 2.2 mm" (seed: In
   expect fit(word, box(needed - 0.001, 30.0), largest) is none
 }
 
+test "the last resort expects a line just where it's then placed" (seed: Int, rest: Rest) {
+  var rng = random.new(seed)
+  words = line_breaks.split_words(samples.some_text(edit rng, 12))
+  lines = line_breaks.balanced(words, rng.between(1, 4))
+  room = Rect { left: 10.0, top: 20.0, right: 90.0, bottom: 70.0 }
+  outermost = if rest == :floor { 0 } else { lines.size - 1 }
+  ink = lines[outermost].ink
+  used = height_of(lines, alphabet.baseline) - ink.height()
+  expected = outermost_box(ink, used, room, rest).outline()
+  placed = place(lines, smallest_size, room, rest)[outermost].on_page(smallest_size, ink).outline()
+  expect every i, corner in placed { corner.distance(expected[i]) < 1e-9 }
+}
+
 test "a newline always starts a line" {
   expect fit("Love,\nJo", box(90.0, 40.0), 5.0)?.lines.size == 2
 }

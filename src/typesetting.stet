@@ -134,7 +134,7 @@ fn would_touch(first: [List<Point>], second: [List<Point>], apart: F64) -> Bool 
   geometry.comes_near(first, placed, least_gap) or geometry.comes_near(placed, first, least_gap)
 }
 
-// Where each piece starts along the line.
+// Where each piece starts along the line. If you set anything closer, lower `least_room` to match.
 fn lefts_of(pieces: [Piece]) -> List<F64> {
   var lefts = List.filled(pieces.size, 0.0), x = 0.0, previous: Int? = none
   for at in bidi.from_left(pieces.map(piece => piece.depth)) {
@@ -191,6 +191,9 @@ pub const no_room = Rect { left: 0.0, top: 0.0, right: 0.0, bottom: alphabet.bas
 
 // The least room that a character takes on any line, with the gap after it. A digit or a mark may
 // be in felt-tip or in the font, depending on the words around it.
+//
+// A text is refused by this without being set, so it must never exceed what `lefts_of` and
+// `set_line` give. A test compares them.
 fn least_room(grapheme: Str) -> Rect {
   if grapheme == " " { return Rect { ..no_room, right: word_gap } }
   strokes = alphabet.strokes(grapheme) else {

@@ -1,4 +1,7 @@
+import random
+import ./line_breaks
 import ./reading
+import ./samples
 
 test "unknown letters are typeset as one run, between the ones that are drawn" {
   line = set_line(phrase_of("Dr Иван Петров!"))
@@ -87,5 +90,29 @@ test "every accent can be seen on every letter, also after another accent" {
     for first in accents + [""] {
       for second in accents { expect reach_of_accent(letter + first + second) > 1.9 }
     }
+  }
+}
+
+fn expect_least_room_is_taken(text: Str) {
+  words = line_breaks.split_words(text)
+  var room = no_room
+  for at, word in words {
+    room = beside(room, least_room_for(word.phrase.text))
+    (least, set) = (least_ink(room), line_breaks.line_of(words[..=at], is_last: true).ink)
+
+    // They add up the same lengths in another order.
+    expect least.width() <= set.width() + 1e-9 and least.height() <= set.height() + 1e-9
+  }
+}
+
+test "no line takes less than the least room for its words" (seed: Int) {
+  var rng = random.new(seed)
+  expect_least_room_is_taken(samples.some_text(edit rng, 8))
+}
+
+test "no character takes less than its least room, in felt-tip or in the font" {
+  for character in known_letters(0x2800) + ["★", "李", "Ж", "خَ", "رٍ", "Ẳ"] {
+    expect_least_room_is_taken("H{character} {character}H")
+    expect_least_room_is_taken("Ж{character} {character}Ж")
   }
 }
