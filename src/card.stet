@@ -7,7 +7,7 @@ import ./keep_clear
 import ./lettering { Lettering }
 import ./seating { Seat }
 import ./voyage
-import ./wedding { Refusal, Wedding }
+import ./wedding { Greeting, Refusal }
 
 // Above the window on the cover, and above the glass on the last panel.
 const title_space = Rect { left: 6.0, top: 14.0, right: 122.0, bottom: 37.0 }
@@ -34,10 +34,10 @@ pub type Card {
   claim @table_names.size <= @ice.windows
     and every stage, words in @table_names { keep_clear.is_safe(words, :keel, @ice, stage) }
 
-fn name_for(seat: Seat, occasion: Wedding) -> Text? {
+fn name_for(seat: Seat, greeting: Greeting) -> Text? {
   match seat {
     :guest(name) | :partner(name) => name
-    :couple => occasion.couple()
+    :couple => greeting.couple()
     :spare => none
   }
 }
@@ -69,63 +69,63 @@ spec fn is_seating(bergs: [Int], seats: [Seat]) -> Bool {
 }
 
 // The couple can only have their usual bergs. A guest can have any with room, even a spare one.
-fn choices_for(seat: Seat, usual: Stage, occasion: Wedding, shape: Ice) -> List<Int> {
+fn choices_for(seat: Seat, usual: Stage, greeting: Greeting, shape: Ice) -> List<Int> {
   claim every stage in result { 0 <= stage < shape.windows }
   claim every stage in 0..shape.windows {
     result.has(stage)
       == ((stage == usual or not seat.is_host())
-        and has_room(name_for(seat, occasion), shape, stage))
+        and has_room(name_for(seat, greeting), shape, stage))
   }
 
   List.filled_by(shape.windows, stage => stage).filter(stage => {
-    (stage == usual or not seat.is_host()) and has_room(name_for(seat, occasion), shape, stage)
+    (stage == usual or not seat.is_host()) and has_room(name_for(seat, greeting), shape, stage)
   })
 }
 
-fn bergs_for(seats: [Seat], occasion: Wedding, shape: Ice) -> List<Int> {
+fn bergs_for(seats: [Seat], greeting: Greeting, table_name: Text?, shape: Ice) -> List<Int> {
   require seats.size == shape.windows
   claim if succeeds { is_seating(result, seats) }
   claim if succeeds {
-    every at, stage in result { has_room(name_for(seats[at], occasion), shape, stage) }
+    every at, stage in result { has_room(name_for(seats[at], greeting), shape, stage) }
   }
 
   // It only refuses if no seating gives every name room.
   claim every bergs: List<Int> {
     if is_seating(bergs, seats)
-        and every at, stage in bergs { has_room(name_for(seats[at], occasion), shape, stage) } {
+        and every at, stage in bergs { has_room(name_for(seats[at], greeting), shape, stage) } {
       succeeds
     }
   }
 
   // Nobody moves if everyone has room for even lines where they are.
   claim if succeeds
-      and every stage, seat in seats { has_even_room(name_for(seat, occasion), shape, stage) } {
+      and every stage, seat in seats { has_even_room(name_for(seat, greeting), shape, stage) } {
     every at, stage in result { stage == at }
   }
 
   in_order = List.filled_by(seats.size, stage => stage)
-  if in_order.all(stage => has_even_room(name_for(seats[stage], occasion), shape, stage)) {
+  if in_order.all(stage => has_even_room(name_for(seats[stage], greeting), shape, stage)) {
     return in_order
   }
 
-  choices = in_order.map(at => choices_for(seats[at], at, occasion, shape))
+  choices = in_order.map(at => choices_for(seats[at], at, greeting, shape))
   prove every bergs: List<Int> {
     if is_seating(bergs, seats)
-        and every at, stage in bergs { has_room(name_for(seats[at], occasion), shape, stage) } {
+        and every at, stage in bergs { has_room(name_for(seats[at], greeting), shape, stage) } {
       seating.is_shared_out(bergs, choices)
     }
   }
 
   if seating.share_out(choices) is some(bergs) {
     even = in_order.map(
-      at => choices[at].filter(stage => has_even_room(name_for(seats[at], occasion), shape, stage))
+      at => choices[at].filter(stage => has_even_room(name_for(seats[at], greeting), shape, stage))
     )
     return seating.share_out(even) else bergs
   }
 
   at = seating.first_left_out(choices)
-  name = name_for(seats[at], occasion) else panic("there's a berg left for each spare seat")
-  place = if occasion.table_name is some(table_name) { " at \"{table_name}\"" } else { "" }
+  name = name_for(seats[at], greeting) else panic("there's a berg left for each spare seat")
+  place = if table_name is some(named) { " at \"{named}\"" } else { "" }
   what = "the name \"{name.replace("\n", " ")}\"{place}"
   fail if seats[at].is_host() { Refusal.too_long(what) } else { Refusal.no_berg(what) }
 }
@@ -188,50 +188,50 @@ spec fn is_named_for(name: Lettering?, seat: Seat, couple: Str) -> Bool {
   }
 }
 
-pub fn design(edit rng: random.Rng, occasion: Wedding, seats: [Seat]) -> Card {
+pub fn design(edit rng: random.Rng, greeting: Greeting, table_name: Text?, seats: [Seat]) -> Card {
   claim if succeeds {
     result.names.size == seats.size and any bergs: List<Int> {
       is_seating(bergs, seats) and every at, seat in seats {
-        is_named_for(result.names[bergs[at]], seat, occasion.couple())
+        is_named_for(result.names[bergs[at]], seat, greeting.couple())
       }
     }
   }
 
   claim if succeeds and every stage, seat in seats {
-    has_even_room(name_for(seat, occasion), result.ice, stage)
+    has_even_room(name_for(seat, greeting), result.ice, stage)
   } {
-    every stage, seat in seats { is_named_for(result.names[stage], seat, occasion.couple()) }
+    every stage, seat in seats { is_named_for(result.names[stage], seat, greeting.couple()) }
   }
 
   claim if succeeds {
-    result.title.text == occasion.couple() and result.message.text == occasion.message
+    result.title.text == greeting.couple() and result.message.text == greeting.message
   }
 
   // Every berg has the table's name, even a spare one.
-  claim if succeeds and occasion.table_name is some(name) {
+  claim if succeeds and table_name is some(name) {
     result.table_names.size == seats.size
       and every words in result.table_names { words.text == name }
   }
 
   shape = ice.calve(edit rng, seats.size)
-  bergs = bergs_for(seats, occasion, shape)
+  bergs = bergs_for(seats, greeting, table_name, shape)
   var names = List<Lettering?>.filled(seats.size, none)
   for at, stage in bergs {
     invariant every done in 0..at {
-      is_named_for(names[bergs[done]], seats[done], occasion.couple())
+      is_named_for(names[bergs[done]], seats[done], greeting.couple())
     }
 
-    names[stage] = name_for(seats[at], occasion).map(name => name_on_berg(name, shape, stage))
+    names[stage] = name_for(seats[at], greeting).map(name => name_on_berg(name, shape, stage))
   }
 
   var table_names = List<Lettering>()
-  if occasion.table_name is some(name) {
+  if table_name is some(name) {
     for stage in 0..shape.windows { table_names.push(table_name_on(name, shape, stage)) }
   }
 
-  title = lettering.fit(occasion.couple(), title_space.outline(), 13.0)
+  title = lettering.fit(greeting.couple(), title_space.outline(), 13.0)
     else fail Refusal.too_long("the couple's pair of names")
-  message = lettering.fit(occasion.message, within(shape.windows, message_space), 8.0)
+  message = lettering.fit(greeting.message, within(shape.windows, message_space), 8.0)
     else fail Refusal.too_long("the message")
   if not keep_clear.is_clear(title, :card, shape, 0) { too_near_a_cut() }
   if not keep_clear.is_clear(message, :card, shape, shape.windows) { too_near_a_cut() }

@@ -33,16 +33,17 @@ type Outcome = in_order | moved | refused
 
 fn expect_seated_if_possible(seed: Int, count: Int) -> Outcome {
   var rng = random.new(seed)
-  occasion = Wedding("Ada", "Bo", List.filled_by(count, _ => awkward_name(edit rng)), "Hi")
-  seats = seating.seats(occasion.guests, occasion.partners)
+  invited = List.filled_by(count, _ => awkward_name(edit rng))
+  greeting = Greeting("Ada", "Bo", "Hi")
+  seats = seating.seats(invited, greeting.partners)
   var same_rng = copy rng
   shape = ice.calve(edit same_rng, seats.size)
   hosts = min(seats.size - count, 2)
   for_guests = List.filled_by(seats.size - hosts, i => hosts + i)
-  usual = seats.map(seat => name_for(seat, occasion))
+  usual = seats.map(seat => name_for(seat, greeting))
   guests = usual[hosts..].filter_map(name => name)
   room = guests.map(guest => for_guests.filter(stage => can_be_written(guest, shape, stage)))
-  made = design(edit rng, occasion, seats) catch refusal {
+  made = design(edit rng, greeting, none, seats) catch refusal {
     expect shortfall(room) > 0
 
     // The guest who's named is one that the fullest seating can leave out.
@@ -56,7 +57,7 @@ fn expect_seated_if_possible(seed: Int, count: Int) -> Outcome {
   expect made.ice == shape and rng.next() == same_rng.next()
   written = made.names.map(name => name.map(words => copy words.text))
   expect written.size == usual.size and written[..hosts] == usual[..hosts]
-  expect written[hosts..].filter_map(name => name).sorted() == occasion.guests.sorted()
+  expect written[hosts..].filter_map(name => name).sorted() == invited.sorted()
   if not every i, guest in guests { has_even_room(guest, shape, hosts + i) } { return :moved }
   expect written == usual
   :in_order
@@ -122,10 +123,10 @@ test "a last line fits where a shorter one wouldn't, since it needs no room for 
 test "a name moves to a larger berg rather than take uneven lines on its own" {
   name = "Elizabeth Mary Montgomery Cholmondeley"
   guests: List<Text> = List.filled(3, "Mr and Mrs Al Li and Jo Li and Bo Li and Di Li") + [name]
-  occasion = Wedding("Ada", "Bo", guests, "Hi")
+  greeting = Greeting("Ada", "Bo", "Hi")
   var rng = random.new(214)
-  made = design(edit rng, occasion, seating.seats(guests, occasion.partners))
-  expect seating.seats(guests, occasion.partners)[5] == :guest(name)
+  made = design(edit rng, greeting, none, seating.seats(guests, greeting.partners))
+  expect seating.seats(guests, greeting.partners)[5] == :guest(name)
   expect has_room(name, made.ice, 5) and made.names[5]?.text != name
   expect made.names.all(words => words?.is_even == true)
 }

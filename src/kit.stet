@@ -10,7 +10,7 @@ import ./print_page
 import ./seating
 import ./sheets { Paper }
 import ./svg
-import ./wedding { Wedding }
+import ./wedding { Greeting, Group, Wedding }
 
 pub data File { name: Text, contents: Text }
 
@@ -25,14 +25,14 @@ pub fn unfinished_page() -> File {
 }
 
 // A table's ice comes from its name, and not from its place in the list.
-fn rng_for(occasion: Wedding, seed: Int) -> random.Rng {
-  name = occasion.table_name else return random.new(seed)
+fn rng_for(group: Group, seed: Int) -> random.Rng {
+  name = group.table_name else return random.new(seed)
   random.new(siphash.siphash13([0; 16], u64.wrap(seed), name))
 }
 
 // What a card's file names and its headings begin with.
-fn prefix_and_label(occasion: Wedding, number: Int, cards: Int) -> (Text, Text) {
-  if occasion.table_name is some(name) {
+fn prefix_and_label(group: Group, number: Int, cards: Int) -> (Text, Text) {
+  if group.table_name is some(name) {
     return ("{guest_list.file_stem(name)}-card-{number}-", "{name} – Card {number}. ")
   }
 
@@ -41,15 +41,15 @@ fn prefix_and_label(occasion: Wedding, number: Int, cards: Int) -> (Text, Text) 
 
 data Cards { to_print: List<File>, previews: List<File> }
 
-fn cards_for(occasion: Wedding, seed: Int, paper: Paper) -> Cards {
-  var rng = rng_for(occasion, seed), to_print = List<File>(), previews = List<File>()
-  parties = seating.parties(occasion.guests)
+fn cards_for(greeting: Greeting, group: Group, seed: Int, paper: Paper) -> Cards {
+  var rng = rng_for(group, seed), to_print = List<File>(), previews = List<File>()
+  parties = seating.parties(group.guests)
 
   // At tables, the couple only have bergs if they're among the guests.
-  hosts = if occasion.table_name is none { some(occasion.partners) } else { none }
+  hosts = if group.table_name is none { some(greeting.partners) } else { none }
   for index, party in parties {
-    (prefix, label) = prefix_and_label(occasion, index + 1, parties.size)
-    design = card.design(edit rng, occasion, seating.seats(party, hosts))
+    (prefix, label) = prefix_and_label(group, index + 1, parties.size)
+    design = card.design(edit rng, greeting, group.table_name, seating.seats(party, hosts))
     art = artwork.draw(edit rng, design)
     for page in sheets.pages(design, art, paper, label) { to_print.push(saved_as(page, prefix)) }
     previews.push(saved_as(preview.shut(design, art), prefix))
@@ -59,25 +59,28 @@ fn cards_for(occasion: Wedding, seed: Int, paper: Paper) -> Cards {
   Cards { to_print, previews }
 }
 
-// There's one occasion for each table, or just one if the wedding has no tables. The print page
-// comes last, so that it's saved after the sheets that it shows.
-pub fn files(occasions: [Wedding], seed: Int, paper: Paper) -> List<File> {
+// The print page comes last, so that it's saved after the sheets that it shows.
+pub fn files(occasion: Wedding, seed: Int, paper: Paper) -> List<File> {
   // A table has the files that it would have alone, whatever other tables there are.
   claim if succeeds {
-    every occasion in occasions {
-      every file in cards_for(occasion, seed, paper).to_print { result.has(file) }
-        and every file in cards_for(occasion, seed, paper).previews { result.has(file) }
+    every group in occasion.groups {
+      every file in cards_for(occasion.greeting, group, seed, paper).to_print { result.has(file) }
+        and every file in cards_for(occasion.greeting, group, seed, paper).previews {
+          result.has(file)
+        }
     }
   }
 
   var to_print = List<File>(), previews = List<File>()
-  for at, occasion in occasions {
-    invariant every done in occasions[..at] {
-      every file in cards_for(done, seed, paper).to_print { to_print.has(file) }
-        and every file in cards_for(done, seed, paper).previews { previews.has(file) }
+  for at, group in occasion.groups {
+    invariant every done in occasion.groups[..at] {
+      every file in cards_for(occasion.greeting, done, seed, paper).to_print { to_print.has(file) }
+        and every file in cards_for(occasion.greeting, done, seed, paper).previews {
+          previews.has(file)
+        }
     }
 
-    cards = cards_for(occasion, seed, paper)
+    cards = cards_for(occasion.greeting, group, seed, paper)
     to_print.append(take cards.to_print)
     previews.append(take cards.previews)
   }

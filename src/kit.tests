@@ -3,8 +3,12 @@ import ./lettering
 import ./printout { Printout }
 import ./reading
 
-fn at_table(name: Str, guests: Size = 1) -> Wedding {
-  Wedding { ..Wedding("Ada", "Bo", List.filled(guests, "Jo"), "Hi"), table_name: copy name }
+fn at_table(name: Str, guests: Size = 1) -> Group {
+  Group { guests: List.filled(guests, "Jo"), table_name: copy name }
+}
+
+fn files_for(tables: [Group], seed: Int = 1) -> List<File> {
+  files(Wedding { greeting: Greeting("Ada", "Bo", "Hi"), groups: copy tables }, seed, :a4)
 }
 
 test "every card has its own ice, even with the same guests, and another seed gives other ice" {
@@ -14,7 +18,7 @@ test "every card has its own ice, even with the same guests, and another seed gi
     at_table("Table 12"),
     at_table("Table 21"),
   ]
-  covers = (files(tables, 1, :a4) + files(tables[..2], 2, :a4)).filter(
+  covers = (files_for(tables) + files_for(tables[..2], seed: 2)).filter(
     file => file.name.ends_with("sheet-1-front.svg")
   )
   windows = covers.map(file => "{Printout { svg: file.contents }.cuts()[1]}")
@@ -22,7 +26,7 @@ test "every card has its own ice, even with the same guests, and another seed gi
 }
 
 test "the back of each sheet also gives its table and card" {
-  backs = files([at_table("Top table", 9)], 1, :a4).filter(file => file.name.ends_with("back.svg"))
+  backs = files_for([at_table("Top table", 9)]).filter(file => file.name.ends_with("back.svg"))
   expect backs.size == 8
   for i, back in backs {
     title = "Top table – Card {i / 4 + 1}. Sheet {i % 4 + 1} of 4"
@@ -32,7 +36,7 @@ test "the back of each sheet also gives its table and card" {
 }
 
 fn refusal_of(table_name: Str) -> wedding.Refusal? {
-  _ = files([at_table(table_name)], 1, :a4) catch refusal { return refusal }
+  _ = files_for([at_table(table_name)]) catch refusal { return refusal }
   none
 }
 
@@ -48,7 +52,7 @@ test "a table's name that fits a keel, but is too tall for a heading, is refused
 
 test "a table whose name looks like another's files doesn't replace them" {
   tables = ["A", "A card 1", "A card 1 sheet 1", "Card 1", "Print"].map(name => at_table(name))
-  names = files(tables, 1, :a4).map(file => copy file.name)
+  names = files_for(tables).map(file => copy file.name)
   expect names.size == 51 and Set.of(names).size == 51
 }
 
@@ -70,7 +74,7 @@ test "a table's name reads in each heading as it does by itself" (first: Part, r
   space = Rect { left: 0.0, top: 0.0, right: 100.0, bottom: 10.0 }.outline()
   alone = lettering.fit(name, space, 3.0) else panic("there's room")
   [seen] = reading.from_left(reading.printed(alone, 1), name) else panic("it's one line")
-  for file in files([at_table(name)], 1, :a4).filter(file => file.name.contains("sheet")) {
+  for file in files_for([at_table(name)]).filter(file => file.name.contains("sheet")) {
     heading = Printout { svg: file.contents }.words().min_by(words => words.room().top)
       else panic("there are no words")
     expect reading.from_left(heading, heading.label)[0].starts_with("{seen}–Card1.Sheet")

@@ -3,7 +3,7 @@ import ./handwriting
 import ./pen { Pen, wobble }
 import ./reading { backward }
 import ./samples
-import ./wedding { Wedding }
+import ./wedding { Greeting }
 
 fn box(wide: F64, high: F64) -> List<Point> {
   Rect { left: 0.0, top: 0.0, right: wide, bottom: high }.outline()
@@ -227,8 +227,8 @@ test "tails and accents below keep off stacked accents on the next line" (seed: 
 }
 
 test "any message that's accepted reads back" (typed: Text, seed: Int) {
-  occasion = Wedding("Ada", "Bo", [], typed) catch _ { return }
-  _ = expect_reads_back(occasion.message, box(30.0, 90.0), :middle, seed)
+  greeting = Greeting("Ada", "Bo", typed) catch _ { return }
+  _ = expect_reads_back(greeting.message, box(30.0, 90.0), :middle, seed)
 }
 
 test "odd spaces and marks read back" {
@@ -245,8 +245,8 @@ test "odd spaces and marks read back" {
     "Jo \u{1f3fd} Ann",
     "Иван 'Ольга\" Петров",
   )
-  occasion = Wedding("Ada", "Bo", [], typed) catch _ { return }
-  expect expect_reads_back(occasion.message, box(each(24.0, 90.0), 90.0), :middle, 1) > 0
+  greeting = Greeting("Ada", "Bo", typed) catch _ { return }
+  expect expect_reads_back(greeting.message, box(each(24.0, 90.0), 90.0), :middle, 1) > 0
 }
 
 fn seen_from_left(text: Str, wide: F64 = 900.0) -> List<Text> {
@@ -267,7 +267,7 @@ test "a time stays in one piece after an Arabic name" {
 }
 
 test "the ampersand comes before the second of two long Hebrew names" {
-  couple = Wedding("אברהם רוזנברג", "שרה גולדשטיין", [], "Hi").couple()
+  couple = Greeting("אברהם רוזנברג", "שרה גולדשטיין", "Hi").couple()
   expect seen_from_left(couple) == [backward("אברהםרוזנברג"), backward("&שרהגולדשטיין")]
 }
 

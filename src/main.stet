@@ -5,7 +5,7 @@ import system
 import ./guest_list
 import ./kit
 import ./sheets { Paper }
-import ./wedding { Refusal, Wedding }
+import ./wedding { Greeting, Group, Refusal, Wedding }
 
 // Draws a folding wedding card in which a towed iceberg dwindles to one ice cube, and all the lost
 // ice becomes place cards.
@@ -41,16 +41,14 @@ fn tables_in(file: cli.File, only: [Text]) -> List<guest_list.Table> {
   if only.is_empty() { tables } else { guest_list.choose(tables, only) }
 }
 
-fn draw(options: Options) -> List<kit.File> {
-  tables = if options.list is some(file) { tables_in(file, options.only) } else { [] }
-  occasion = Wedding(options.first, options.second, options.guests, options.message)
-  occasions: List<Wedding> = if options.list is none {
-    [occasion]
-  } else {
-    tables.map(one => Wedding { ..occasion, guests: one.guests, table_name: one.name })
+fn wedding_for(options: Options) -> Wedding {
+  file =
+    options.list else return Wedding(options.first, options.second, options.guests, options.message)
+  tables = tables_in(file, options.only)
+  Wedding {
+    greeting: Greeting(options.first, options.second, options.message),
+    groups: tables.map(one => Group { guests: one.guests, table_name: one.name }),
   }
-
-  kit.files(occasions, options.seed, options.paper)
 }
 
 fn refuse(code: u8, message: Str) -> u8 {
@@ -74,7 +72,7 @@ fn save(folder: Path, files: [kit.File]) {
 
 fn main() -> u8 {
   options = cli.read<Options>("iceberg", reject_repeats: true) catch e { return cli.report(e) }
-  files = draw(options) catch e {
+  files = kit.files(wedding_for(options), options.seed, options.paper) catch e {
     return match e {
       io.Error(unread) => io.report(2, "iceberg: {unread}")
       guest_list.UnknownTable(unknown) => refuse(2, "the list has no table \"{unknown.typed}\"")

@@ -2,7 +2,7 @@
 import random
 import ./card { Card }
 import ./seating
-import ./wedding { Wedding }
+import ./wedding { Greeting, Group, Wedding }
 
 pub const names: List<Text> = [
   "Great Aunt Wilhelmina",
@@ -17,13 +17,9 @@ pub const names: List<Text> = [
 
 pub type GuestCount = Int where 1 <= it <= 8
 
-pub fn sample(guests: GuestCount) -> Wedding {
-  Wedding("Ada", "Bo", names[..guests], "We set out with rather more than this.")
-}
-
 pub fn sample_card(edit rng: random.Rng, guests: GuestCount, table_name: Text? = none) -> Card {
-  occasion = Wedding { ..sample(guests), table_name }
-  card.design(edit rng, occasion, seating.seats(occasion.guests, occasion.partners))
+  greeting = Greeting("Ada", "Bo", "We set out with rather more than this.")
+  card.design(edit rng, greeting, table_name, seating.seats(names[..guests], greeting.partners))
 }
 
 // Beside plain letters there are tails, stacked accents, marks, and scripts that need the font.
@@ -95,4 +91,10 @@ pub fn some_wedding(seed: Int, guests: Int) -> Wedding {
   (first, second) = (some_text(edit rng, 4), some_text(edit rng, 4))
   invited = List.filled_by(guests, _ => some_text(edit rng, 3))
   Wedding(first, second, invited, some_text(edit rng, 50, breaks: 0.05))
+}
+
+// The same wedding, with all its guests at one table.
+pub fn at_one_table(occasion: Wedding, name: Str) -> Wedding {
+  guests = occasion.groups.flat_map(group => group.guests)
+  Wedding { ..occasion, groups: [Group { guests, table_name: copy name }] }
 }

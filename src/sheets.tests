@@ -11,7 +11,7 @@ import ./samples { GuestCount }
 import ./seating
 import ./svg
 import ./typesetting
-import ./wedding { Wedding }
+import ./wedding { Greeting, Wedding }
 
 // A panel as it lies in the shut card, measured from the top left corner of the cover.
 data Layer { width: F64, window: List<Point>?, hole: Point }
@@ -254,9 +254,9 @@ test "the words on a narrow keel are clear of its cut" { expect_words_clear(prin
 
 test "no cut or crease comes near names that mix felt-tip and font" (seed: Int) {
   guests: List<Text> = ["Hương Phượng", "🌸 Peggy 🌸", "Иван and Ольга", "#WWWWW#", "محمد علي"]
-  occasion = Wedding("★ Ada", "Bo ★", guests, "🥂 To you both! 🥂")
+  greeting = Greeting("★ Ada", "Bo ★", "🥂 To you both! 🥂")
   var rng = random.new(seed)
-  design = card.design(edit rng, occasion, seating.seats(guests, occasion.partners))
+  design = card.design(edit rng, greeting, none, seating.seats(guests, greeting.partners))
   all = pages(design, artwork.draw(edit rng, design), :a4)
   expect_words_clear(all.map(page => Printout { svg: svg.document(page) }))
 }
@@ -270,7 +270,7 @@ fn expect_words_clear(all: [Printout]) {
 
 // The fronts of each card's sheets, as the command would save them, or none if a text is too long.
 fn saved_cards(occasion: Wedding, seed: Int, paper: Paper) -> List<List<Printout>>? {
-  files = kit.files([occasion], seed, paper) catch _ { return none }
+  files = kit.files(occasion, seed, paper) catch _ { return none }
   var cards = List<List<Printout>>()
   for file in files {
     if file.name.ends_with("sheet-1-front.svg") { cards.push([]) }
@@ -357,7 +357,8 @@ fn expect_words_apart(sheet: Printout) {
 // Returns false if it was refused.
 fn expect_well_printed(occasion: Wedding, seed: Int, paper: Paper) -> Bool {
   cards = saved_cards(occasion, seed, paper) else return false
-  (guests, partners) = (occasion.guests, occasion.partners)
+  [group] = occasion.groups else panic("these weddings have one table or none")
+  (guests, partners) = (group.guests, occasion.greeting.partners)
   half = (guests.size + 1) / 2
   parties: List<List<Text>> = if guests.size <= 8 {
     [copy guests]
@@ -367,7 +368,7 @@ fn expect_well_printed(occasion: Wedding, seed: Int, paper: Paper) -> Bool {
 
   expect cards.size == parties.size
   for i, sheets in cards {
-    if occasion.table_name is some(name) {
+    if group.table_name is some(name) {
       expect_seated(sheets, parties[i], none)
       expect_table_named(sheets, name, i + 1)
     } else {
@@ -375,7 +376,7 @@ fn expect_well_printed(occasion: Wedding, seed: Int, paper: Paper) -> Bool {
     }
 
     expect_on_first_panel(sheets[0], "{partners.0} & {partners.1}")
-    expect_on_first_panel(sheets[sheets.size - 1], occasion.message)
+    expect_on_first_panel(sheets[sheets.size - 1], occasion.greeting.message)
     expect_words_clear(sheets)
     for sheet in sheets { expect_words_apart(sheet) }
   }
@@ -416,13 +417,14 @@ test "any table's cards have its guests and its name in their places, and clear 
   set_time_limit(120s)
   var rng = random.new(seed)
   table_name = "{samples.some_text(edit rng, 2)} 7"
-  _ = expect_well_printed(Wedding { ..samples.some_wedding(seed, guests), table_name }, seed, paper)
+  occasion = samples.at_one_table(samples.some_wedding(seed, guests), table_name)
+  _ = expect_well_printed(occasion, seed, paper)
 }
 
 test "a table of each size is accepted, and well printed" {
   guests = each(1..=9)
   names: List<Text> = ["Friends from school", "Table 3", "שולחן א", "Côte d'Azur ★"]
-  occasion = Wedding { ..samples.some_wedding(guests, guests), table_name: names[guests % 4] }
+  occasion = samples.at_one_table(samples.some_wedding(guests, guests), names[guests % 4])
   expect expect_well_printed(occasion, guests, :a4)
 }
 

@@ -1,14 +1,14 @@
-// What the card has to say.
+// What the cards have to say, and who they're for.
 import unicode
 import ./alphabet
 
-// If there's a `table_name`, the guests are just those who sit at that table.
-pub data Wedding {
-  partners: (Text, Text),
-  guests: List<Text>,
-  message: Text,
-  table_name: Text? = none,
-}
+// What every card of a wedding says.
+pub data Greeting { partners: (Text, Text), message: Text }
+
+// Guests who share a set of cards. They're those of one table, or everyone if there are no tables.
+pub data Group { guests: List<Text>, table_name: Text? = none }
+
+pub data Wedding { greeting: Greeting, groups: List<Group> }
 
 // Each case says which text is at fault, as in "the name of guest 2".
 pub type Refusal = blank(Text) | unprintable(Text) | too_long(Text) | no_berg(Text)
@@ -70,23 +70,33 @@ fn tidy_message(message: Str) -> Text {
   lines.map(line => tidy(line, "a line of the message")).join("\n")
 }
 
+fn tidy_partners(first: Str, second: Str) -> (Text, Text) {
+  (tidy(first, "a partner's name"), tidy(second, "a partner's name"))
+}
+
+pub fn Greeting.new(first: Str, second: Str, message: Str) -> Greeting {
+  Greeting { partners: tidy_partners(first, second), message: tidy_message(message) }
+}
+
+// A wedding without tables. If several texts are at fault, the first of these is refused.
 pub fn Wedding.new(first: Str, second: Str, guests: [Text], message: Str) -> Wedding {
+  partners = tidy_partners(first, second)
+  names = List.filled_by(guests.size, at => tidy(guests[at], "the name of guest {at + 1}"))
   Wedding {
-    partners: (tidy(first, "a partner's name"), tidy(second, "a partner's name")),
-    guests: List.filled_by(guests.size, at => tidy(guests[at], "the name of guest {at + 1}")),
-    message: tidy_message(message),
+    greeting: Greeting { partners, message: tidy_message(message) },
+    groups: [Group { guests: names }],
   }
 }
 
 // Long names break at the ampersand, so that one partner's surname isn't read as the other's name.
-pub fn Wedding.couple(self) -> Text {
+pub fn Greeting.couple(self) -> Text {
   is_long = unicode.display_width(@partners.0) + unicode.display_width(@partners.1) > 18
   "{@partners.0}{if is_long { "\n" } else { " " }}& {@partners.1}"
 }
 
-expect Wedding(" Ada\n L ", "Bo", [], "Hi").couple() == "Ada L & Bo"
+expect Greeting(" Ada\n L ", "Bo", "Hi").couple() == "Ada L & Bo"
 expect Wedding("Ada", "Bo", [" \u{200b}"], "Hi") fails :blank("the name of guest 1")
-expect Wedding("Ada", "Bo", [], "Hi\u{7}") fails :unprintable("a line of the message")
-expect Wedding("Jacqueline Vázquez", "Søren", [], "Hi").couple() == "Jacqueline Vázquez\n& Søren"
-expect Wedding("Ada", "Bo", [], "Love, \r\n\n Jo").message == "Love,\nJo"
-expect Wedding("Ada", "Bo", [], " \n") fails :blank("the message")
+expect Greeting("Ada", "Bo", "Hi\u{7}") fails :unprintable("a line of the message")
+expect Greeting("Jacqueline Vázquez", "Søren", "Hi").couple() == "Jacqueline Vázquez\n& Søren"
+expect Greeting("Ada", "Bo", "Love, \r\n\n Jo").message == "Love,\nJo"
+expect Greeting("Ada", "Bo", " \n") fails :blank("the message")

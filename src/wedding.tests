@@ -27,14 +27,15 @@ test "invisible characters that shape an emoji or another script are kept" {
     "葛\u{e0100}",
     "ᠨᠡᠷ\u{180e}ᠡ",
   )
-  expect with_text(text).message == text
+  expect with_text(text).greeting.message == text
 }
 
 // These are all that Unicode has.
 test "every kind of line ending breaks the message, and is a space in a name" {
   ending = each("\n", "\r\n", "\r", "\u{b}", "\u{c}", "\u{85}", "\u{2028}", "\u{2029}")
   occasion = with_text("Love,{ending}{ending}Jo{ending}Ann")
-  expect occasion.message == "Love,\nJo\nAnn" and occasion.guests == ["Love, Jo Ann"]
+  expect occasion.greeting.message == "Love,\nJo\nAnn"
+    and occasion.groups[0].guests == ["Love, Jo Ann"]
 }
 
 const direction_marks =
