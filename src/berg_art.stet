@@ -18,7 +18,7 @@ fn depth_color(design: Card, panel: Panel) -> Color {
 
 // What the window in front leaves uncovered of this panel. The cover just has a rim.
 fn uncovered(design: Card, panel: Panel) -> List<Point> {
-  card.on_panel(panel, design.ice.window(max(panel - 1, 0)))
+  concertina.on_panel(panel, design.ice.window(max(panel - 1, 0)))
 }
 
 // On the open card, this is the ghost of the ice that has melted since the last panel.
@@ -43,8 +43,8 @@ fn stays_on(berg: [Point], shading: [Point], nib: F64) -> Bool {
 pub fn face(edit pen: Pen, design: Card, stage: Stage) {
   center = concertina.unfold(stage, berg_center).point()
   window = design.window(stage)
-  keel = card.on_panel(stage, design.ice.keel_at(stage))
-  peak = card.on_panel(stage, design.ice.peak_at(stage))
+  keel = concertina.on_panel(stage, design.ice.keel_at(stage))
+  peak = concertina.on_panel(stage, design.ice.peak_at(stage))
   pen.picture.push(:fill(window, Ink.white.color()))
   pen.color_in(grown(keel, -0.6), Ink.sky.color(), 1.6, slant: 0.5)
 

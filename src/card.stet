@@ -43,7 +43,7 @@ fn name_for(seat: Seat, greeting: Greeting) -> Text? {
 }
 
 fn fit_on_peak(name: Str, shape: Ice, stage: Stage) -> Lettering? {
-  lettering.fit(name, on_panel(stage, shape.peak_at(stage)), 11.0, :floor)
+  lettering.fit(name, concertina.on_panel(stage, shape.peak_at(stage)), 11.0, :floor)
 }
 
 fn has_room(name: Text?, shape: Ice, stage: Stage) -> Bool {
@@ -132,7 +132,7 @@ fn bergs_for(seats: [Seat], greeting: Greeting, table_name: Text?, shape: Ice) -
 
 // The peak is bounded by the berg's cut and its crease, so a name inside it is clear of both.
 fn name_on_berg(name: Str, shape: Ice, stage: Stage) -> Lettering {
-  claim result.is_inside(on_panel(stage, shape.peak_at(stage)))
+  claim result.is_inside(concertina.on_panel(stage, shape.peak_at(stage)))
   claim result.text == name and keep_clear.is_safe(result, :peak, shape, stage)
 
   fitted = fit_on_peak(name, shape, stage) else panic("a name is only given a berg with room")
@@ -142,7 +142,7 @@ fn name_on_berg(name: Str, shape: Ice, stage: Stage) -> Lettering {
 
 // The program's own words on a keel. They're a little smaller if a table's name goes below them.
 pub fn alibi_on(shape: Ice, stage: Stage, has_table: Bool) -> Lettering {
-  keel = on_panel(stage, shape.keel_at(stage))
+  keel = concertina.on_panel(stage, shape.keel_at(stage))
   usual = 1.2 + geometry.bounds([keel]).width() / 32.0
   size = if has_table { max(0.85 * usual, lettering.smallest_size) } else { usual }
   lettering.fit(voyage.alibi(shape.windows, stage), keel, size, :ceiling)
@@ -156,7 +156,7 @@ const ceiling_overlap = 2.1
 fn room_below_alibi(shape: Ice, stage: Stage) -> List<Point> {
   alibi = alibi_on(shape, stage, has_table: true)
   ceiling = alibi.ink(alibi.line_count() - 1).bottom - ceiling_overlap
-  keel = on_panel(stage, shape.keel_at(stage))
+  keel = concertina.on_panel(stage, shape.keel_at(stage))
   room = geometry.beyond(keel, point(0.0, ceiling), point(0.0, 1.0))
 
   // The wider flank is trimmed, or it would pull the words away from the keel's narrow point.
@@ -231,7 +231,7 @@ pub fn design(edit rng: random.Rng, greeting: Greeting, table_name: Text?, seats
 
   title = lettering.fit(greeting.couple(), title_space.outline(), 13.0)
     else fail Refusal.too_long("the couple's pair of names")
-  message = lettering.fit(greeting.message, within(shape.windows, message_space), 8.0)
+  message = lettering.fit(greeting.message, concertina.within(shape.windows, message_space), 8.0)
     else fail Refusal.too_long("the message")
   if not keep_clear.is_clear(title, :card, shape, 0) { too_near_a_cut() }
   if not keep_clear.is_clear(message, :card, shape, shape.windows) { too_near_a_cut() }
@@ -246,25 +246,12 @@ pub proof fn windows_leave_room(shape: Ice, stage: Stage) {
   }
 }
 
-// Where a part of a panel is on the strip.
-pub fn within(panel: Panel, part: Rect) -> List<Point> {
-  left = concertina.frame(panel).left
-  Rect { ..part, left: left + part.left, right: left + part.right }.outline()
+pub fn Card.window(self, stage: Stage) -> List<Point> {
+  concertina.on_panel(stage, @ice.window(stage))
 }
-
-// The places on a panel that lie under these spots when the card is shut.
-pub fn on_panel(panel: Panel, spots: [Spot]) -> List<Point> {
-  spots.map(spot => concertina.unfold(panel, spot).point())
-}
-
-pub fn Card.window(self, stage: Stage) -> List<Point> { on_panel(stage, @ice.window(stage)) }
 
 // The two ends of the crease that makes a berg stand.
 pub fn Card.waterline(self, stage: Stage) -> List<Point> {
-  peak = on_panel(stage, @ice.peak_at(stage))
+  peak = concertina.on_panel(stage, @ice.peak_at(stage))
   [peak[0], peak[peak.size - 1]]
-}
-
-pub fn hole(panel: Panel) -> List<Point> {
-  geometry.circle(concertina.hole_in(panel).point(), concertina.millimetres(concertina.hole_radius))
 }

@@ -7,7 +7,7 @@ fn awkward_name(edit rng: random.Rng) -> Text {
 }
 
 fn can_be_written(name: Str, shape: Ice, stage: Stage) -> Bool {
-  peak = on_panel(stage, shape.peak_at(stage))
+  peak = concertina.on_panel(stage, shape.peak_at(stage))
   breakings(name).any(lines => lettering.fit(lines, peak, 11.0, :floor) is not none)
 }
 
@@ -84,9 +84,9 @@ fn text_and_space(seed: Int, rest: lettering.Rest) -> (Text, List<Point>) {
   text =
     List.filled_by(rng.between(3, 7), _ => copy name_parts[rng.below(name_parts.size)]).join(" ")
   space = match rest {
-    :floor => on_panel(stage, shape.peak_at(stage))
+    :floor => concertina.on_panel(stage, shape.peak_at(stage))
     :ceiling => room_below_alibi(shape, stage)
-    :middle => within(0, Rect {
+    :middle => concertina.within(0, Rect {
       left: 0.0,
       top: 0.0,
       right: 24.0 + 16.0 * rng.float(),

@@ -65,3 +65,18 @@ pub fn frame(panel: Panel) -> Rect {
 test "holes are mirrored across each crease" {
   expect [0, 1, 2].map(panel => hole_in(panel).x) == [98_000, 158_000, 354_000]
 }
+
+// Where a part of a panel is on the strip.
+pub fn within(panel: Panel, part: Rect) -> List<Point> {
+  left = frame(panel).left
+  Rect { ..part, left: left + part.left, right: left + part.right }.outline()
+}
+
+// The places on a panel that lie under these spots when the card is shut.
+pub fn on_panel(panel: Panel, spots: [Spot]) -> List<Point> {
+  spots.map(spot => unfold(panel, spot).point())
+}
+
+pub fn hole(panel: Panel) -> List<Point> {
+  geometry.circle(hole_in(panel).point(), millimetres(hole_radius))
+}

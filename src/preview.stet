@@ -16,7 +16,7 @@ const slope = 0.15
 
 // A panel with its window and hole cut out.
 fn paper_left(design: Card, panel: Panel) -> List<List<Point>> {
-  var outlines: List<List<Point>> = [concertina.frame(panel).outline(), card.hole(panel)]
+  var outlines: List<List<Point>> = [concertina.frame(panel).outline(), concertina.hole(panel)]
   if panel < design.ice.windows { outlines.push(design.window(panel)) }
   outlines
 }
@@ -63,8 +63,8 @@ fn thread(panel: Panel) -> Mark {
 // The peak stands up, and the keel lies on the table in front of it.
 fn place_card(design: Card, face: Picture, stage: Stage, at: Point) -> Picture {
   center = concertina.unfold(stage, concertina.berg_center).point()
-  peak = card.on_panel(stage, design.ice.peak_at(stage))
-  keel = card.on_panel(stage, design.ice.keel_at(stage))
+  peak = concertina.on_panel(stage, design.ice.peak_at(stage))
+  keel = concertina.on_panel(stage, design.ice.keel_at(stage))
   lying = Placement { scale_y: 0.55, shift: at.minus(point(center.x, 0.55 * center.y)) }
   [
     :fill(keel.map(spot => lying.apply(spot).plus(point(1.5, 1.0))), shadow_color),

@@ -147,7 +147,7 @@ fn dunes(edit pen: Pen) {
 
 // The berg rides on a trailer, whose bed is just under the blue around its window.
 fn trailer(edit pen: Pen, design: Card, panel: Panel) {
-  blue = geometry.bounds([card.on_panel(panel, design.ice.window(panel - 1))])
+  blue = geometry.bounds([concertina.on_panel(panel, design.ice.window(panel - 1))])
   pen.at(blue.center().x - concertina.frame(panel).left, blue.bottom, 1.0, (edit here) => {
     here.line(:brown, "-21,0 -25,-24; 21,0 25,-24", 1.8)
     here.shape(:brown, "-26,0 26,0 26,4 -26,4 z")

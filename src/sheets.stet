@@ -47,7 +47,7 @@ fn pair_guides(first: Panel) -> Picture {
 }
 
 fn panel_guides(design: Card, panel: Panel) -> Picture {
-  var guides: Picture = [cut_round(card.hole(panel))]
+  var guides: Picture = [cut_round(concertina.hole(panel))]
   if panel < design.ice.windows {
     guides.push(:guide(:valley, design.waterline(panel)))
     guides.push(cut_round(design.window(panel)))
