@@ -62,9 +62,8 @@ pub fn face(edit pen: Pen, design: Card, stage: Stage) {
   }
 
   pen.lines([inner + [inner[0]]], Ink.blue.color(), 1.1)
-  table_name = design.table_names.get(stage)
-  handwriting.write(edit pen, card.alibi_on(design.ice, stage, table_name is not none), :navy)
-  if table_name is some(words) { handwriting.write(edit pen, words, :navy) }
+  handwriting.write(edit pen, design.keels[stage].alibi, :navy)
+  if design.keels[stage].table_name is some(words) { handwriting.write(edit pen, words, :navy) }
   if design.names[stage] is some(name) {
     handwriting.write(edit pen, name, :navy)
   } else {

@@ -1,24 +1,24 @@
 // One concertina, with everything placed on the open strip.
 import random
-import ./concertina { Panel, Spot }
-import ./geometry { Point, Rect, point }
+import ./concertina
+import ./geometry { Point, Rect }
 import ./ice { Ice, Stage }
+import ./keel_layout { Keel }
 import ./keep_clear
 import ./lettering { Lettering }
 import ./seating { Seat }
-import ./voyage
 import ./wedding { Greeting, Refusal }
 
 // Above the window on the cover, and above the glass on the last panel.
 const title_space = Rect { left: 6.0, top: 14.0, right: 122.0, bottom: 37.0 }
 const message_space = Rect { left: 8.0, top: 17.0, right: 120.0, bottom: 55.0 }
 
-// There's a name for each berg, which is none if it's spare. A table's card also has that table's
-// name for each berg, and any other card has none.
+// There's a name and a keel for each berg. The name is none if the berg is spare.
 pub type Card {
   pub readonly ice: Ice,
+  pub readonly table_name: Text?,
   pub readonly names: List<Lettering?>,
-  pub readonly table_names: List<Lettering>,
+  pub readonly keels: List<Keel>,
   pub readonly title: Lettering,
   pub readonly message: Lettering,
 }
@@ -31,8 +31,9 @@ pub type Card {
     if name is some(words) { keep_clear.is_safe(words, :peak, @ice, stage) }
   }
 
-  claim @table_names.size <= @ice.windows
-    and every stage, words in @table_names { keep_clear.is_safe(words, :keel, @ice, stage) }
+  claim @keels.size == @ice.windows and every stage, keel in @keels {
+    if keel.table_name is some(words) { keep_clear.is_safe(words, :keel, @ice, stage) }
+  }
 
 fn name_for(seat: Seat, greeting: Greeting) -> Text? {
   match seat {
@@ -136,49 +137,9 @@ fn name_on_berg(name: Str, shape: Ice, stage: Stage) -> Lettering {
   claim result.text == name and keep_clear.is_safe(result, :peak, shape, stage)
 
   fitted = fit_on_peak(name, shape, stage) else panic("a name is only given a berg with room")
-  if not keep_clear.is_clear(fitted, :peak, shape, stage) { too_near_a_cut() }
+  keep_clear.confirm(fitted, :peak, shape, stage)
   fitted
 }
-
-// The program's own words on a keel. They're a little smaller if a table's name goes below them.
-pub fn alibi_on(shape: Ice, stage: Stage, has_table: Bool) -> Lettering {
-  keel = concertina.on_panel(stage, shape.keel_at(stage))
-  usual = 1.2 + geometry.bounds([keel]).width() / 32.0
-  size = if has_table { max(0.85 * usual, lettering.smallest_size) } else { usual }
-  lettering.fit(voyage.alibi(shape.windows, stage), keel, size, :ceiling)
-    else panic("even the smallest keel has room")
-}
-
-// Words hang at least 2.3 mm under their ceiling. The smallest keel can't spare that, so a table's
-// name has its ceiling this far up inside the alibi.
-const ceiling_overlap = 2.1
-
-fn room_below_alibi(shape: Ice, stage: Stage) -> List<Point> {
-  alibi = alibi_on(shape, stage, has_table: true)
-  ceiling = alibi.ink(alibi.line_count() - 1).bottom - ceiling_overlap
-  keel = concertina.on_panel(stage, shape.keel_at(stage))
-  room = geometry.beyond(keel, point(0.0, ceiling), point(0.0, 1.0))
-
-  // The wider flank is trimmed, or it would pull the words away from the keel's narrow point.
-  middle = concertina.unfold(stage, concertina.berg_center).point().x
-  box = geometry.bounds([room])
-  (left, right) = (point(2.0 * middle - box.right, 0.0), point(2.0 * middle - box.left, 0.0))
-  geometry.beyond(geometry.beyond(room, left, point(1.0, 0.0)), right, point(-1.0, 0.0))
-}
-
-pub fn table_name_on(name: Str, shape: Ice, stage: Stage) -> Lettering {
-  claim if succeeds {
-    result.text == name and keep_clear.is_safe(result, :keel, shape, stage)
-  }
-
-  fitted = lettering.fit(name, room_below_alibi(shape, stage), 5.0, :ceiling)
-    else fail Refusal.no_berg("the table's name \"{name}\"")
-  if not keep_clear.is_clear(fitted, :keel, shape, stage) { too_near_a_cut() }
-  fitted
-}
-
-// Words are fitted with more room than the last check asks for, so this would be a bug.
-fn too_near_a_cut() -> never { panic("some words are too near a cut or a crease") }
 
 spec fn is_named_for(name: Lettering?, seat: Seat, couple: Str) -> Bool {
   match seat {
@@ -204,13 +165,15 @@ pub fn design(edit rng: random.Rng, greeting: Greeting, table_name: Text?, seats
   }
 
   claim if succeeds {
-    result.title.text == greeting.couple() and result.message.text == greeting.message
+    result.title.text == greeting.couple()
+      and result.message.text == greeting.message
+      and result.table_name == table_name
   }
 
   // Every berg has the table's name, even a spare one.
   claim if succeeds and table_name is some(name) {
-    result.table_names.size == seats.size
-      and every words in result.table_names { words.text == name }
+    result.keels.size == seats.size
+      and every keel in result.keels { keel.table_name is some(words) and words.text == name }
   }
 
   shape = ice.calve(edit rng, seats.size)
@@ -224,18 +187,16 @@ pub fn design(edit rng: random.Rng, greeting: Greeting, table_name: Text?, seats
     names[stage] = name_for(seats[at], greeting).map(name => name_on_berg(name, shape, stage))
   }
 
-  var table_names = List<Lettering>()
-  if table_name is some(name) {
-    for stage in 0..shape.windows { table_names.push(table_name_on(name, shape, stage)) }
-  }
+  var keels = List<Keel>()
+  for stage in 0..shape.windows { keels.push(keel_layout.lay_out(table_name, shape, stage)) }
 
   title = lettering.fit(greeting.couple(), title_space.outline(), 13.0)
     else fail Refusal.too_long("the couple's pair of names")
   message = lettering.fit(greeting.message, concertina.within(shape.windows, message_space), 8.0)
     else fail Refusal.too_long("the message")
-  if not keep_clear.is_clear(title, :card, shape, 0) { too_near_a_cut() }
-  if not keep_clear.is_clear(message, :card, shape, shape.windows) { too_near_a_cut() }
-  Card { ice: shape, names, table_names, title, message }
+  keep_clear.confirm(title, :card, shape, 0)
+  keep_clear.confirm(message, :card, shape, shape.windows)
+  Card { ice: shape, table_name, names, keels, title, message }
 }
 
 // Whatever the seed, a window leaves room for the couple's names above it and the hole beside it.

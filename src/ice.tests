@@ -1,4 +1,4 @@
-import ./card
+import ./keel_layout
 
 fn from_seed(seed: Int, windows: WindowCount) -> Ice {
   var rng = random.new(seed)
@@ -69,8 +69,8 @@ test "the exact check takes just the shapes whose windows plainly nest" (seed: I
 
 fn expect_room_for_friends(ice: Ice) {
   for stage in 0..ice.windows {
-    alibi = card.alibi_on(ice, stage, has_table: true)
-    name = card.table_name_on("Friends from school", ice, stage)
+    words = keel_layout.lay_out("Friends from school", ice, stage)
+    (alibi, some(name)) = (words.alibi, words.table_name) else panic("it has a table's name")
     expect name.ink(0).top > alibi.ink(alibi.line_count() - 1).bottom
   }
 }

@@ -91,7 +91,7 @@ fn above(length: F64) -> Int? {
 
 const least_gap = 1000
 
-fn has_room(block: Block, ground: Ground, shape: Ice, panel: Panel) -> Bool {
+fn is_block_clear(block: Block, ground: Ground, shape: Ice, panel: Panel) -> Bool {
   claim if result {
     is_untouched(block, shape, panel) and is_on(ground, block, shape, panel)
   }
@@ -113,10 +113,20 @@ fn has_room(block: Block, ground: Ground, shape: Ice, panel: Panel) -> Bool {
   }
 }
 
-pub fn is_clear(words: Lettering, ground: Ground, shape: Ice, panel: Panel) -> Bool {
+fn is_clear(words: Lettering, ground: Ground, shape: Ice, panel: Panel) -> Bool {
   claim if result { is_safe(words, ground, shape, panel) }
 
   every line in 0..words.line_count() {
-    block_over(panel, words.ink(line)) is some(block) and has_room(block, ground, shape, panel)
+    block_over(panel, words.ink(line)) is some(block)
+      and is_block_clear(block, ground, shape, panel)
+  }
+}
+
+// Words are fitted with more room than this check asks for, so only a bug could make them fail it.
+pub fn confirm(words: Lettering, ground: Ground, shape: Ice, panel: Panel) {
+  claim is_safe(words, ground, shape, panel)
+
+  if not is_clear(words, ground, shape, panel) {
+    panic("some words are too near a cut or a crease")
   }
 }

@@ -83,7 +83,7 @@ fn turned_over(area: Rect) -> Rect { Rect { ..area, left: -area.right, right: -a
 
 // The program's own words always fit, but a table's name with a stack of accents can be too tall.
 fn heading(design: Card, text: Str, strip: Rect) -> Picture {
-  name = design.table_names.first()?.text else ""
+  name = design.table_name else ""
   directions.heading(text, strip, name) else fail Refusal.too_long("the table's name \"{name}\"")
 }
 
