@@ -21,8 +21,9 @@ fn steady_pen() -> Pen { Pen { rng: random.new(0) } }
 const heading_size = 3.2
 
 // `strip` is where the sheet's two panels are. The heading goes above it, and the key below.
-// It's none if the text has no room. A table's heading begins with `table_name`.
-pub fn heading(text: Str, strip: Rect, table_name: Str = "") -> Picture? {
+// It's none if it has no room.
+pub fn heading(table_name: Str?, title: Str, strip: Rect) -> Picture? {
+  text = if table_name is some(name) { "{name} – {title}" } else { copy title }
   var pen = steady_pen()
   space = Rect { ..strip, top: strip.top - 11.5, bottom: strip.top - 2.0 }
   fitted = try lettering.fit(text, space.outline(), heading_size, lead: table_name)

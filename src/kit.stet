@@ -30,13 +30,12 @@ fn rng_for(group: Group, seed: Int) -> random.Rng {
   random.new(siphash.siphash13([0; 16], u64.wrap(seed), name))
 }
 
-// What a card's file names and its headings begin with.
-fn prefix_and_label(group: Group, number: Int, cards: Int) -> (Text, Text) {
-  if group.table_name is some(name) {
-    return ("{guest_list.file_stem(name)}-card-{number}-", "{name} – Card {number}. ")
-  }
-
-  if cards == 1 { ("", "") } else { ("card-{number}-", "Card {number}. ") }
+// What the names of a card's files begin with.
+fn prefix_for(table_name: Text?, card_number: Int?) -> Text {
+  var prefix = ""
+  if table_name is some(name) { prefix.add("{guest_list.file_stem(name)}-") }
+  if card_number is some(number) { prefix.add("card-{number}-") }
+  prefix
 }
 
 data Cards { to_print: List<File>, previews: List<File> }
@@ -47,11 +46,15 @@ fn cards_for(greeting: Greeting, group: Group, seed: Int, paper: Paper) -> Cards
 
   // At tables, the couple only have bergs if they're among the guests.
   hosts = if group.table_name is none { some(greeting.partners) } else { none }
+
+  // A card has no number if it's the only one of a wedding without tables.
+  is_numbered = group.table_name is not none or parties.size > 1
   for index, party in parties {
-    (prefix, label) = prefix_and_label(group, index + 1, parties.size)
+    number = if is_numbered { some(index + 1) } else { none }
+    prefix = prefix_for(group.table_name, number)
     design = card.design(edit rng, greeting, group.table_name, seating.seats(party, hosts))
     art = artwork.draw(edit rng, design)
-    for page in sheets.pages(design, art, paper, label) { to_print.push(saved_as(page, prefix)) }
+    for page in sheets.pages(design, art, paper, number) { to_print.push(saved_as(page, prefix)) }
     previews.push(saved_as(preview.shut(design, art), prefix))
     previews.push(saved_as(preview.open(design, art), prefix))
   }

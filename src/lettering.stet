@@ -148,9 +148,9 @@ pub fn fit(
   area: [Point],
   largest: F64,
   rest: Rest = :middle,
-  lead: Str = "",
+  lead: Str? = none,
 ) -> Lettering? {
-  require text.starts_with(lead)
+  require if lead is some(name) { text.starts_with(name) }
   claim if result is some(fitted) { fitted.is_inside(area) }
   claim if result is some(fitted) { fitted.text == text and fitted.size >= 2.2 }
 

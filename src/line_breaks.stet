@@ -31,11 +31,11 @@ fn can_break(before: Str, rest: [Str]) -> Bool {
   (before == "-" or needs_no_space(before)) and rest[0] != " " and not is_closing(rest[0])
 }
 
-fn split_line(text: Str, lead: Str) -> List<Word> {
+fn split_line(text: Str, lead: Str?) -> List<Word> {
   spaced = unicode.words(text).join(" ")
   graphemes = unicode.graphemes(spaced).list()
   flow = reading_order.flow_of(text)
-  var depths = phrase_of(lead).depths
+  var depths = lead.map(name => phrase_of(name).depths) else []
   depths.append(reading_order.depths(graphemes[depths.size..], flow))
   var phrases = List<Phrase>()
   for at, grapheme in graphemes {
@@ -55,10 +55,11 @@ fn split_line(text: Str, lead: Str) -> List<Word> {
   })
 }
 
-pub fn split_words(text: Str, lead: Str = "") -> List<Word> {
+// `lead` is a name that the text begins with, which keeps the depths that it has by itself.
+pub fn split_words(text: Str, lead: Str? = none) -> List<Word> {
   var words = List<Word>()
   for at, line in text.lines() {
-    words.append(split_line(line, if at == 0 { lead } else { "" }))
+    words.append(split_line(line, if at == 0 { lead } else { none }))
   }
 
   words

@@ -83,8 +83,10 @@ fn turned_over(area: Rect) -> Rect { Rect { ..area, left: -area.right, right: -a
 
 // The program's own words always fit, but a table's name with a stack of accents can be too tall.
 fn heading(design: Card, text: Str, strip: Rect) -> Picture {
-  name = design.table_name else ""
-  directions.heading(text, strip, name) else fail Refusal.too_long("the table's name \"{name}\"")
+  directions.heading(design.table_name, text, strip) else {
+    name = design.table_name else panic("a heading without a table's name has room")
+    fail Refusal.too_long("the table's name \"{name}\"")
+  }
 }
 
 // Where a page's number goes, from the top left corner of the paper. It's level with the key, and
@@ -111,11 +113,12 @@ pub fn page_number(number: Int, count: Int, paper: Paper) -> Page {
   }
 }
 
-// The front and back of each sheet, in the order that they're printed. `label` tells one card's
-// sheets from another's.
-pub fn pages(design: Card, art: [PanelArt], paper: Paper, label: Str = "") -> List<Page> {
+// The front and back of each sheet, in the order that they're printed. `card_number` tells one
+// card's sheets from another's.
+pub fn pages(design: Card, art: [PanelArt], paper: Paper, card_number: Int? = none) -> List<Page> {
   var all = List<Page>()
   last = design.ice.windows
+  label = if card_number is some(known) { "Card {known}. " } else { "" }
   for first in 0..=last by 2 {
     number = first / 2 + 1
     title = "{label}Sheet {number} of {last / 2 + 1}"
