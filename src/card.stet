@@ -6,7 +6,8 @@ import ./ice { Ice, Stage }
 import ./keel_layout { Keel }
 import ./keep_clear
 import ./lettering { Lettering }
-import ./seating { Seat }
+import ./peak_layout
+import ./seating { Seat, name_for }
 import ./wedding { Greeting, Refusal }
 
 // Above the window on the cover, and above the glass on the last panel.
@@ -35,112 +36,6 @@ pub type Card {
     if keel.table_name is some(words) { keep_clear.is_safe(words, :keel, @ice, stage) }
   }
 
-fn name_for(seat: Seat, greeting: Greeting) -> Text? {
-  match seat {
-    :guest(name) | :partner(name) => name
-    :couple => greeting.couple()
-    :spare => none
-  }
-}
-
-fn fit_on_peak(name: Str, shape: Ice, stage: Stage) -> Lettering? {
-  lettering.fit(name, concertina.on_panel(stage, shape.peak_at(stage)), 11.0, :floor)
-}
-
-fn has_room(name: Text?, shape: Ice, stage: Stage) -> Bool {
-  text = name else return true
-  fit_on_peak(text, shape, stage) is not none
-}
-
-// Uneven lines are a last resort, since they make a name tiny where another berg might not.
-fn has_even_room(name: Text?, shape: Ice, stage: Stage) -> Bool {
-  claim if result { has_room(name, shape, stage) }
-
-  text = name else return true
-  fit_on_peak(text, shape, stage) is some(fitted) and fitted.is_even
-}
-
-// `bergs` says where each seat goes. No two share a berg, and the couple keep theirs.
-spec fn is_seating(bergs: [Int], seats: [Seat]) -> Bool {
-  bergs.size == seats.size and every at, stage in bergs {
-    0 <= stage < seats.size
-      and not bergs[..at].has(stage)
-      and (stage == at or seats[at] is :guest(_) | :spare)
-  }
-}
-
-// The couple can only have their usual bergs. A guest can have any with room, even a spare one.
-fn choices_for(seat: Seat, usual: Stage, greeting: Greeting, shape: Ice) -> List<Int> {
-  claim every stage in result { 0 <= stage < shape.windows }
-  claim every stage in 0..shape.windows {
-    result.has(stage)
-      == ((stage == usual or not seat.is_host())
-        and has_room(name_for(seat, greeting), shape, stage))
-  }
-
-  List.filled_by(shape.windows, stage => stage).filter(stage => {
-    (stage == usual or not seat.is_host()) and has_room(name_for(seat, greeting), shape, stage)
-  })
-}
-
-fn bergs_for(seats: [Seat], greeting: Greeting, table_name: Text?, shape: Ice) -> List<Int> {
-  require seats.size == shape.windows
-  claim if succeeds { is_seating(result, seats) }
-  claim if succeeds {
-    every at, stage in result { has_room(name_for(seats[at], greeting), shape, stage) }
-  }
-
-  // It only refuses if no seating gives every name room.
-  claim every bergs: List<Int> {
-    if is_seating(bergs, seats)
-        and every at, stage in bergs { has_room(name_for(seats[at], greeting), shape, stage) } {
-      succeeds
-    }
-  }
-
-  // Nobody moves if everyone has room for even lines where they are.
-  claim if succeeds
-      and every stage, seat in seats { has_even_room(name_for(seat, greeting), shape, stage) } {
-    every at, stage in result { stage == at }
-  }
-
-  in_order = List.filled_by(seats.size, stage => stage)
-  if in_order.all(stage => has_even_room(name_for(seats[stage], greeting), shape, stage)) {
-    return in_order
-  }
-
-  choices = in_order.map(at => choices_for(seats[at], at, greeting, shape))
-  prove every bergs: List<Int> {
-    if is_seating(bergs, seats)
-        and every at, stage in bergs { has_room(name_for(seats[at], greeting), shape, stage) } {
-      seating.is_shared_out(bergs, choices)
-    }
-  }
-
-  if seating.share_out(choices) is some(bergs) {
-    even = in_order.map(
-      at => choices[at].filter(stage => has_even_room(name_for(seats[at], greeting), shape, stage))
-    )
-    return seating.share_out(even) else bergs
-  }
-
-  at = seating.first_left_out(choices)
-  name = name_for(seats[at], greeting) else panic("there's a berg left for each spare seat")
-  place = if table_name is some(named) { " at \"{named}\"" } else { "" }
-  what = "the name \"{name.replace("\n", " ")}\"{place}"
-  fail if seats[at].is_host() { Refusal.too_long(what) } else { Refusal.no_berg(what) }
-}
-
-// The peak is bounded by the berg's cut and its crease, so a name inside it is clear of both.
-fn name_on_berg(name: Str, shape: Ice, stage: Stage) -> Lettering {
-  claim result.is_inside(concertina.on_panel(stage, shape.peak_at(stage)))
-  claim result.text == name and keep_clear.is_safe(result, :peak, shape, stage)
-
-  fitted = fit_on_peak(name, shape, stage) else panic("a name is only given a berg with room")
-  keep_clear.confirm(fitted, :peak, shape, stage)
-  fitted
-}
-
 spec fn is_named_for(name: Lettering?, seat: Seat, couple: Str) -> Bool {
   match seat {
     :guest(text) | :partner(text) => name is some(words) and words.text == text
@@ -152,14 +47,14 @@ spec fn is_named_for(name: Lettering?, seat: Seat, couple: Str) -> Bool {
 pub fn design(edit rng: random.Rng, greeting: Greeting, table_name: Text?, seats: [Seat]) -> Card {
   claim if succeeds {
     result.names.size == seats.size and any bergs: List<Int> {
-      is_seating(bergs, seats) and every at, seat in seats {
+      seating.is_seating(bergs, seats) and every at, seat in seats {
         is_named_for(result.names[bergs[at]], seat, greeting.couple())
       }
     }
   }
 
   claim if succeeds and every stage, seat in seats {
-    has_even_room(name_for(seat, greeting), result.ice, stage)
+    peak_layout.has_even_room(name_for(seat, greeting), result.ice, stage)
   } {
     every stage, seat in seats { is_named_for(result.names[stage], seat, greeting.couple()) }
   }
@@ -177,14 +72,15 @@ pub fn design(edit rng: random.Rng, greeting: Greeting, table_name: Text?, seats
   }
 
   shape = ice.calve(edit rng, seats.size)
-  bergs = bergs_for(seats, greeting, table_name, shape)
+  bergs = seating.bergs_for(seats, greeting, table_name, shape)
   var names = List<Lettering?>.filled(seats.size, none)
   for at, stage in bergs {
     invariant every done in 0..at {
       is_named_for(names[bergs[done]], seats[done], greeting.couple())
     }
 
-    names[stage] = name_for(seats[at], greeting).map(name => name_on_berg(name, shape, stage))
+    names[stage] =
+      name_for(seats[at], greeting).map(name => peak_layout.lay_out(name, shape, stage))
   }
 
   var keels = List<Keel>()

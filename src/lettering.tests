@@ -1,5 +1,8 @@
 import random
+import ./concertina
 import ./handwriting
+import ./ice
+import ./keel_layout
 import ./pen { Pen, wobble }
 import ./reading { backward }
 import ./samples
@@ -23,6 +26,50 @@ test "a word is refused just when it would need capitals under 2.2 mm" (seed: In
   needed = 0.22 * typesetting.width(word) + 2.0 * margin
   expect fit(word, box(needed + 0.001, 30.0), largest) is not none
   expect fit(word, box(needed - 0.001, 30.0), largest) is none
+}
+
+const name_parts: List<Text> = [
+  "Jo", "de", "Dr.", "Mary", "Ễva", "Quigley", "Elizabeth", "Montgomery", "Cholmondeley", "Ольга",
+  "1%2%3%4%5%",
+]
+
+// Some words, and a space for them on the ice that the seed gives: a peak, a keel or a plain box.
+fn text_and_space(seed: Int, rest: Rest) -> (Text, List<Point>) {
+  var rng = random.new(seed)
+  (shape, stage) = (ice.calve(edit rng, 8), rng.between(5, 7))
+  text =
+    List.filled_by(rng.between(3, 7), _ => copy name_parts[rng.below(name_parts.size)]).join(" ")
+  space = match rest {
+    :floor => concertina.on_panel(stage, shape.peak_at(stage))
+    :ceiling =>
+      keel_layout.room_below(keel_layout.lay_out("Table 1", shape, stage).alibi, shape, stage)
+    :middle => concertina.within(0, Rect {
+      left: 0.0,
+      top: 0.0,
+      right: 24.0 + 16.0 * rng.float(),
+      bottom: 9.0 + 9.0 * rng.float(),
+    })
+  }
+
+  (text, space)
+}
+
+fn expect_refused_only_if_nothing_fits(seed: Int, rest: Rest) {
+  (text, roomy) = text_and_space(seed, rest)
+
+  // It's shrunk until the text only just has no room.
+  var space = roomy.map(corner => corner.times(2.0))
+  while fit(text, space, 2.2, rest) is not none { space = space.map(corner => corner.times(0.98)) }
+
+  expect samples.breakings(text).filter(lines => fit(lines, space, 2.2, rest) is not none) == []
+}
+
+test "a text is refused only if no way of breaking its lines fits" (seed: Int, rest: Rest) {
+  expect_refused_only_if_nothing_fits(seed, rest)
+}
+
+test "a last line fits where a shorter one wouldn't, since it needs no room for tails" {
+  expect_refused_only_if_nothing_fits(94178, :middle)
 }
 
 test "the last resort expects a line just where it's then placed" (seed: Int, rest: Rest) {

@@ -98,3 +98,9 @@ pub fn at_one_table(occasion: Wedding, name: Str) -> Wedding {
   guests = occasion.groups.flat_map(group => group.guests)
   Wedding { ..occasion, groups: [Group { guests, table_name: copy name }] }
 }
+
+// Every way to type the text with line breaks in place of some of its spaces.
+pub fn breakings(text: Str) -> List<Text> {
+  (first, some(rest)) = text.cut(' ') else return [copy text]
+  breakings(rest).flat_map(tail => ["{first} {tail}", "{first}\n{tail}"].list())
+}

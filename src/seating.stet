@@ -1,11 +1,22 @@
 // Decides whose name goes on which berg.
 import ./concertina { most_windows }
+import ./ice { Ice, Stage }
+import ./peak_layout { has_even_room, has_room }
 import ./typesetting
+import ./wedding { Greeting, Refusal }
 
 // A spare berg has a line to write a name on.
 pub type Seat = guest(Text) | partner(Text) | couple | spare
 
 pub fn Seat.is_host(self) -> Bool { self is :partner(_) | :couple }
+
+pub fn name_for(seat: Seat, greeting: Greeting) -> Text? {
+  match seat {
+    :guest(name) | :partner(name) => name
+    :couple => greeting.couple()
+    :spare => none
+  }
+}
 
 // Shares the guests out as evenly as possible over as few cards as possible.
 pub fn parties(guests: [Text]) -> List<List<Text>> {
@@ -85,14 +96,14 @@ pub fn seats(party: [Text], partners: (Text, Text)?) -> List<Seat> {
 }
 
 // Each of these seats has a berg of its own, which is one of its choices.
-pub spec fn is_shared_out(bergs: [Int], choices: [List<Int>]) -> Bool {
+spec fn is_shared_out(bergs: [Int], choices: [List<Int>]) -> Bool {
   bergs.size == choices.size
     and every at, berg in bergs { choices[at].has(berg) and not bergs[..at].has(berg) }
 }
 
 // Finds a berg for each seat, given those that the first few have `taken`. Earlier seats get the
 // earliest of their choices that they can.
-pub fn share_out(choices: [List<Int>], taken: [Int] = []) -> List<Int>? {
+fn share_out(choices: [List<Int>], taken: [Int] = []) -> List<Int>? {
   proved require taken.size <= choices.size and is_shared_out(taken, choices[..taken.size])
   claim if result is some(bergs) { is_shared_out(bergs, choices) }
 
@@ -116,7 +127,7 @@ pub fn share_out(choices: [List<Int>], taken: [Int] = []) -> List<Int>? {
 }
 
 // The first seat that can't have a berg if all those before it do.
-pub fn first_left_out(choices: [List<Int>]) -> Int {
+fn first_left_out(choices: [List<Int>]) -> Int {
   for at in 0..choices.size {
     if share_out(choices[..=at]) is none { return at }
   }
@@ -124,35 +135,90 @@ pub fn first_left_out(choices: [List<Int>]) -> Int {
   panic("every seat can have a berg")
 }
 
-fn numbered(count: Int) -> List<Text> { List.filled_by(count, i => "Guest {i}") }
-
-test "parties are even" {
-  expect parties(numbered(8)).map(party => party.size) == [8]
-  expect parties(numbered(9)).map(party => party.size) == [5, 4]
-  expect parties(numbered(22)).map(party => party.size) == [8, 7, 7]
+// `bergs` says where each seat goes. No two share a berg, and the couple keep theirs.
+pub spec fn is_seating(bergs: [Int], seats: [Seat]) -> Bool {
+  bergs.size == seats.size and every at, stage in bergs {
+    0 <= stage < seats.size
+      and not bergs[..at].has(stage)
+      and (stage == at or seats[at] is :guest(_) | :spare)
+  }
 }
 
-test "bergs that are left over go to the couple, and then are spare" {
-  pair = ("Ada", "Bo")
-  expect seats(["Jo", "Wilhelmina", "Jo"], pair)
-    == [:partner("Ada"), :partner("Bo"), :guest("Wilhelmina"), :guest("Jo"), :guest("Jo"), :spare]
-  expect seats(numbered(each(5, 7)), pair)[0] == :couple
-  expect seats(numbered(each(6, 8)), pair).all(seat => seat is :guest(_))
+// The couple can only have their usual bergs. A guest can have any with room, even a spare one.
+fn choices_for(seat: Seat, usual: Stage, greeting: Greeting, shape: Ice) -> List<Int> {
+  claim every stage in result { 0 <= stage < shape.windows }
+  claim every stage in 0..shape.windows {
+    result.has(stage)
+      == ((stage == usual or not seat.is_host())
+        and has_room(name_for(seat, greeting), shape, stage))
+  }
+
+  List.filled_by(shape.windows, stage => stage).filter(stage => {
+    (stage == usual or not seat.is_host()) and has_room(name_for(seat, greeting), shape, stage)
+  })
 }
 
-test "without the couple, all the bergs that are left over are spare" {
-  expect seats(["Jo", "Wilhelmina"], none)
-    == [Seat.guest("Wilhelmina"), :guest("Jo")] + List.filled(4, Seat.spare)
-  expect seats(numbered(each(5, 7)), none).filter(seat => seat is not :guest(_)) == [:spare]
+// The same choices, without the bergs where a name would need uneven lines.
+fn even_choices(
+  choices: [List<Int>],
+  seats: [Seat],
+  greeting: Greeting,
+  shape: Ice,
+) -> List<List<Int>> {
+  claim result.size == choices.size and every at, stages in result {
+    every stage in stages { choices[at].has(stage) }
+  }
+
+  List.filled_by(choices.size, at => {
+    choices[at].filter(stage => has_even_room(name_for(seats[at], greeting), shape, stage))
+  })
 }
 
-test "a name's length is the room that it takes, and not its bytes or its letters" {
-  expect seats(["éé", "iiii", "WWW", "李明李明"], ("Ada", "Bo"))[2..]
-    == [:guest("李明李明"), :guest("WWW"), :guest("éé"), :guest("iiii")]
+fn refusal_for(left_out: Seat, greeting: Greeting, table_name: Text?) -> Refusal {
+  name = name_for(left_out, greeting) else panic("there's a berg left for each spare seat")
+  place = if table_name is some(named) { " at \"{named}\"" } else { "" }
+  what = "the name \"{name.replace("\n", " ")}\"{place}"
+  if left_out.is_host() { :too_long(what) } else { :no_berg(what) }
 }
 
-test "bergs are shared out even if everyone has to move, or a larger one has less room" {
-  expect share_out([[0, 1], [1, 2], [2, 3], [0]]) == [1, 2, 3, 0]
-  expect share_out([[1], [0, 1]]) == [1, 0]
-  expect first_left_out([[0, 1, 2], [0], [0], [1, 2, 3]]) == 2
+// The berg that each seat gets. Usually that's the one at its own place in `seats`.
+pub fn bergs_for(seats: [Seat], greeting: Greeting, table_name: Text?, shape: Ice) -> List<Int> {
+  require seats.size == shape.windows
+  claim if succeeds { is_seating(result, seats) }
+  claim if succeeds {
+    every at, stage in result { has_room(name_for(seats[at], greeting), shape, stage) }
+  }
+
+  // It only refuses if no seating gives every name room.
+  claim every bergs: List<Int> {
+    if is_seating(bergs, seats)
+        and every at, stage in bergs { has_room(name_for(seats[at], greeting), shape, stage) } {
+      succeeds
+    }
+  }
+
+  // Nobody moves if everyone has room for even lines where they are.
+  claim if succeeds
+      and every stage, seat in seats { has_even_room(name_for(seat, greeting), shape, stage) } {
+    every at, stage in result { stage == at }
+  }
+
+  in_order = List.filled_by(seats.size, stage => stage)
+  if in_order.all(stage => has_even_room(name_for(seats[stage], greeting), shape, stage)) {
+    return in_order
+  }
+
+  choices = in_order.map(at => choices_for(seats[at], at, greeting, shape))
+  prove every bergs: List<Int> {
+    if is_seating(bergs, seats)
+        and every at, stage in bergs { has_room(name_for(seats[at], greeting), shape, stage) } {
+      is_shared_out(bergs, choices)
+    }
+  }
+
+  // The first search allows any lines, and decides whether the card is refused. The second only
+  // improves on it, by looking for a seating in which nobody needs uneven lines.
+  any_lines =
+    share_out(choices) else fail refusal_for(seats[first_left_out(choices)], greeting, table_name)
+  share_out(even_choices(choices, seats, greeting, shape)) else any_lines
 }

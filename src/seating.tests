@@ -1,3 +1,41 @@
+import random
+import ./card
+import ./lettering
+import ./samples
+
+fn numbered(count: Int) -> List<Text> { List.filled_by(count, i => "Guest {i}") }
+
+test "parties are even" {
+  expect parties(numbered(8)).map(party => party.size) == [8]
+  expect parties(numbered(9)).map(party => party.size) == [5, 4]
+  expect parties(numbered(22)).map(party => party.size) == [8, 7, 7]
+}
+
+test "bergs that are left over go to the couple, and then are spare" {
+  pair = ("Ada", "Bo")
+  expect seats(["Jo", "Wilhelmina", "Jo"], pair)
+    == [:partner("Ada"), :partner("Bo"), :guest("Wilhelmina"), :guest("Jo"), :guest("Jo"), :spare]
+  expect seats(numbered(each(5, 7)), pair)[0] == :couple
+  expect seats(numbered(each(6, 8)), pair).all(seat => seat is :guest(_))
+}
+
+test "without the couple, all the bergs that are left over are spare" {
+  expect seats(["Jo", "Wilhelmina"], none)
+    == [Seat.guest("Wilhelmina"), :guest("Jo")] + List.filled(4, Seat.spare)
+  expect seats(numbered(each(5, 7)), none).filter(seat => seat is not :guest(_)) == [:spare]
+}
+
+test "a name's length is the room that it takes, and not its bytes or its letters" {
+  expect seats(["éé", "iiii", "WWW", "李明李明"], ("Ada", "Bo"))[2..]
+    == [:guest("李明李明"), :guest("WWW"), :guest("éé"), :guest("iiii")]
+}
+
+test "bergs are shared out even if everyone has to move, or a larger one has less room" {
+  expect share_out([[0, 1], [1, 2], [2, 3], [0]]) == [1, 2, 3, 0]
+  expect share_out([[1], [0, 1]]) == [1, 0]
+  expect first_left_out([[0, 1, 2], [0], [0], [1, 2, 3]]) == 2
+}
+
 const long_word = "Wolfeschlegelsteinhausenbergerdorff"
 
 // Each is near the limit of some berg. It's one word, or several that can wrap.
@@ -8,13 +46,7 @@ fn awkward_name(edit rng: random.Rng) -> Text {
 
 fn can_be_written(name: Str, shape: Ice, stage: Stage) -> Bool {
   peak = concertina.on_panel(stage, shape.peak_at(stage))
-  breakings(name).any(lines => lettering.fit(lines, peak, 11.0, :floor) is not none)
-}
-
-// Every way to type the text with line breaks in place of some of its spaces.
-fn breakings(text: Str) -> List<Text> {
-  (first, some(rest)) = text.cut(' ') else return [copy text]
-  breakings(rest).flat_map(tail => ["{first} {tail}", "{first}\n{tail}"].list())
+  samples.breakings(name).any(lines => lettering.fit(lines, peak, 11.0, :floor) is not none)
 }
 
 // Given the bergs that have room for each guest, this is how many guests have to go without. By
@@ -35,15 +67,15 @@ fn expect_seated_if_possible(seed: Int, count: Int) -> Outcome {
   var rng = random.new(seed)
   invited = List.filled_by(count, _ => awkward_name(edit rng))
   greeting = Greeting("Ada", "Bo", "Hi")
-  seats = seating.seats(invited, greeting.partners)
+  places = seats(invited, greeting.partners)
   var same_rng = copy rng
-  shape = ice.calve(edit same_rng, seats.size)
-  hosts = min(seats.size - count, 2)
-  for_guests = List.filled_by(seats.size - hosts, i => hosts + i)
-  usual = seats.map(seat => name_for(seat, greeting))
+  shape = ice.calve(edit same_rng, places.size)
+  hosts = min(places.size - count, 2)
+  for_guests = List.filled_by(places.size - hosts, i => hosts + i)
+  usual = places.map(seat => name_for(seat, greeting))
   guests = usual[hosts..].filter_map(name => name)
   room = guests.map(guest => for_guests.filter(stage => can_be_written(guest, shape, stage)))
-  made = design(edit rng, greeting, none, seats) catch refusal {
+  made = card.design(edit rng, greeting, none, places) catch refusal {
     expect shortfall(room) > 0
 
     // The guest who's named is one that the fullest seating can leave out.
@@ -72,62 +104,13 @@ test "those guests are sometimes left in order, sometimes moved and sometimes re
   for outcome in Outcome.all { expect outcomes.count(seen => seen == outcome) >= 3 }
 }
 
-const name_parts: List<Text> = [
-  "Jo", "de", "Dr.", "Mary", "Ễva", "Quigley", "Elizabeth", "Montgomery", "Cholmondeley", "Ольга",
-  "1%2%3%4%5%",
-]
-
-// Some words, and a space for them on the ice that the seed gives: a peak, a keel or a plain box.
-fn text_and_space(seed: Int, rest: lettering.Rest) -> (Text, List<Point>) {
-  var rng = random.new(seed)
-  (shape, stage) = (ice.calve(edit rng, 8), rng.between(5, 7))
-  text =
-    List.filled_by(rng.between(3, 7), _ => copy name_parts[rng.below(name_parts.size)]).join(" ")
-  space = match rest {
-    :floor => concertina.on_panel(stage, shape.peak_at(stage))
-    :ceiling =>
-      keel_layout.room_below(keel_layout.lay_out("Table 1", shape, stage).alibi, shape, stage)
-    :middle => concertina.within(0, Rect {
-      left: 0.0,
-      top: 0.0,
-      right: 24.0 + 16.0 * rng.float(),
-      bottom: 9.0 + 9.0 * rng.float(),
-    })
-  }
-
-  (text, space)
-}
-
-fn expect_refused_only_if_nothing_fits(seed: Int, rest: lettering.Rest) {
-  (text, roomy) = text_and_space(seed, rest)
-
-  // It's shrunk until the text only just has no room.
-  var space = roomy.map(corner => corner.times(2.0))
-  while lettering.fit(text, space, 2.2, rest) is not none {
-    space = space.map(corner => corner.times(0.98))
-  }
-
-  expect breakings(text).filter(lines => lettering.fit(lines, space, 2.2, rest) is not none) == []
-}
-
-test "a text is refused only if no way of breaking its lines fits" (
-  seed: Int,
-  rest: lettering.Rest,
-) {
-  expect_refused_only_if_nothing_fits(seed, rest)
-}
-
-test "a last line fits where a shorter one wouldn't, since it needs no room for tails" {
-  expect_refused_only_if_nothing_fits(94178, :middle)
-}
-
 test "a name moves to a larger berg rather than take uneven lines on its own" {
   name = "Elizabeth Mary Montgomery Cholmondeley"
   guests: List<Text> = List.filled(3, "Mr and Mrs Al Li and Jo Li and Bo Li and Di Li") + [name]
   greeting = Greeting("Ada", "Bo", "Hi")
   var rng = random.new(214)
-  made = design(edit rng, greeting, none, seating.seats(guests, greeting.partners))
-  expect seating.seats(guests, greeting.partners)[5] == :guest(name)
+  made = card.design(edit rng, greeting, none, seats(guests, greeting.partners))
+  expect seats(guests, greeting.partners)[5] == :guest(name)
   expect has_room(name, made.ice, 5) and made.names[5]?.text != name
   expect made.names.all(words => words?.is_even == true)
 }
