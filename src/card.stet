@@ -87,9 +87,9 @@ pub fn design(edit rng: random.Rng, greeting: Greeting, table_name: Text?, seats
   for stage in 0..shape.windows { keels.push(keel_layout.lay_out(table_name, shape, stage)) }
 
   title = lettering.fit(greeting.couple(), title_space.outline(), 13.0)
-    else fail Refusal.too_long("the couple's pair of names")
+    else fail Refusal.too_long("the couple's pair of names", :no_advice)
   message = lettering.fit(greeting.message, concertina.within(shape.windows, message_space), 8.0)
-    else fail Refusal.too_long("the message")
+    else fail Refusal.too_long("the message", :no_advice)
   keep_clear.confirm(title, :card, shape, 0)
   keep_clear.confirm(message, :card, shape, shape.windows)
   Card { ice: shape, table_name, names, keels, title, message }

@@ -48,7 +48,7 @@ pub fn lay_out(table_name: Text?, shape: Ice, stage: Stage) -> Keel {
   name = table_name else return Keel { alibi: alibi_on(shape, stage, 1.0), table_name: none }
   alibi = alibi_on(shape, stage, shrunk)
   fitted = lettering.fit(name, room_below(alibi, shape, stage), 5.0, :ceiling)
-    else fail Refusal.no_berg("the table's name \"{name}\"")
+    else fail Refusal.too_long("the table's name \"{name}\"", :shorten_or_reseed)
   keep_clear.confirm(fitted, :keel, shape, stage)
   Keel { alibi, table_name: fitted }
 }

@@ -42,12 +42,12 @@ fn refusal_of(table_name: Str) -> wedding.Refusal? {
 
 test "a table's name that's too wide for a keel is refused" {
   name = "W".repeat(12)
-  expect refusal_of(name) == :no_berg("the table's name \"{name}\"")
+  expect refusal_of(name) == :too_long("the table's name \"{name}\"", :shorten_or_reseed)
 }
 
 test "a table's name that fits a keel, but is too tall for a heading, is refused" {
   name = "A{"\u{301}".repeat(6)}"
-  expect refusal_of(name) == :too_long("the table's name \"{name}\"")
+  expect refusal_of(name) == :too_long("the table's name \"{name}\"", :no_advice)
 }
 
 test "a table whose name looks like another's files doesn't replace them" {

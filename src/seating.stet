@@ -178,7 +178,7 @@ fn refusal_for(left_out: Seat, greeting: Greeting, table_name: Text?) -> Refusal
   name = name_for(left_out, greeting) else panic("there's a berg left for each spare seat")
   place = if table_name is some(named) { " at \"{named}\"" } else { "" }
   what = "the name \"{name.replace("\n", " ")}\"{place}"
-  if left_out.is_host() { :too_long(what) } else { :no_berg(what) }
+  :too_long(what, if left_out.is_host() { :no_advice } else { :shorten_or_reseed })
 }
 
 // The berg that each seat gets. Usually that's the one at its own place in `seats`.

@@ -79,8 +79,9 @@ fn expect_seated_if_possible(seed: Int, count: Int) -> Outcome {
     expect shortfall(room) > 0
 
     // The guest who's named is one that the fullest seating can leave out.
-    named = guests.find_last_where(guest => refusal == :no_berg("the name \"{guest}\""))
-      else panic("{refusal.message()} names no guest")
+    named = guests.find_last_where(
+      guest => refusal == :too_long("the name \"{guest}\"", :shorten_or_reseed)
+    ) else panic("{refusal.message()} names no guest")
     expect shortfall(room[..named] + room[named + 1..]) < shortfall(room)
     return :refused
   }

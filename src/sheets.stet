@@ -85,7 +85,7 @@ fn turned_over(area: Rect) -> Rect { Rect { ..area, left: -area.right, right: -a
 fn heading(design: Card, text: Str, strip: Rect) -> Picture {
   directions.heading(design.table_name, text, strip) else {
     name = design.table_name else panic("a heading without a table's name has room")
-    fail Refusal.too_long("the table's name \"{name}\"")
+    fail Refusal.too_long("the table's name \"{name}\"", :no_advice)
   }
 }
 

@@ -10,16 +10,20 @@ pub data Group { guests: List<Text>, table_name: Text? = none }
 
 pub data Wedding { greeting: Greeting, groups: List<Group> }
 
+// What to tell someone whose text is too long. Another seed can only help a text that's on a berg.
+pub table Advice    | text: Str {
+  no_advice         | ""
+  shorten_or_reseed | ". Try a shorter name or another seed"
+}
+
 // Each case says which text is at fault, as in "the name of guest 2".
-pub type Refusal = blank(Text) | unprintable(Text) | too_long(Text) | no_berg(Text)
+pub type Refusal = blank(Text) | unprintable(Text) | too_long(Text, Advice)
 
 pub fn Refusal.message(self) -> Text {
   match self {
     :blank(what) => "{what} is blank"
     :unprintable(what) => "{what} has a character that can't be printed"
-    :too_long(what) => "{what} is too long to be readable on the card"
-    :no_berg(what) =>
-      "{what} is too long to be readable on the card. Try a shorter name or another seed"
+    :too_long(what, advice) => "{what} is too long to be readable on the card{advice.text}"
   }
 }
 
