@@ -1,9 +1,12 @@
 // These tests run the real main on a simulated machine.
 import tasks
 import server/scenarios { CommandResult, read_file, run_command }
+import ./command/tool {
+  expect_numbered, fronts_of, invited, listed, listing, run_guests, run_list, saved_sheet,
+  saved_text, sheets_on, words_on,
+}
 import ./geometry
 import ./print_page
-import ./printout { Printout }
 import ./reading { backward }
 
 fn with_tool(scene: fn()) {
@@ -12,13 +15,14 @@ fn with_tool(scene: fn()) {
 
 test "saves the sheets at the paper's true size, and lists them" with scenarios {
   with_tool(() => {
-    expect run_command("Ada Bo -g Jo -m Hi -o a4").stdout
+    expect run_command("Ada Bo -g Jo -m Hi -o cards").stdout
         .replace(".svg\n", " ")
         .replace("sheet-", "")
       == "1-front 1-back 2-front 2-back 3-front 3-back 4-front 4-back preview-shut preview-open print.html\n"
-    expect read_file("a4/sheet-4-front.svg")?.contains(`width="297mm" height="210mm"`) == true
-    expect run_command("Ada Bo -g Jo -m Hi -o us --paper letter").exit_code == 0
-    expect read_file("us/sheet-1-front.svg")?.contains(`width="279.4mm" height="215.9mm"`) == true
+    expect read_file("cards/sheet-4-front.svg")?.contains(`width="297mm" height="210mm"`) == true
+    expect run_command("Ada Bo -g Jo -m Hi -o cards --paper letter").exit_code == 0
+    expect read_file("cards/sheet-1-front.svg")?.contains(`width="279.4mm" height="215.9mm"`)
+      == true
   })
 }
 
@@ -32,11 +36,10 @@ test "says so if it can't save" with scenarios {
 test "a ninth guest starts a second card, and each guest is on just one" with scenarios {
   with_tool(() => {
     guests = List.filled_by(9, i => "Guest{i}")
-    saved = run_command("Ada Bo -m Hi -o o -g {guests.join(" -g ")}").stdout
-    fronts = saved.lines().filter(name => name.ends_with("front.svg"))
+    fronts = fronts_of(run_command("Ada Bo -m Hi -o cards -g {guests.join(" -g ")}"))
     expect fronts.size == 8 and fronts[4] == "card-2-sheet-1-front.svg"
-    sheets = fronts.map(name => read_file("o/{name}") else panic("it was listed"))
-    written = sheets.flat_map(svg => Printout { svg }.words())
+    sheets = fronts.map(name => saved_text(name))
+    written = words_on(fronts)
     for guest in guests {
       expect sheets.join("").count("aria-label=\"{guest}\"") == 1
       expect written.count(words => reading.spells(words, guest)) == 1
@@ -46,8 +49,8 @@ test "a ninth guest starts a second card, and each guest is on just one" with sc
 
 test "a name can't break out of the SVG" with scenarios {
   with_tool(() => {
-    expect run_command("<b> Bo -g Jo -m Hi -o o").exit_code == 0
-    cover = read_file("o/sheet-1-front.svg") else panic("it was saved")
+    expect run_command("<b> Bo -g Jo -m Hi -o cards").exit_code == 0
+    cover = saved_text("sheet-1-front.svg")
     expect cover.contains("&lt;b&gt; &amp; Bo") and not cover.contains("<b>")
     expect cover.contains(">&lt;</text>")
   })
@@ -62,34 +65,28 @@ test "refuses what it can't write readably, and saves nothing" with scenarios {
   with_tool(() => {
     long = "W".repeat(80)
     too_long = "is too long to be readable on the card\n"
-    expect run_command("Ada Bo -g {long} -m Hi -o o") == no_room_for(long)
-    expect run_command("Ada {long} -g W{long} -m Hi -o o")
+    expect run_command("Ada Bo -g {long} -m Hi -o cards") == no_room_for(long)
+    expect run_command("Ada {long} -g W{long} -m Hi -o cards")
       == CommandResult { exit_code: 1, stderr: "iceberg: the name \"{long}\" {too_long}" }
-    expect run_command("Ada Bo -g Jo -m {long} -o o")
+    expect run_command("Ada Bo -g Jo -m {long} -o cards")
       == CommandResult { exit_code: 1, stderr: "iceberg: the message {too_long}" }
-    expect run_command("Ada Bo -m Hi -o o").exit_code == 2
-    expect read_file("o/sheet-1-front.svg") is none
+    expect run_command("Ada Bo -m Hi -o cards").exit_code == 2
+    expect read_file("cards/sheet-1-front.svg") is none
   })
 }
 
 test "a name that's too long for the second card saves nothing of the first" with scenarios {
   with_tool(() => {
-    result = run_command("Ada Bo -m Hi -o o {"-g Jo ".repeat(8)}-g {"W".repeat(80)}")
+    result = run_command("Ada Bo -m Hi -o cards {"-g Jo ".repeat(8)}-g {"W".repeat(80)}")
     expect result.exit_code == 1 and result.stdout == ""
-    expect read_file("o/card-1-sheet-1-front.svg") is none
+    expect read_file("cards/card-1-sheet-1-front.svg") is none
   })
-}
-
-fn sheets_on(page: Str) -> List<Text> {
-  page.split_text("src=\"./")
-    .list()[1..]
-    .map(rest => rest.cut('"').0.percent_decode() else panic("it's no URL"))
 }
 
 test "the print page has each front followed by its back, and no previews" with scenarios {
   with_tool(() => {
-    saved = run_command("Ada Bo -g Jo -m Hi -o o --paper letter").stdout
-    page = read_file("o/print.html") else panic("it was saved")
+    saved = run_command("Ada Bo -g Jo -m Hi -o cards --paper letter").stdout
+    page = saved_text("print.html")
     expect sheets_on(page).join(" ") == saved.lines()[..8].join(" ")
     expect page.contains("size: 279.4mm 215.9mm")
   })
@@ -98,13 +95,10 @@ test "the print page has each front followed by its back, and no previews" with 
 // Expects each text on a sheet and in a preview, with just these parts of it in a font.
 fn expect_in_font(arguments: Str, texts: [(Str, List<Text>)]) {
   with_tool(() => {
-    result = run_command("{arguments} -o card")
+    result = run_command("{arguments} -o cards")
     expect result.exit_code == 0 and result.stdout.lines().size == 11
     for kind in ["sheet", "preview"] {
-      written = result.stdout.lines().filter(name => name.starts_with(kind)).flat_map(name => {
-        Printout { svg: read_file("card/{name}") else panic("it was listed") }.words()
-      })
-
+      written = words_on(listed(result).filter(name => name.starts_with(kind)))
       for (text, parts) in texts {
         labeled = written.filter(words => words.label == text.replace("\n", " "))
         expect Set.of(labeled.map(words => copy words.in_font)).keys() == [parts]
@@ -150,7 +144,7 @@ test "narrow letters between two symbols fit" with scenarios {
 
 test "wide letters between two symbols are too long" with scenarios {
   with_tool(() => {
-    expect run_command("Ada Bo -g Jo -m '#{"W".repeat(60)}#' -o card") == CommandResult {
+    expect run_command("Ada Bo -g Jo -m '#{"W".repeat(60)}#' -o cards") == CommandResult {
       exit_code: 1,
       stderr: "iceberg: the message is too long to be readable on the card\n",
     }
@@ -191,17 +185,12 @@ test "a message that only fits at the smallest size is accepted" with scenarios 
   expect_in_font("Ada Bo -g Jo -m {message}", [(message, [])])
 }
 
-fn invited(guests: [Str]) -> Text { guests.map(guest => "-g \"{guest}\"").join(" ") }
-
 // Expects this many files, and each guest's name once on the sheets.
 fn expect_all_seated(guests: [Str], options: Str, files: Int) {
   with_tool(() => {
-    result = run_command("Ada Bo {invited(guests)} -m 'With love' {options} -o card")
+    result = run_command("Ada Bo {invited(guests)} -m 'With love' {options} -o cards")
     expect result.stderr == "" and result.exit_code == 0 and result.stdout.lines().size == files
-    written = result.stdout.lines().filter(name => name.ends_with("front.svg")).flat_map(name => {
-      Printout { svg: read_file("card/{name}") else panic("it was listed") }.words()
-    })
-
+    written = words_on(fronts_of(result))
     for guest in guests {
       expect written.count(words => reading.spells(words, guest)) == 1
     }
@@ -237,8 +226,9 @@ test "a name that can't wrap finds room on a card of six bergs" with scenarios {
 test "if no seating fits, it names a guest and suggests another seed" with scenarios {
   with_tool(() => {
     name = "Wolfeschlegelsteinhausen"
-    expect run_command("Ada Bo {"-g {name} ".repeat(6)}-m 'With love' -o card") == no_room_for(name)
-    expect read_file("card/print.html") is none
+    expect run_command("Ada Bo {"-g {name} ".repeat(6)}-m 'With love' -o cards")
+      == no_room_for(name)
+    expect read_file("cards/print.html") is none
   })
 }
 
@@ -260,50 +250,50 @@ test "a refusal says which guest, counting over the whole wedding" with scenario
   with_tool(() => {
     first_eight = invited(["Jo", "Al", "Peggy", "Kwame", "Zoë", "Gwyn", "Émile", "José"])
     expect run_command(
-      "Ada Bo {first_eight} -g \u{202a}\u{202c} -g Ma\u{7}ry -m 'With love' -o card"
+      "Ada Bo {first_eight} -g \u{202a}\u{202c} -g Ma\u{7}ry -m 'With love' -o cards"
     ) == CommandResult { exit_code: 1, stderr: "iceberg: the name of guest 9 is blank\n" }
   })
 }
 
 test "after a failed save, the print page has no sheets and says why" with scenarios {
   with_tool(() => {
-    scenarios.write_file("card/sheet-5-front.svg/mine.txt", "Keep this.\n")
-    small = "Ada Bo -g Jo -m 'With love' -o card"
+    scenarios.write_file("cards/sheet-5-front.svg/mine.txt", "Keep this.\n")
+    small = "Ada Bo -g Jo -m 'With love' -o cards"
     saved = run_command(small)
     expect saved.exit_code == 0 and saved.stdout.lines().size == 11
-    files = saved.stdout.lines().map(name => read_file("card/{name}"))
+    files = saved.stdout.lines().map(name => read_file("cards/{name}"))
 
     seven = invited(["Jo", "Al", "Peggy", "Kwame", "Zoë", "Gwyn", "Émile"])
-    failed = run_command("Ada Bo {seven} -m 'With love' -s 2 -o card")
+    failed = run_command("Ada Bo {seven} -m 'With love' -s 2 -o cards")
     expect failed.exit_code == 3 and failed.stdout == ""
     expect failed.stderr.contains("sheet-5-front.svg")
-    page = read_file("card/print.html") else panic("saving removes nothing")
+    page = saved_text("print.html")
     expect sheets_on(page) == [] and page.contains("didn't finish")
 
     expect run_command(small) == saved
-    expect saved.stdout.lines().map(name => read_file("card/{name}")) == files
-    expect read_file("card/sheet-5-front.svg/mine.txt") == "Keep this.\n"
+    expect saved.stdout.lines().map(name => read_file("cards/{name}")) == files
+    expect read_file("cards/sheet-5-front.svg/mine.txt") == "Keep this.\n"
   })
 }
 
 // The contents of the sheets that a browser would print from the folder.
-fn printed() -> List<Text?> {
-  page = read_file("card/print.html") else return []
+fn sheets_to_print() -> List<Text?> {
+  page = read_file("cards/print.html") else return []
   expect sheets_on(page).is_empty() == page.contains("didn't finish")
-  sheets_on(page).map(name => read_file("card/{name}"))
+  sheets_on(page).map(name => read_file("cards/{name}"))
 }
 
 test "whichever file can't be written, the print page has one run's sheets or none" with scenarios {
   blocked = each(0..11)
   with_tool(() => {
-    names = run_command("Ada Bo -g Jo -m Hi -s 1 -o card").stdout.lines()
-    before = printed()
+    names = run_command("Ada Bo -g Jo -m Hi -s 1 -o cards").stdout.lines()
+    before = sheets_to_print()
     expect names.size == 11 and before.size == 8
-    scenarios.main_host().edit_disk(disk => disk.denied = ["card/{names[blocked]}"])
-    failed = run_command("Ada Bo -g Jo -m Hi -s 2 -o card")
+    scenarios.main_host().edit_disk(disk => disk.denied = ["cards/{names[blocked]}"])
+    failed = run_command("Ada Bo -g Jo -m Hi -s 2 -o cards")
     expect failed.exit_code == 3 and failed.stdout == "" and failed.stderr.contains(names[blocked])
-    expect printed() == before or printed() == []
-    expect names.all(name => read_file("card/{name}") is not none)
+    expect sheets_to_print() == before or sheets_to_print() == []
+    expect names.all(name => read_file("cards/{name}") is not none)
   })
 }
 
@@ -318,7 +308,7 @@ fn save_sketch() -> u8 {
   pages =
     List.filled_by(Int(sketch.sheets), i => kit.File { name: "{i}.svg", contents: copy sketch.run })
   contents = print_page.document(pages.map(page => copy page.name), :a4)
-  save("card", pages + [kit.File { name: "print.html", contents }]) catch _ { return 3 }
+  save("cards", pages + [kit.File { name: "print.html", contents }]) catch _ { return 3 }
   0
 }
 
@@ -329,11 +319,12 @@ test "wherever a save stops, the print page has one run's sheets or none" with s
   scenarios.run(save_sketch, autostart: false, () => {
     if before > 0 { expect run_command("old {before}").exit_code == 0 }
     result = simulate(() => run_command("new {after}"))
-    expect [whole("old", before), whole("new", after), []].has(printed())
-    if result.exit_code == 0 { expect printed() == whole("new", after) }
+    expect [whole("old", before), whole("new", after), []].has(sheets_to_print())
+    if result.exit_code == 0 { expect sheets_to_print() == whole("new", after) }
 
-    expect run_command("later {after}").exit_code == 0 and printed() == whole("later", after)
-    expect every i in 0..before { read_file("card/{i}.svg") is not none }
+    expect run_command("later {after}").exit_code == 0
+      and sheets_to_print() == whole("later", after)
+    expect every i in 0..before { read_file("cards/{i}.svg") is not none }
   })
 }
 
@@ -341,7 +332,7 @@ test "two saves at once leave one run's whole set of sheets" with scenarios {
   scenarios.run(save_sketch, autostart: false, () => {
     codes =
       simulate(only: [], () => tasks.map_index(2, i => run_command("run{i} {2 + i}").exit_code))
-    expect codes == [0, 0] and [whole("run0", 2), whole("run1", 3)].has(printed())
+    expect codes == [0, 0] and [whole("run0", 2), whole("run1", 3)].has(sheets_to_print())
   })
 }
 
@@ -352,7 +343,7 @@ test "a save that starts at any point of another acts as if they took turns" wit
 test "a disk without locks can still be saved on" with scenarios {
   scenarios.run(save_sketch, autostart: false, () => {
     scenarios.main_host().edit_disk(disk => disk.has_flock = false)
-    expect run_command("new 2").exit_code == 0 and printed() == whole("new", 2)
+    expect run_command("new 2").exit_code == 0 and sheets_to_print() == whole("new", 2)
   })
 }
 
@@ -363,43 +354,20 @@ test "names with letters that are easily mixed up are on their bergs" with scena
 test "a long Thai message needs a space where a line may break" with scenarios {
   wish = "ขอให้มีความสุขมากๆ"
   with_tool(() => {
-    expect run_command("Ada Bo -g Jo -m {wish.repeat(6)} -o card") == CommandResult {
+    expect run_command("Ada Bo -g Jo -m {wish.repeat(6)} -o cards") == CommandResult {
       exit_code: 1,
       stderr: "iceberg: the message is too long to be readable on the card\n",
     }
 
-    expect run_command("Ada Bo -g Jo -m '{"{wish} ".repeat(6)}' -o card").exit_code == 0
+    expect run_command("Ada Bo -g Jo -m '{"{wish} ".repeat(6)}' -o cards").exit_code == 0
   })
-}
-
-fn run_list(list: [u8], options: Str = "-o cards") -> CommandResult {
-  scenarios.write_file("guests.csv", list)
-  run_command("Ada Bo --list guests.csv -m 'With love' {options}")
-}
-
-// What's listed for cards whose files begin like this, and that have this many sheets.
-fn listing(cards: [(Str, Int)]) -> CommandResult {
-  var sheets = "", previews = ""
-  for (card, count) in cards {
-    prefix = if card == "" { "" } else { "{card}-" }
-    for sheet in 1..=count {
-      sheets.add("{prefix}sheet-{sheet}-front.svg\n{prefix}sheet-{sheet}-back.svg\n")
-    }
-
-    previews.add("{prefix}preview-shut.svg\n{prefix}preview-open.svg\n")
-  }
-
-  CommandResult { exit_code: 0, stdout: "{sheets}{previews}print.html\n" }
 }
 
 // The texts on the peaks of a card's bergs, in any order. Each keel has to spell the table's name.
 fn names_on(card: Str, table_name: Str) -> List<Text> {
   var names = List<Text>()
   for number in 1..=4 {
-    sheet = Printout {
-      svg: read_file("cards/{card}-sheet-{number}-front.svg") else panic("it was listed"),
-    }
-
+    sheet = saved_sheet("{card}-sheet-{number}-front.svg")
     for cut in sheet.cuts()[1..].filter(cut => geometry.area(cut).abs() > 100.0) {
       written = sheet.words().filter(words => words.is_inside(cut, 1.0))
       expect reading.spells(written[1], table_name)
@@ -421,8 +389,8 @@ test "each table of a list gets its own card, with just its own guests" with sce
     expect names_on("top-table-card-1", "Top table") == ["Ada", "Bo"]
     expect names_on("table-3-card-1", "Table 3") == ["Jo", "Kwame"]
     expect names_on("table-1-card-1", "Table 1") == ["Peggy"]
-    page = read_file("cards/print.html") else panic("it was saved")
-    expect sheets_on(page) == result.stdout.lines()[..24].map(name => copy name)
+    page = saved_text("print.html")
+    expect sheets_on(page) == listed(result)[..24]
   })
 }
 
@@ -587,40 +555,10 @@ test "--only needs a list that has its table" with scenarios {
   })
 }
 
-// Expects print.html to have the sheets that were listed, each under its own number and nothing
-// else. Returns their names.
-fn expect_numbered(result: CommandResult, count: Int) -> List<Text> {
-  page = read_file("cards/print.html") else panic("it was saved")
-  sides = page.split_text("<div>").list()[1..]
-  names = result.stdout.lines().filter(name => name.contains("sheet-")).map(name => copy name)
-  expect result.exit_code == 0 and sides.size == count and names.size == count
-  for at, side in sides {
-    expect sheets_on(side) == [names[at]]
-    expect names[at].ends_with(if (at + 1) % 2 == 1 { "front.svg" } else { "back.svg" })
-    overlay = Printout { svg: copy side }
-    [number] = overlay.words() else panic("a page has one number")
-    expect reading.spells(number, "Page {at + 1} of {count}") and overlay.paint().size == 1
-
-    // They're the same size, so the number is where it was drawn on the paper.
-    sheet = read_file("cards/{names[at]}") else panic("it was listed")
-    expect side.contains(sheet.cut_text("viewBox").0)
-  }
-
-  for name in result.stdout.lines().filter(name => name != "print.html") {
-    expect read_file("cards/{name}")?.contains(`aria-label="Page`) == false
-  }
-
-  names
-}
-
 const thirteen: List<Text> = [
   "Jo", "Al", "Zoë", "Kwame", "Peggy", "José", "Émile", "Gwyn", "Priyanka", "Łukasz", "Siobhán",
   "Nia", "Omar",
 ]
-
-fn run_guests(guests: [Text], options: Str = "") -> CommandResult {
-  run_command("Ada Bo {invited(guests.map(guest => guest[..]))} -m 'With love' -o cards {options}")
-}
 
 test "one card's pages are numbered, on either paper" with scenarios {
   (guests, options, count): (Size, Str, Size) = each((1, "", 8), (7, "--paper letter", 10))
@@ -672,8 +610,8 @@ test "eighty guests print as a hundred numbered pages" with scenarios {
 
 // What you see of a text on a saved sheet: each of its lines from left to right, without spaces.
 fn seen_on(sheet: Str, text: Str) -> List<Text> {
-  saved = Printout { svg: read_file("cards/{sheet}-front.svg") else panic("it was saved") }
-  words = saved.words().first_where(words => words.label.starts_with(text)) else panic("no {text}")
+  words = words_on(["{sheet}-front.svg"]).first_where(words => words.label.starts_with(text))
+    else panic("no {text}")
   reading.from_left(words, words.label)
 }
 
