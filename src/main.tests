@@ -2,14 +2,14 @@
 import tasks
 import server/scenarios { CommandResult, read_file, run_command }
 import ./command/tool {
-  expect_numbered, fronts_of, invited, listed, listing, run_guests, run_list, saved_sheet,
-  saved_text, sheets_on, words_on,
+  expect_numbered, invited, listed, listing, run_guests, run_list, saved_sheet, saved_text,
+  sheets_on,
 }
 import ./geometry
 import ./print_page
-import ./reading { backward }
+import ./reading
 
-fn with_tool(scene: fn()) {
+pub fn with_tool(scene: fn()) {
   scenarios.run(main, autostart: false, files: [("taken", "")], scene)
 }
 
@@ -33,225 +33,12 @@ test "says so if it can't save" with scenarios {
   })
 }
 
-test "a ninth guest starts a second card, and each guest is on just one" with scenarios {
-  with_tool(() => {
-    guests = List.filled_by(9, i => "Guest{i}")
-    fronts = fronts_of(run_command("Ada Bo -m Hi -o cards -g {guests.join(" -g ")}"))
-    expect fronts.size == 8 and fronts[4] == "card-2-sheet-1-front.svg"
-    sheets = fronts.map(name => saved_text(name))
-    written = words_on(fronts)
-    for guest in guests {
-      expect sheets.join("").count("aria-label=\"{guest}\"") == 1
-      expect written.count(words => reading.spells(words, guest)) == 1
-    }
-  })
-}
-
-test "a name can't break out of the SVG" with scenarios {
-  with_tool(() => {
-    expect run_command("<b> Bo -g Jo -m Hi -o cards").exit_code == 0
-    cover = saved_text("sheet-1-front.svg")
-    expect cover.contains("&lt;b&gt; &amp; Bo") and not cover.contains("<b>")
-    expect cover.contains(">&lt;</text>")
-  })
-}
-
-fn no_room_for(guest: Str) -> CommandResult {
-  problem = "the name \"{guest}\" is too long to be readable on the card"
-  CommandResult { exit_code: 1, stderr: "iceberg: {problem}. Try a shorter name or another seed\n" }
-}
-
-test "refuses what it can't write readably, and saves nothing" with scenarios {
-  with_tool(() => {
-    long = "W".repeat(80)
-    too_long = "is too long to be readable on the card\n"
-    expect run_command("Ada Bo -g {long} -m Hi -o cards") == no_room_for(long)
-    expect run_command("Ada {long} -g W{long} -m Hi -o cards")
-      == CommandResult { exit_code: 1, stderr: "iceberg: the name \"{long}\" {too_long}" }
-    expect run_command("Ada Bo -g Jo -m {long} -o cards")
-      == CommandResult { exit_code: 1, stderr: "iceberg: the message {too_long}" }
-    expect run_command("Ada Bo -m Hi -o cards").exit_code == 2
-    expect read_file("cards/sheet-1-front.svg") is none
-  })
-}
-
-test "a name that's too long for the second card saves nothing of the first" with scenarios {
-  with_tool(() => {
-    result = run_command("Ada Bo -m Hi -o cards {"-g Jo ".repeat(8)}-g {"W".repeat(80)}")
-    expect result.exit_code == 1 and result.stdout == ""
-    expect read_file("cards/card-1-sheet-1-front.svg") is none
-  })
-}
-
 test "the print page has each front followed by its back, and no previews" with scenarios {
   with_tool(() => {
     saved = run_command("Ada Bo -g Jo -m Hi -o cards --paper letter").stdout
     page = saved_text("print.html")
     expect sheets_on(page).join(" ") == saved.lines()[..8].join(" ")
     expect page.contains("size: 279.4mm 215.9mm")
-  })
-}
-
-// Expects each text on a sheet and in a preview, with just these parts of it in a font.
-fn expect_in_font(arguments: Str, texts: [(Str, List<Text>)]) {
-  with_tool(() => {
-    result = run_command("{arguments} -o cards")
-    expect result.exit_code == 0 and result.stdout.lines().size == 11
-    for kind in ["sheet", "preview"] {
-      written = words_on(listed(result).filter(name => name.starts_with(kind)))
-      for (text, parts) in texts {
-        labeled = written.filter(words => words.label == text.replace("\n", " "))
-        expect Set.of(labeled.map(words => copy words.in_font)).keys() == [parts]
-        expect labeled.all(words => reading.spells(words, text))
-      }
-    }
-  })
-}
-
-test "a message's words are in felt-tip between two symbols" with scenarios {
-  (message, parts): (Str, List<Text>) = each(
-    ("🥂 To you both! 🥂", ["🥂", "🥂"]),
-    ("¡Felicidades! ¡Os queremos!", ["¡", "¡"]),
-    ("« Vive les mariés »\n#AdaAndBo #2027", ["«", "»", "#", "#"]),
-  )
-  expect_in_font("Ada Bo -g Jo -m '{message}'", [(message, parts)])
-}
-
-test "names are in felt-tip between two characters that it doesn't know" with scenarios {
-  expect_in_font(
-    "'★ Ada' 'Bo ★' -g 'Hương Phượng' -g '🌸 Peggy 🌸' -g 'Иван and Ольга' -m 'With love'",
-    [
-      ("★ Ada & Bo ★", ["★", "★"]),
-      ("Hương Phượng", ["ươ", "ượ"]),
-      ("🌸 Peggy 🌸", ["🌸", "🌸"]),
-      ("Иван and Ольга", ["Иван", "Ольга"]),
-    ],
-  )
-}
-
-test "names in other scripts stay whole" with scenarios {
-  expect_in_font("דוד שרה -g 'محمد علي' -g 'Dr Иван Петров' -m 'With love'", [
-    ("דוד & שרה", ["דוד & שרה"]),
-    ("محمد علي", ["محمد علي"]),
-    ("Dr Иван Петров", ["Иван", "Петров"]),  // It takes two lines on its berg.
-  ])
-}
-
-test "narrow letters between two symbols fit" with scenarios {
-  message = "#{"i".repeat(80)}#"
-  expect_in_font("Ada Bo -g Jo -m '{message}'", [(message, ["#", "#"])])
-}
-
-test "wide letters between two symbols are too long" with scenarios {
-  with_tool(() => {
-    expect run_command("Ada Bo -g Jo -m '#{"W".repeat(60)}#' -o cards") == CommandResult {
-      exit_code: 1,
-      stderr: "iceberg: the message is too long to be readable on the card\n",
-    }
-  })
-}
-
-test "a message of hashtags wraps at its spaces" with scenarios {
-  message = "#AdaAndBo #JustMarried #IcebergWedding #HappilyEverAfter #TeamAda #TeamBo #Forever2027"
-  expect_in_font("Ada Bo -g Jo -m '{message}'", [(message, List.filled(7, "#"))])
-}
-
-test "a nickname in quotes can have its own line on the smallest berg" with scenarios {
-  name = `Christopher "Topher" Lee`
-  others = "-g 'Great Aunt Wilhelmina of Hove' ".repeat(5)
-  expect_in_font("Ada Bo {others}-g '{name}' -m Hi", [(name, [])])
-}
-
-test "a Korean message wraps between its words" with scenarios {
-  message = "결혼을 진심으로 축하합니다 행복하세요"
-  expect_in_font("Ada Bo -g Jo -m '{message}'", [
-    (message, ["결혼을 진심으로", "축하합니다 행복하세요"]),
-  ])
-}
-
-test "characters that can't be seen leave no mark on a name" with scenarios {
-  expect_in_font(
-    "Ada Bo -g 'Wolf\u{ad}gang' -g 'Jo\u{200b}hann' -g 'Rolf\u{200c}i' -m 'Love,\n\u{200b}\nJo'",
-    [("Wolfgang", []), ("Johann", []), ("Rolfi", []), ("Love,\nJo", [])],
-  )
-}
-
-test "a message pasted from a word processor keeps its line breaks" with scenarios {
-  expect_in_font("Ada Bo -g Jo -m 'A\u{2028}B\u{b}C\rD'", [("A\nB\nC\nD", [])])
-}
-
-test "a message that only fits at the smallest size is accepted" with scenarios {
-  message = "W".repeat(39)
-  expect_in_font("Ada Bo -g Jo -m {message}", [(message, [])])
-}
-
-// Expects this many files, and each guest's name once on the sheets.
-fn expect_all_seated(guests: [Str], options: Str, files: Int) {
-  with_tool(() => {
-    result = run_command("Ada Bo {invited(guests)} -m 'With love' {options} -o cards")
-    expect result.stderr == "" and result.exit_code == 0 and result.stdout.lines().size == files
-    written = words_on(fronts_of(result))
-    for guest in guests {
-      expect written.count(words => reading.spells(words, guest)) == 1
-    }
-  })
-}
-
-test "a name that can't wrap gets a larger berg than longer ones that can" with scenarios {
-  guests = [
-    "Great Aunt Wilhelmina",
-    "Christopher van der Berg",
-    "Alexandra Papadopoulos",
-    "Maximilian Okonkwo-Lee",
-    "Bartholomew de la Cruz",
-    "Siobhán Mary O'Brien",
-    "Mary Anne Subramanian",
-    "Venkatasubramanian",
-  ]
-  expect_all_seated(guests, "-s 3", files: 13)
-}
-
-test "a name that can't wrap finds room on a card of six bergs" with scenarios {
-  guests = [
-    "Great Aunt Wilhelmina Smith",
-    "Grandpa Christopher Jones",
-    "Alexandra Maria Papadopoulos",
-    "Professor Maximilian Okonkwo",
-    "Reverend Bartholomew Smith",
-    "Wolfeschlegelsteinhausen",
-  ]
-  expect_all_seated(guests, "", files: 11)
-}
-
-test "if no seating fits, it names a guest and suggests another seed" with scenarios {
-  with_tool(() => {
-    name = "Wolfeschlegelsteinhausen"
-    expect run_command("Ada Bo {"-g {name} ".repeat(6)}-m 'With love' -o cards")
-      == no_room_for(name)
-    expect read_file("cards/print.html") is none
-  })
-}
-
-test "marks of direction from a phone's contacts change no file" with scenarios {
-  with_tool(() => {
-    guests = "-g '\u{202a}Mary Smith\u{202c}' -g '\u{200f}דוד' -g '\u{2067}محمد\u{61c} علي\u{2069}'"
-    message = "\u{200f}מזל טוב!\n\u{200e}\nWith \u{202e}love"
-    pasted = run_command("\u{200e}Ada Bo {guests} -m '{message}' -o pasted")
-    expect pasted.stderr == "" and pasted.stdout.lines().size == 11
-    typed = "Ada Bo -g 'Mary Smith' -g דוד -g 'محمد علي' -m 'מזל טוב!\n\nWith love' -o typed"
-    expect run_command(typed) == pasted
-    for name in pasted.stdout.lines() {
-      expect read_file("pasted/{name}") == read_file("typed/{name}")
-    }
-  })
-}
-
-test "a refusal says which guest, counting over the whole wedding" with scenarios {
-  with_tool(() => {
-    first_eight = invited(["Jo", "Al", "Peggy", "Kwame", "Zoë", "Gwyn", "Émile", "José"])
-    expect run_command(
-      "Ada Bo {first_eight} -g \u{202a}\u{202c} -g Ma\u{7}ry -m 'With love' -o cards"
-    ) == CommandResult { exit_code: 1, stderr: "iceberg: the name of guest 9 is blank\n" }
   })
 }
 
@@ -344,22 +131,6 @@ test "a disk without locks can still be saved on" with scenarios {
   scenarios.run(save_sketch, autostart: false, () => {
     scenarios.main_host().edit_disk(disk => disk.has_flock = false)
     expect run_command("new 2").exit_code == 0 and sheets_to_print() == whole("new", 2)
-  })
-}
-
-test "names with letters that are easily mixed up are on their bergs" with scenarios {
-  expect_all_seated(["Bob", "Dad", "Mădălina", "Dvořák"], "", files: 11)
-}
-
-test "a long Thai message needs a space where a line may break" with scenarios {
-  wish = "ขอให้มีความสุขมากๆ"
-  with_tool(() => {
-    expect run_command("Ada Bo -g Jo -m {wish.repeat(6)} -o cards") == CommandResult {
-      exit_code: 1,
-      stderr: "iceberg: the message is too long to be readable on the card\n",
-    }
-
-    expect run_command("Ada Bo -g Jo -m '{"{wish} ".repeat(6)}' -o cards").exit_code == 0
   })
 }
 
@@ -608,42 +379,6 @@ test "eighty guests print as a hundred numbered pages" with scenarios {
   })
 }
 
-// What you see of a text on a saved sheet: each of its lines from left to right, without spaces.
-fn seen_on(sheet: Str, text: Str) -> List<Text> {
-  words = words_on(["{sheet}-front.svg"]).first_where(words => words.label.starts_with(text))
-    else panic("no {text}")
-  reading.from_left(words, words.label)
-}
-
-test "a web address keeps its number in a Hebrew message" with scenarios {
-  message = "כל התמונות מהחתונה: example.com/2027"
-  with_tool(() => {
-    expect run_command("Ada Bo -g Jo -m '{message}' -o cards") == listing([("", 4)])
-    expect seen_on("sheet-4", message).last() == "example.com/2027"
-  })
-}
-
-test "brackets close round Hebrew in an English line, also when it wraps" with scenarios {
-  message = "As we say at home, with all our love: מזל טוב (לחתן ולכלה היקרים) and cheers"
-  with_tool(() => {
-    expect run_command("'David (דוד)' שרה -g Jo -m '{message}' -o cards") == listing([("", 4)])
-    expect seen_on("sheet-1", "David (דוד) & שרה") == ["David({backward("דוד")})&{backward("שרה")}"]
-    expect seen_on("sheet-4", message).last() == "({backward("ולכלההיקרים")}andcheers"
-  })
-}
-
-test "an Arabic date reads from the right, and so does a table's name in a heading" with scenarios {
-  message = "On ١٢ يونيو ٢٠٢٧"
-  with_tool(() => {
-    scenarios.write_file("guests.csv", "Name,Table\nJo,طاولة 3\n")
-    expect run_command("Ada Bo --list guests.csv -m '{message}' -o cards")
-      == listing([("طاولة-3-card-1", 4)])
-    last = "طاولة-3-card-1-sheet-4"
-    expect seen_on(last, message).join("") == "On٢٠٢٧{backward("يونيو")}١٢"
-    expect seen_on(last, "طاولة 3 – Card 1")[0].starts_with("3{backward("طاولة")}–Card1")
-  })
-}
-
 const four_tables = "Name,Table\nAda,Top table\nJo,3\nBo,Top table\nKwame,Café\nPeggy,1\nAl,3\n"
 
 test "--only given again saves each of its tables once, in the list's order" with scenarios {
@@ -724,37 +459,6 @@ test "an option with one value is refused by name if it's given twice" with scen
     expect result.exit_code == 2 and result.stdout == ""
     expect result.stderr.contains("{option} was given twice")
     expect read_file("cards/print.html") is none and read_file("other/print.html") is none
-  })
-}
-
-test "middle dots are in felt-tip in Catalan names" with scenarios {
-  blessing = "بَارَكَ اللَّهُ لَكُمَا وَجَمَعَ بَيْنَكُمَا فِي خَيْرٍ"
-  expect_in_font("Gal·la Marcel·lí -g أَحْمَد -m '{blessing}'", [
-    ("Gal·la & Marcel·lí", []),
-    ("Gal·la", []),
-    ("Marcel·lí", []),
-    ("أَحْمَد", ["أَحْمَد"]),
-  ])
-}
-
-test "middle dots are in felt-tip in a date" with scenarios {
-  expect_in_font("Ada Bo -g Jo -m 12·06·2027", [("12·06·2027", [])])
-}
-
-test "a name that only fits its berg in uneven lines is drawn" with scenarios {
-  guests = [
-    "Mr. and Mrs. John Paul Smith and their son Tom",
-    "Mr. and Mrs. Alan Mark Jones and their son Ben",
-    "Mr. and Mrs. Eric Sean Brown and their son Sam",
-    "Elizabeth Mary Montgomery Cholmondeley",
-  ]
-  expect_all_seated(guests, "--seed 214", files: 11)
-}
-
-test "seventeen guests get three cards" with scenarios {
-  with_tool(() => {
-    expect run_guests(List.filled_by(17, i => "Guest {i + 1}"))
-      == listing([("card-1", 4), ("card-2", 4), ("card-3", 4)])
   })
 }
 
