@@ -73,10 +73,10 @@ test "a table's name reads in each heading as it does by itself" (first: Part, r
   name = ([first] + rest).map(part => part.text).join(" ")
   space = Rect { left: 0.0, top: 0.0, right: 100.0, bottom: 10.0 }.outline()
   alone = lettering.fit(name, space, 3.0) else panic("there's room")
-  [seen] = reading.from_left(reading.printed(alone, 1), name) else panic("it's one line")
+  [seen] = reading.seen_lines(reading.written_out(alone, 1), name) else panic("it's one line")
   for file in files_for([at_table(name)]).filter(file => file.name.contains("sheet")) {
     heading = Printout { svg: file.contents }.words().min_by(words => words.room().top)
       else panic("there are no words")
-    expect reading.from_left(heading, heading.label)[0].starts_with("{seen}–Card1.Sheet")
+    expect reading.seen_lines(heading, heading.label)[0].starts_with("{seen}–Card1.Sheet")
   }
 }

@@ -223,7 +223,7 @@ test "each character is written once, in order, and in felt-tip if it can be" (
 // Returns how many lines it took, which is 0 if it didn't fit.
 fn expect_reads_back(text: Str, area: [Point], rest: Rest, seed: Int) -> Int {
   fitted = fit(text, area, 9.0, rest) else return 0
-  lines = reading.lines_of(reading.printed(fitted, seed), text)
+  lines = reading.lines_of(reading.written_out(fitted, seed), text)
   expect lines is not none
   rooms = lines else []
   expect rooms.size == fitted.line_count()
@@ -298,7 +298,7 @@ test "odd spaces and marks read back" {
 
 fn seen_from_left(text: Str, wide: F64 = 900.0) -> List<Text> {
   fitted = fit(text, box(wide, 900.0), 5.0) else panic("there's room")
-  reading.from_left(reading.printed(fitted, 1), text)
+  reading.seen_lines(reading.written_out(fitted, 1), text)
 }
 
 test "a Hebrew message ends at the left" {
@@ -411,7 +411,7 @@ test "every kind of middle dot is round and at mid height" (seed: Int) {
   dot = each("\u{b7}", "\u{2027}", "\u{2219}", "\u{22c5}")
   fitted = fit("H{dot}", box(90.0, 40.0), alphabet.baseline) else panic("there's room")
   inked =
-    reading.printed(fitted, seed).ink.map(((path, half)) => geometry.bounds([path]).grown(half))
+    reading.written_out(fitted, seed).ink.map(((path, half)) => geometry.bounds([path]).grown(half))
   [stem, _, _, mark] = inked else panic("an H has three strokes, and a dot has one")
   expect mark.width() < 2.2 and mark.height() < 2.2 and (mark.width() - mark.height()).abs() < 0.4
   expect (mark.center().y - stem.center().y).abs() < 2.0

@@ -135,6 +135,16 @@ pub fn Printout.words(self) -> List<Words> {
   })
 }
 
+// The felt-tip's part of the ink.
+pub fn Words.strokes(self) -> List<(List<Point>, F64)> {
+  @ink.filter(((_, spread)) => spread > 0.0)
+}
+
+// The font's part, with a box for each of its runs.
+pub fn Words.boxes(self) -> List<Rect> {
+  @ink.filter(((_, spread)) => spread == 0.0).map(((path, _)) => geometry.bounds([path]))
+}
+
 pub fn Words.is_inside(self, outline: [Point], margin: F64) -> Bool {
   not @ink.is_empty()
     and @ink.all(((path, spread)) => geometry.encloses(outline, path, margin + spread))

@@ -1,6 +1,7 @@
 // Reads a text from printed ink, by the shape and the place of every stroke, and never by its
-// label. Lengths are in the alphabet's units, where a capital is 10 high, unless they're on the
-// page.
+// label. `typed` is always the whole text that was given to be written.
+//
+// Lengths are in the alphabet's units, where a capital is 10 high, unless they're on the page.
 import random
 import unicode
 import ./alphabet
@@ -94,8 +95,10 @@ fn run_in(box: Rect, setting: Setting, scale: F64) -> Found {
   }
 }
 
-// Something on a line, with the text that it was read as, and whether a space was typed before it.
-data Written { found: Found, text: Text, is_spaced: Bool }
+// A letter or a run, with what it was read as, and the character that was typed before it.
+data Written { found: Found, read_as: Text, before: Text }
+
+fn Written.follows_space(self) -> Bool { @before == " " }
 
 // Whether `next` stands a space after `last`, or just after it. It's none if it does neither.
 fn is_spaced(last: Found, next: Found) -> Bool? {
@@ -111,25 +114,24 @@ fn is_spaced(last: Found, next: Found) -> Bool? {
 
 fn is_in_typed_order(line: [Written]) -> Bool {
   every i in 1..line.size {
-    is_spaced(line[i - 1].found, line[i].found) == line[i].is_spaced
+    is_spaced(line[i - 1].found, line[i].found) == line[i].follows_space()
   }
 }
 
 // Among Hebrew or Arabic, this asks for the right gaps, and that Latin words go from left to right.
-// `from_left` gives the whole order.
+// `seen_lines` gives the whole order.
 fn is_in_mixed_order(line: [Written]) -> Bool {
   on_page = line.map(each_one => each_one.found).sorted_by(found => found.left)
   gaps = List.filled_by(line.size - 1, i => is_spaced(on_page[i], on_page[i + 1]))
   not gaps.has(none)
-    and gaps.count(gap => gap == true) == line[1..].count(each_one => each_one.is_spaced)
+    and gaps.count(gap => gap == true) == line[1..].count(each_one => each_one.follows_space())
     and line
-      .split_where(each_one => not each_one.text.chars.all(c => unicode.script(c) == :latin))
+      .split_where(each_one => not each_one.read_as.chars.all(c => unicode.script(c) == :latin))
       .all(latin => is_in_typed_order(latin))
 }
 
 // Of the wide letters, only Chinese and Japanese ones are written without spaces.
-fn can_break_after(typed: Str) -> Bool {
-  before = unicode.graphemes(typed).last() else return false
+fn can_break_after(before: Str) -> Bool {
   is_in_a_word = before.chars.any(c => {
     unicode.is_letter(c)
       and unicode.script(c) is not :han | :hiragana | :katakana | :bopomofo | :yi | :common
@@ -138,70 +140,78 @@ fn can_break_after(typed: Str) -> Bool {
   before is " " | "\n" | "-" or (unicode.display_width(before) == 2 and not is_in_a_word)
 }
 
-// The room that each line takes on the page, or none unless the ink is just this text: every
-// character once and in order, with its spaces, and with lines that only break where they may.
-pub fn lines_of(words: Words, text: Str) -> List<Rect>? {
-  strokes = words.ink.filter(((_, spread)) => spread > 0.0)
-  boxes =
-    words.ink.filter(((_, spread)) => spread == 0.0).map(((path, _)) => geometry.bounds([path]))
+// Whether some of it goes from the right, as what's between two Arabic numbers does too.
+fn mixes_directions(typed: Str) -> Bool {
+  typed.chars.any(is_hebrew_or_arabic) or typed.char_list().count(c => c is '٠'..='٩') > 1
+}
+
+// Finds each letter and run in the ink, in the order typed. It's none if one is missing, or if any
+// ink is left over.
+fn find_each(words: Words, typed: Str) -> List<Written>? {
+  (strokes, boxes) = (words.strokes(), words.boxes())
   scale = if strokes.is_empty() {
     scale_of(try words.settings.first())
   } else {
     2.0 * strokes[0].1 / nib
   }
 
-  // What's between two Arabic numbers goes from the right too.
-  is_mixed = text.chars.any(is_hebrew_or_arabic) or text.char_list().count(c => c is '٠'..='٩') > 1
-  var lines = List<List<Written>>(), baseline = 0.0, at = 0, used_strokes = 0, used_boxes = 0
-  while unicode.graphemes(text[at..]).first() is some(grapheme) {
-    typed = text[..at]
+  may_turn = mixes_directions(typed)
+  var all = List<Written>(), at = 0, next_stroke = 0, next_box = 0
+  while unicode.graphemes(typed[at..]).first() is some(grapheme) {
+    before = unicode.graphemes(typed[..at]).last() else ""
     if grapheme is " " | "\n" {
       at += 1
-      continue
-    }
-
-    found = if words.in_font.get(used_boxes) is some(run) and text[at..].starts_with(run) {
+    } else if words.in_font.get(next_box) is some(run) and typed[at..].starts_with(run) {
+      found = run_in(boxes[next_box], words.settings[next_box], scale)
+      all.push(Written { found, read_as: run, before })
       at += run.size
-      used_boxes += 1
-      run_in(boxes[used_boxes - 1], words.settings[used_boxes - 1], scale)
+      next_box += 1
     } else {
-      ideal = try alphabet.strokes(grapheme)
-      drawn = strokes[used_strokes..]
+      (ideal, drawn) = (try alphabet.strokes(grapheme), strokes[next_stroke..])
+      found = letter_in(drawn, ideal) else if may_turn { turned_in(drawn, grapheme) } else { none }
+      all.push(Written { found: try found, read_as: grapheme, before })
       at += grapheme.size
-      used_strokes += ideal.size
-      try (letter_in(drawn, ideal) else if is_mixed { turned_in(drawn, grapheme) } else { none })
+      next_stroke += ideal.size
     }
+  }
 
-    drop = found.baseline - baseline
-    if lines.is_empty() or (drop > 10.0 and can_break_after(typed)) {
+  if next_stroke == strokes.size and next_box == boxes.size { all } else { none }
+}
+
+// Groups them by their baselines. It's none if a line breaks where it may not, or goes on past a
+// typed line break.
+fn in_lines(all: [Written]) -> List<List<Written>>? {
+  var lines = List<List<Written>>(), baseline = 0.0
+  for one in all {
+    drop = one.found.baseline - baseline
+    if lines.is_empty() or (drop > 10.0 and can_break_after(one.before)) {
       lines.push([])
-    } else if drop.abs() >= 2.0 or typed.ends_with("\n") {
+    } else if drop.abs() >= 2.0 or one.before == "\n" {
       return none
     }
 
-    is_after_space = unicode.graphemes(typed).last() == " "
-    lines[lines.size - 1].push(Written {
-      found,
-      text: text[typed.size..at],
-      is_spaced: is_after_space,
-    })
-
-    baseline = found.baseline
+    lines[lines.size - 1].push(one)
+    baseline = one.found.baseline
   }
 
-  if used_strokes != strokes.size or used_boxes != boxes.size { return none }
-  if not lines.all(line => if is_mixed {
-    is_in_mixed_order(line)
+  lines
+}
+
+// The room that each line takes on the page, or none unless the ink is just what was typed: every
+// character once and in order, with its spaces, and with lines that only break where they may.
+pub fn lines_of(words: Words, typed: Str) -> List<Rect>? {
+  lines = try in_lines(try find_each(words, typed))
+  is_in_order = if mixes_directions(typed) {
+    lines.all(line => is_in_mixed_order(line))
   } else {
-    is_in_typed_order(line)
-  }) {
-    return none
+    lines.all(line => is_in_typed_order(line))
   }
 
+  if not is_in_order { return none }
   lines.map(line => geometry.bounds(line.map(each_one => each_one.found.on_page.outline())))
 }
 
-pub fn spells(words: Words, text: Str) -> Bool { lines_of(words, text) is not none }
+pub fn spells(words: Words, typed: Str) -> Bool { lines_of(words, typed) is not none }
 
 fn is_hebrew_or_arabic(c: Char) -> Bool {
   unicode.script(c) is :hebrew | :arabic and not unicode.is_digit(c)
@@ -234,10 +244,8 @@ fn as_shown(run: Str, is_from_right: Bool) -> Text {
 
 // What you see on each line, from left to right and without its spaces. `typed` only says which
 // letters to look for.
-pub fn from_left(words: Words, typed: Str) -> List<Text> {
-  strokes = words.ink.filter(((_, spread)) => spread > 0.0)
-  boxes =
-    words.ink.filter(((_, spread)) => spread == 0.0).map(((path, _)) => geometry.bounds([path]))
+pub fn seen_lines(words: Words, typed: Str) -> List<Text> {
+  (strokes, boxes) = (words.strokes(), words.boxes())
   var seen = List.filled_by(boxes.size, i => {
     found = run_in(boxes[i], words.settings[i], scale_of(words.settings[0]))
     (found, as_shown(words.in_font[i], words.from_right[i]))
@@ -273,7 +281,7 @@ pub fn from_left(words: Words, typed: Str) -> List<Text> {
 pub fn backward(word: Str) -> Text { word.char_list().reversed().map(c => "{c}").join("") }
 
 // Writes on a page of its own, and reads that page's SVG.
-pub fn printed(fitted: Lettering, seed: Int) -> Words {
+pub fn written_out(fitted: Lettering, seed: Int) -> Words {
   var pen = Pen { rng: random.new(seed) }
   handwriting.write(edit pen, fitted, :navy)
   view = Rect { left: 0.0, top: 0.0, right: 100.0, bottom: 100.0 }
@@ -282,9 +290,9 @@ pub fn printed(fitted: Lettering, seed: Int) -> Words {
   words
 }
 
-fn written(text: Str, size: F64 = 4.0) -> Words {
+fn written(typed: Str, size: F64 = 4.0) -> Words {
   area = Rect { left: 0.0, top: 0.0, right: 100.0, bottom: 100.0 }.outline()
-  printed(lettering.fit(text, area, size) else panic("there's room"), 1)
+  written_out(lettering.fit(typed, area, size) else panic("there's room"), 1)
 }
 
 test "characters aren't read as each other" {

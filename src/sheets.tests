@@ -16,7 +16,8 @@ import ./wedding { Greeting, Wedding }
 // A panel as it lies in the shut card, measured from the top left corner of the cover.
 data Layer { width: F64, window: List<Point>?, hole: Point }
 
-fn printed(seed: Int, guests: GuestCount, paper: Paper) -> List<Printout> {
+// The front and the back of each sheet of a sample card.
+fn sample_sides(seed: Int, guests: GuestCount, paper: Paper) -> List<Printout> {
   var rng = random.new(seed)
   design = samples.sample_card(edit rng, guests)
   all = pages(design, artwork.draw(edit rng, design), paper)
@@ -51,7 +52,7 @@ fn shut_card(sheets: [Printout]) -> List<Layer> {
 }
 
 test "shut, the windows nest and the holes line up" (seed: Int, guests: GuestCount, paper: Paper) {
-  layers = shut_card(fronts(printed(seed, guests, paper)))
+  layers = shut_card(fronts(sample_sides(seed, guests, paper)))
   windows = layers.filter_map(each_layer => each_layer.window)
   expect windows.size == if guests <= 6 { 6 } else { 8 }
   expect layers.size == windows.size + 1 and layers[windows.size].window is none
@@ -68,7 +69,7 @@ test "every cut is clear of the others, and of the printer's margin" (
   paper: Paper,
 ) {
   page = Rect { left: 0.0, top: 0.0, right: paper.width, bottom: paper.height }
-  for sheet in fronts(printed(seed, guests, paper)) {
+  for sheet in fronts(sample_sides(seed, guests, paper)) {
     cuts = sheet.cuts()
     expect geometry.encloses(page.outline(), cuts[0], 6.35)
     for i in 1..cuts.size {
@@ -91,7 +92,7 @@ test "each window shows blue, with room for a print that is a little off" (
 test "the blue reaches past a spire's steep side" { expect_blue_in_windows(2162713, 6, :letter) }
 
 fn expect_blue_in_windows(seed: Int, guests: GuestCount, paper: Paper) {
-  all = printed(seed, guests, paper)
+  all = sample_sides(seed, guests, paper)
   for index in 0..all.size - 2 by 2 {
     (sheet, back, next) = (all[index], all[index + 1], all[index + 2])
     ridge = sheet.guides("mountain")[0][0].x
@@ -141,7 +142,7 @@ test "shut, you see the whole glass through every window, and nothing else" (
   guests: GuestCount,
   paper: Paper,
 ) {
-  sheets = fronts(printed(seed, guests, paper))
+  sheets = fronts(sample_sides(seed, guests, paper))
   last = sheets[sheets.size - 1]
   windows = shut_card(sheets)
     .filter_map(each_layer => each_layer.window)
@@ -180,7 +181,7 @@ test "shut, nothing is drawn over the blue between one window and the next" (
 test "the frost under a steep spire stays off the blue" { expect_bare_blue(118, 1, :letter) }
 
 fn expect_bare_blue(seed: Int, guests: GuestCount, paper: Paper) {
-  all = printed(seed, guests, paper)
+  all = sample_sides(seed, guests, paper)
   windows = shut_card(fronts(all)).filter_map(each_layer => each_layer.window)
   for panel in 1..windows.size {
     sheet = all[panel / 2 * 2]
@@ -201,7 +202,7 @@ fn expect_bare_blue(seed: Int, guests: GuestCount, paper: Paper) {
 }
 
 test "cuts are solid, and each kind of fold has its own dashes" {
-  lines = printed(1, 4, :a4)[0].svg.lines()
+  lines = sample_sides(1, 4, :a4)[0].svg.lines()
   dashes = ["cut", "mountain", "valley"].map(kind => {
     found = lines.filter(line => line.contains("class=\"{kind}\""))
     Set.of(found.map(line => "{line.cut_text("dasharray=").1 else ""}")).keys()
@@ -230,7 +231,7 @@ test "each guest's name is on one berg, clear of its cut and its crease" (
   guests: GuestCount,
 ) {
   var seated = List<Words>(), count = 0
-  for sheet in fronts(printed(seed, guests, :a4)) {
+  for sheet in fronts(sample_sides(seed, guests, :a4)) {
     for (cut, crease) in bergs(sheet) {
       count += 1
       for words in sheet.words() {
@@ -247,10 +248,12 @@ test "each guest's name is on one berg, clear of its cut and its crease" (
 }
 
 test "no cut or crease comes near any words" (seed: Int, guests: GuestCount) {
-  expect_words_clear(printed(seed, guests, :a4))
+  expect_words_clear(sample_sides(seed, guests, :a4))
 }
 
-test "the words on a narrow keel are clear of its cut" { expect_words_clear(printed(9, 1, :a4)) }
+test "the words on a narrow keel are clear of its cut" {
+  expect_words_clear(sample_sides(9, 1, :a4))
+}
 
 test "no cut or crease comes near names that mix felt-tip and font" (seed: Int) {
   guests: List<Text> = ["Hương Phượng", "🌸 Peggy 🌸", "Иван and Ольга", "#WWWWW#", "محمد علي"]
@@ -434,7 +437,7 @@ test "each berg stands, with its peak upright or leaning either way" (
   seed: Int,
   guests: GuestCount,
 ) {
-  for sheet in fronts(printed(seed, guests, :a4)) {
+  for sheet in fronts(sample_sides(seed, guests, :a4)) {
     for (cut, crease) in bergs(sheet) {
       box = geometry.bounds([cut])
       grid = List.filled_by(
@@ -464,7 +467,7 @@ test "each berg stands, with its peak upright or leaning either way" (
 
 test "every sheet has a key, and no words are lost in the printer's margin" (paper: Paper) {
   page = Rect { left: 0.0, top: 0.0, right: paper.width, bottom: paper.height }
-  all = printed(1, 8, paper)
+  all = sample_sides(1, 8, paper)
   for sheet in fronts(all) { expect sheet.guides("key").size == 3 }
   for side in all {
     expect side.words().all(words => words.is_inside(page.outline(), 6.35))
@@ -472,7 +475,7 @@ test "every sheet has a key, and no words are lost in the printer's margin" (pap
 }
 
 test "no glue tab shows through a window" (seed: Int, guests: GuestCount) {
-  for layer in shut_card(fronts(printed(seed, guests, :a4)))[2..] {
+  for layer in shut_card(fronts(sample_sides(seed, guests, :a4)))[2..] {
     if layer.window is some(window) { expect window.all(spot => spot.x > tab_width + 1.0) }
   }
 }
@@ -509,7 +512,7 @@ test "a page's number is on the waste, clear of every cut, fold and other ink, o
   guests: GuestCount,
   paper: Paper,
 ) {
-  all = printed(seed, guests, paper)
+  all = sample_sides(seed, guests, paper)
 
   // The last has to shrink. Its sheets would take hundreds of terabytes of memory.
   numbers = [1, 4444, 4_444_444_444].map(count => printed_number(count, count, paper))

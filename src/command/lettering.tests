@@ -24,7 +24,7 @@ fn expect_in_font(arguments: Str, texts: [(Str, List<Text>)]) {
 fn seen_on(sheet: Str, text: Str) -> List<Text> {
   words = words_on(["{sheet}-front.svg"]).first_where(words => words.label.starts_with(text))
     else panic("no {text}")
-  reading.from_left(words, words.label)
+  reading.seen_lines(words, words.label)
 }
 
 test "a message's words are in felt-tip between two symbols" with scenarios {
