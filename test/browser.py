@@ -1,4 +1,5 @@
-# What the scripts that look at a card in Chromium share.
+# What the scripts that look at a card in Chromium share. Importing it skips the script
+# if there's no Chromium.
 import html
 import json
 import os
@@ -11,6 +12,12 @@ from pathlib import Path
 if not shutil.which("chromium"):
     Path(os.environ["SKIP_FILE"]).write_text("there's no Chromium to look with")
     sys.exit()
+
+
+def chromium(*arguments, timeout):
+    """Runs Chromium without a window, and returns what it prints."""
+    command = ["chromium", "--headless", "--no-sandbox", "--user-data-dir=profile", *arguments]
+    return subprocess.run(command, check=True, capture_output=True, timeout=timeout).stdout.decode()
 
 
 def written(guests, message, seed):
@@ -34,7 +41,5 @@ def evaluate(function, cases):
           document.body.firstChild.textContent = JSON.stringify(results);
         }})();
         </script>""")
-    flags = "--headless --no-sandbox --user-data-dir=profile --virtual-time-budget=600000"
-    command = ["chromium", *flags.split(), "--dump-dom", "page.html"]
-    page = subprocess.run(command, check=True, capture_output=True, timeout=300)
-    return json.loads(html.unescape(re.search("<pre>(.*)</pre>", page.stdout.decode())[1]))
+    page = chromium("--virtual-time-budget=600000", "--dump-dom", "page.html", timeout=300)
+    return json.loads(html.unescape(re.search("<pre>(.*)</pre>", page)[1]))

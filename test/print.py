@@ -4,15 +4,13 @@
 import math
 import os
 import re
-import shutil
 import subprocess
 import sys
 import zlib
 from pathlib import Path
 
-if not shutil.which("chromium"):
-    Path(os.environ["SKIP_FILE"]).write_text("there's no Chromium to print with")
-    sys.exit()
+sys.dont_write_bytecode = True
+import browser
 
 
 def save(guests, paper):
@@ -26,9 +24,8 @@ def save(guests, paper):
 def printed_pages():
     """Returns the sheets' names and the drawing commands on each page."""
     Path("cards.pdf").unlink(missing_ok=True)
-    flags = "--headless --no-sandbox --no-pdf-header-footer --user-data-dir=profile"
-    command = ["chromium", *flags.split(), "--print-to-pdf=cards.pdf", "cards/print.html"]
-    subprocess.run(command, check=True, capture_output=True, timeout=120)
+    flags = ["--no-pdf-header-footer", "--print-to-pdf=cards.pdf"]
+    browser.chromium(*flags, "cards/print.html", timeout=120)
     pdf = Path("cards.pdf").read_bytes()
     objects = dict(re.findall(rb"(\d+) 0 obj\n(.*?)\nendobj", pdf, re.S))
     figures = re.findall(rb"/Alt \((.*\.svg)\)\n.*\n/Pg (\d+)", pdf)
