@@ -30,8 +30,7 @@ pub fn front_ring(edit pen: Pen, design: Card, panel: Panel) {
 
 pub fn back_ring(edit pen: Pen, design: Card, panel: Panel) {
   patch = grown(geometry.without_dents(uncovered(design, panel)), back_bleed)
-  turned_over = patch.map(spot => point(-spot.x, spot.y))
-  pen.color_in(turned_over, depth_color(design, panel), 1.8, slant: 0.6)
+  pen.color_in(geometry.turned_over(patch), depth_color(design, panel), 1.8, slant: 0.6)
 }
 
 // Shading that could stray over the cut is left out, since it would stay behind on the blue.

@@ -18,7 +18,11 @@ table meaning(kind: Guide) -> Str {
 // The directions are the same for every seed.
 fn steady_pen() -> Pen { Pen { rng: random.new(0) } }
 
+// The key and the page numbers are this size too.
 const heading_size = 3.2
+
+// How many millimetres wide a line of that size is.
+fn width_of(text: Str) -> F64 { typesetting.width(text) * heading_size / alphabet.baseline }
 
 // `strip` is where the sheet's two panels are. The heading goes above it, and the key below.
 // It's none if it has no room.
@@ -36,8 +40,9 @@ pub fn key(strip: Rect) -> Picture {
   y = strip.bottom + 7.0
   for kind in Guide.all {
     pen.picture.push(:sample(kind, [point(x, y), point(x + 22.0, y)]))
-    right = x + 27.0 + 0.32 * typesetting.width(meaning(kind))
-    say(edit pen, meaning(kind), Rect { left: x + 23.0, top: y - 4.5, right, bottom: y + 4.5 }, 3.2)
+    right = x + 27.0 + width_of(meaning(kind))
+    space = Rect { left: x + 23.0, top: y - 4.5, right, bottom: y + 4.5 }
+    say(edit pen, meaning(kind), space, heading_size)
     x = right + 14.0
   }
 
@@ -48,7 +53,7 @@ pub fn key(strip: Rect) -> Picture {
 pub fn page_number(number: Int, count: Int, corner: Rect) -> Picture {
   var pen = steady_pen()
   text = "Page {number} of {count}"
-  width = typesetting.width(text) * heading_size / alphabet.baseline + 3.0 * lettering.margin
+  width = width_of(text) + 3.0 * lettering.margin
   say(edit pen, text, Rect { ..corner, left: max(corner.left, corner.right - width) }, heading_size)
   pen.picture
 }

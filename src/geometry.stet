@@ -42,6 +42,11 @@ pub fn moved(paths: [List<Point>], by: Point) -> List<List<Point>> {
   paths.map(path => path.map(spot => spot.plus(by)))
 }
 
+// How an outline on the strip looks from behind, when the strip is turned over like a page.
+pub fn turned_over(outline: [Point]) -> List<Point> { outline.map(spot => point(-spot.x, spot.y)) }
+
+pub fn Rect.turned_over(self) -> Rect { bounds([turned_over(@outline())]) }
+
 pub fn Rect.grown(self, by: F64) -> Rect {
   Rect { left: @left - by, top: @top - by, right: @right + by, bottom: @bottom + by }
 }

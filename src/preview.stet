@@ -34,8 +34,8 @@ fn shut_layer(design: Card, art: PanelArt, panel: Panel) -> Mark {
     return cut_piece(outlines, art.front, Placement { shift: point(-frame.left, 0.0) })
   }
 
-  turned_over = outlines.map(outline => outline.map(spot => point(-spot.x, spot.y)))
-  cut_piece(turned_over, art.back, Placement { shift: point(frame.right, 0.0) })
+  from_behind = outlines.map(outline => geometry.turned_over(outline))
+  cut_piece(from_behind, art.back, Placement { shift: point(frame.right, 0.0) })
 }
 
 pub fn shut(design: Card, art: [PanelArt]) -> Page {

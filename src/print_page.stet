@@ -17,6 +17,8 @@ const layout: Html = """
   """
 
 pub fn document(files: [Text], paper: Paper) -> Text {
+  // Html refuses to interpolate into a style, so `Paper`'s sizes are spelled out again here. The
+  // test below holds them to it.
   size: Html = match paper {
     :a4 => "<style>@page \{ size: 297mm 210mm; margin: 0 }</style>"
     :letter => "<style>@page \{ size: 279.4mm 215.9mm; margin: 0 }</style>"

@@ -79,8 +79,6 @@ fn last_front(design: Card, art: [PanelArt]) -> Picture {
     + [cut_round(frame.outline())]
 }
 
-fn turned_over(area: Rect) -> Rect { Rect { ..area, left: -area.right, right: -area.left } }
-
 // The program's own words always fit, but a table's name with a stack of accents can be too tall.
 fn heading(design: Card, text: Str, strip: Rect) -> Picture {
   directions.heading(design.table_name, text, strip) else {
@@ -135,8 +133,9 @@ pub fn pages(design: Card, art: [PanelArt], paper: Paper, card_number: Int? = no
 
     all.push(Page {
       name: "sheet-{number}-back",
-      view: turned_over(view(first, paper)),
-      picture: back + heading(design, "{title}, back. Cut from the other side.", turned_over(pair)),
+      view: view(first, paper).turned_over(),
+      picture: back
+        + heading(design, "{title}, back. Cut from the other side.", pair.turned_over()),
     })
   }
 
