@@ -133,7 +133,7 @@ pub fn depths(chars: [Char], line: Flow) -> List<Depth> {
 }
 
 // L2: the positions of things at these depths, as they stand on the page from left to right.
-pub fn from_left(all: [Depth]) -> List<Int> {
+pub fn visual_order(all: [Depth]) -> List<Int> {
   var order = List.filled_by(all.size, at => at)
   for depth in [2, 1] {
     order = order
@@ -144,6 +144,6 @@ pub fn from_left(all: [Depth]) -> List<Int> {
   order
 }
 
-expect from_left([0, 1, 1, 2, 2, 1, 0]) == [0, 5, 3, 4, 2, 1, 6]
+expect visual_order([0, 1, 1, 2, 2, 1, 0]) == [0, 5, 3, 4, 2, 1, 6]
 expect depths("a ש(ש)1 b".char_list(), :from_left) == [0, 0, 1, 1, 1, 1, 2, 0, 0]
 expect depths("ب 1-2 (a)b".char_list(), :from_right) == [1, 1, 2, 1, 2, 1, 1, 2, 1, 2]

@@ -1,6 +1,6 @@
 // Writes words with a pen.
 import ./alphabet
-import ./geometry { Point, point }
+import ./geometry { Point, Rect, point }
 import ./lettering { Lettering }
 import ./pen { Ink, Pen }
 import ./picture { Mark }
@@ -26,4 +26,10 @@ pub fn write(edit pen: Pen, lettering: Lettering, ink: Ink) {
 
   marks = pen.picture.split_off(start)
   pen.picture.push(Mark.words(lettering.text.replace("\n", " "), marks))
+}
+
+// Writes some of the program's own words, which are known to fit.
+pub fn say(edit pen: Pen, text: Str, space: Rect, size: F64, ink: Ink = :navy) {
+  fitted = lettering.fit(text, pen.placed(space.outline()), size) else panic("{text} doesn't fit")
+  write(edit pen, fitted, ink)
 }

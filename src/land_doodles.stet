@@ -1,7 +1,8 @@
 // The borrowed tractor, and the well-wishers that it meets on the sand.
 import ./geometry { Rect }
+import ./handwriting { say }
 import ./pen { Pen }
-import ./trimmings { heart, party_hat, penguin, say, tow_ring }
+import ./trimmings { heart, party_hat, penguin, tow_ring }
 
 pub fn wheel(edit pen: Pen) {
   pen.shape(:navy, "o 0,0 5,5")

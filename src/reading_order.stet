@@ -183,7 +183,7 @@ fn can_join(outer: Depth, graphemes: [Str], in_font: [Bool], wanted: [Depth]) ->
 fn is_shown_right(run: Stretch, graphemes: [Str], line_depths: [Depth]) -> Bool {
   wanted = line_depths[run.start..run.end]
   shown = bidi.depths(bases_of(graphemes[run.start..run.end]), bidi.flow_at(run.depth))
-  bidi.from_left(shown) == bidi.from_left(wanted)
+  bidi.visual_order(shown) == bidi.visual_order(wanted)
     and shown.map(depth => bidi.flow_at(depth)) == wanted.map(depth => bidi.flow_at(depth))
 }
 

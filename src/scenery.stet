@@ -8,11 +8,12 @@ import ./card { Card }
 import ./concertina { Panel }
 import ./finale
 import ./geometry { Point, Rect, point }
+import ./handwriting { say }
 import ./land_doodles { Local }
 import ./notation
 import ./pen { Ink, Pen }
 import ./sea_doodles { Swimmer }
-import ./trimmings { say }
+import ./trimmings
 import ./voyage
 
 const cheers: List<Text> = [

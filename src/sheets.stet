@@ -2,9 +2,9 @@
 import ./artwork { PanelArt }
 import ./card { Card }
 import ./concertina { Panel }
-import ./directions
 import ./geometry { Point, Rect, point }
 import ./picture { Mark, Page, Picture, cut_round }
+import ./sheet_text
 import ./wedding { Refusal }
 
 // Both are used sideways.
@@ -59,7 +59,7 @@ fn panel_guides(design: Card, panel: Panel) -> Picture {
 fn pair_front(design: Card, art: [PanelArt], first: Panel) -> Picture {
   pair = pair_frame(first)
   art[first..first + 2].flat_map(panel => panel.front + panel.berg)
-    + directions.glue_tab(Rect { ..pair, left: pair.right + 1.0, right: pair.right + tab_width })
+    + sheet_text.glue_tab(Rect { ..pair, left: pair.right + 1.0, right: pair.right + tab_width })
     + panel_guides(design, first)
     + panel_guides(design, first + 1)
     + pair_guides(first)
@@ -74,14 +74,14 @@ fn last_front(design: Card, art: [PanelArt]) -> Picture {
   // It's the length of the strip, and some more for the knots.
   thread_cm = (last * concertina.panel_width / 10_000 + 20).round_up(10)
   art[last].front
-    + directions.instructions(beside, thread_cm)
+    + sheet_text.instructions(beside, thread_cm)
     + panel_guides(design, last)
     + [cut_round(frame.outline())]
 }
 
 // The program's own words always fit, but a table's name with a stack of accents can be too tall.
 fn heading(design: Card, text: Str, strip: Rect) -> Picture {
-  directions.heading(design.table_name, text, strip) else {
+  sheet_text.heading(design.table_name, text, strip) else {
     name = design.table_name else panic("a heading without a table's name has room")
     fail Refusal.too_long("the table's name \"{name}\"", :no_advice)
   }
@@ -107,7 +107,7 @@ pub fn page_number(number: Int, count: Int, paper: Paper) -> Page {
   Page {
     name: "page-{number}",
     view: Rect { left: 0.0, top: 0.0, right: paper.width, bottom: paper.height },
-    picture: directions.page_number(number, count, number_corner(paper)),
+    picture: sheet_text.page_number(number, count, number_corner(paper)),
   }
 }
 
@@ -128,7 +128,7 @@ pub fn pages(design: Card, art: [PanelArt], paper: Paper, card_number: Int? = no
       view: view(first, paper),
       picture: front
         + heading(design, "{title}. Print at 100% on both sides, flipping on the short edge.", pair)
-        + directions.key(pair),
+        + sheet_text.key(pair),
     })
 
     all.push(Page {

@@ -497,7 +497,7 @@ fn Words.nib(self) -> F64 { @ink[0].1 }
 type PageCount = Int where 1 <= it <= 9998
 
 test "a page's number is as large as a heading" (one: PageCount, other: PageCount, paper: Paper) {
-  heading = directions.heading(none, "Sheet 1 of 4", pair_frame(0)) else panic("there's room")
+  heading = sheet_text.heading(none, "Sheet 1 of 4", pair_frame(0)) else panic("there's room")
   page = Page { name: "", view: view(0, paper), picture: heading }
   usual = Printout { svg: svg.document(page) }.words()[0].nib()
 

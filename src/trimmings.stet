@@ -1,14 +1,7 @@
 // Small doodles that turn up all along the route.
 import ./geometry { Rect }
-import ./handwriting
-import ./lettering
+import ./handwriting { say }
 import ./pen { Ink, Pen }
-
-// Writes some of the program's own words, which are known to fit.
-pub fn say(edit pen: Pen, text: Str, space: Rect, size: F64, ink: Ink = :navy) {
-  fitted = lettering.fit(text, pen.placed(space.outline()), size) else panic("{text} doesn't fit")
-  handwriting.write(edit pen, fitted, ink)
-}
 
 // It goes round a thread hole.
 pub fn tow_ring(edit pen: Pen) { pen.shape(:yellow, "o 0,0 3.2,3.2") }

@@ -137,7 +137,7 @@ fn would_touch(first: [List<Point>], second: [List<Point>], apart: F64) -> Bool 
 // Where each piece starts along the line. If you set anything closer, lower `least_room` to match.
 fn lefts_of(pieces: [Piece]) -> List<F64> {
   var lefts = List.filled(pieces.size, 0.0), x = 0.0, previous: Int? = none
-  for at in bidi.from_left(pieces.map(piece => piece.depth)) {
+  for at in bidi.visual_order(pieces.map(piece => piece.depth)) {
     // An accent can be wider than its letter, as in ĩ, which then has to keep off what's before it.
     if pieces[at].shape is :letter(strokes) and previous is some(before) {
       overhang = -geometry.bounds(strokes).left

@@ -2,11 +2,10 @@
 import random
 import ./alphabet
 import ./geometry { Rect, point }
-import ./handwriting
+import ./handwriting { say }
 import ./lettering
 import ./pen { Pen }
 import ./picture { Guide, Picture }
-import ./trimmings { say }
 import ./typesetting
 
 table meaning(kind: Guide) -> Str {
@@ -15,7 +14,7 @@ table meaning(kind: Guide) -> Str {
   :valley   => "fold toward you"
 }
 
-// The directions are the same for every seed.
+// These texts are the same for every seed.
 fn steady_pen() -> Pen { Pen { rng: random.new(0) } }
 
 // The key and the page numbers are this size too.
