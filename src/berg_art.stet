@@ -4,6 +4,7 @@ import ./concertina { Panel, berg_center }
 import ./geometry { Point, grown, point }
 import ./ice { Stage }
 import ./handwriting
+import ./keel_layout
 import ./pen { Ink, Pen, wobble }
 import ./picture { Color, rgb }
 
@@ -61,8 +62,9 @@ pub fn face(edit pen: Pen, design: Card, stage: Stage) {
   }
 
   pen.lines([inner + [inner[0]]], Ink.blue.color(), 1.1)
-  handwriting.write(edit pen, design.keels[stage].alibi, :navy)
-  if design.keels[stage].table_name is some(words) { handwriting.write(edit pen, words, :navy) }
+  alibi = keel_layout.alibi_on(design.ice, stage, has_table: design.table_name is not none)
+  handwriting.write(edit pen, alibi, :navy)
+  if design.table_name is some(name) { handwriting.write(edit pen, name.on_keels[stage], :navy) }
   if design.names[stage] is some(name) {
     handwriting.write(edit pen, name, :navy)
   } else {

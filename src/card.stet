@@ -3,7 +3,7 @@ import random
 import ./concertina
 import ./geometry { Point, Rect }
 import ./ice { Ice, Stage }
-import ./keel_layout { Keel }
+import ./keel_layout { TableName }
 import ./keep_clear
 import ./lettering { Lettering }
 import ./peak_layout
@@ -14,12 +14,11 @@ import ./wedding { Greeting, Refusal }
 const title_space = Rect { left: 6.0, top: 14.0, right: 122.0, bottom: 37.0 }
 const message_space = Rect { left: 8.0, top: 17.0, right: 120.0, bottom: 55.0 }
 
-// There's a name and a keel for each berg. The name is none if the berg is spare.
+// There's a name for each berg, which is none if it's spare.
 pub type Card {
   pub readonly ice: Ice,
-  pub readonly table_name: Text?,
   pub readonly names: List<Lettering?>,
-  pub readonly keels: List<Keel>,
+  pub readonly table_name: TableName?,
   pub readonly title: Lettering,
   pub readonly message: Lettering,
 }
@@ -32,8 +31,9 @@ pub type Card {
     if name is some(words) { keep_clear.is_safe(words, :peak, @ice, stage) }
   }
 
-  claim @keels.size == @ice.windows and every stage, keel in @keels {
-    if keel.table_name is some(words) { keep_clear.is_safe(words, :keel, @ice, stage) }
+  claim if @table_name is some(name) {
+    name.on_keels.size == @ice.windows
+      and every stage, words in name.on_keels { keep_clear.is_safe(words, :keel, @ice, stage) }
   }
 
 spec fn is_named_for(name: Lettering?, seat: Seat, couple: Str) -> Bool {
@@ -60,15 +60,15 @@ pub fn design(edit rng: random.Rng, greeting: Greeting, table_name: Text?, seats
   }
 
   claim if succeeds {
-    result.title.text == greeting.couple()
-      and result.message.text == greeting.message
-      and result.table_name == table_name
+    result.title.text == greeting.couple() and result.message.text == greeting.message
   }
 
   // Every berg has the table's name, even a spare one.
   claim if succeeds and table_name is some(name) {
-    result.keels.size == seats.size
-      and every keel in result.keels { keel.table_name is some(words) and words.text == name }
+    result.table_name is some(lettered)
+      and lettered.text == name
+      and lettered.on_keels.size == seats.size
+      and every words in lettered.on_keels { words.text == name }
   }
 
   shape = ice.calve(edit rng, seats.size)
@@ -83,16 +83,14 @@ pub fn design(edit rng: random.Rng, greeting: Greeting, table_name: Text?, seats
       name_for(seats[at], greeting).map(name => peak_layout.lay_out(name, shape, stage))
   }
 
-  var keels = List<Keel>()
-  for stage in 0..shape.windows { keels.push(keel_layout.lay_out(table_name, shape, stage)) }
-
+  lettered = if table_name is some(name) { some(keel_layout.lay_out(name, shape)) } else { none }
   title = lettering.fit(greeting.couple(), title_space.outline(), 13.0)
     else fail Refusal.too_long("the couple's pair of names", :no_advice)
   message = lettering.fit(greeting.message, concertina.within(shape.windows, message_space), 8.0)
     else fail Refusal.too_long("the message", :no_advice)
   keep_clear.confirm(title, :card, shape, 0)
   keep_clear.confirm(message, :card, shape, shape.windows)
-  Card { ice: shape, table_name, names, keels, title, message }
+  Card { ice: shape, names, table_name: lettered, title, message }
 }
 
 // Whatever the seed, a window leaves room for the couple's names above it and the hole beside it.

@@ -68,9 +68,9 @@ test "the exact check takes just the shapes whose windows plainly nest" (seed: I
 }
 
 fn expect_room_for_friends(ice: Ice) {
+  on_keels = keel_layout.lay_out("Friends from school", ice).on_keels
   for stage in 0..ice.windows {
-    words = keel_layout.lay_out("Friends from school", ice, stage)
-    (alibi, some(name)) = (words.alibi, words.table_name) else panic("it has a table's name")
+    (alibi, name) = (keel_layout.alibi_on(ice, stage, has_table: true), on_keels[stage])
     expect name.ink(0).top > alibi.ink(alibi.line_count() - 1).bottom
   }
 }

@@ -41,8 +41,7 @@ fn text_and_space(seed: Int, rest: Rest) -> (Text, List<Point>) {
     List.filled_by(rng.between(3, 7), _ => copy name_parts[rng.below(name_parts.size)]).join(" ")
   space = match rest {
     :floor => concertina.on_panel(stage, shape.peak_at(stage))
-    :ceiling =>
-      keel_layout.room_below(keel_layout.lay_out("Table 1", shape, stage).alibi, shape, stage)
+    :ceiling => keel_layout.room_below_alibi(shape, stage)
     :middle => concertina.within(0, Rect {
       left: 0.0,
       top: 0.0,

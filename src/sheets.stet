@@ -81,8 +81,8 @@ fn last_front(design: Card, art: [PanelArt]) -> Picture {
 
 // The program's own words always fit, but a table's name with a stack of accents can be too tall.
 fn heading(design: Card, text: Str, strip: Rect) -> Picture {
-  sheet_text.heading(design.table_name, text, strip) else {
-    name = design.table_name else panic("a heading without a table's name has room")
+  sheet_text.heading(design.table_name?.text, text, strip) else {
+    name = design.table_name?.text else panic("a heading without a table's name has room")
     fail Refusal.too_long("the table's name \"{name}\"", :no_advice)
   }
 }
